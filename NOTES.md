@@ -1,0 +1,21 @@
+# Notes
+
+## Open questions
+- **What is a zone's "expected clearing time"?** SPEC.md doesn't define it. Here each car makes
+  whole round trips, back to back, and each takes that car's expected time for a full load. The zone
+  is clear when the trips have had a seat for everyone and the last car is back in the lobby. The
+  textbook's steady rate (people divided by seats a second) was turned down, since it says that one
+  person on floor 40 is cleared sooner than a car could get there. Two things follow:
+  - A last, partly filled trip is timed as a full one.
+  - The figure doesn't count luck among cars that share a zone: it's the latest of their expected
+    finishes, and not the expectation of the latest.
+- **Are there always four cars?** One to four are accepted, so that a morning with a car out of
+  service can be planned.
+
+## Rules that must always hold
+1. Every occupied floor is served by at least one car.
+2. Every car gets exactly one sign, for a run of neighboring floors.
+3. Several riders going to one floor cause exactly one stop.
+4. The odds are exact, and add up to exactly 1. Nothing is rounded until it's printed.
+5. No other division clears its slowest zone sooner than the recommended one does.
+6. Nobody is left in the lobby: a zone's trips have a seat for everyone who works there.
