@@ -1,0 +1,22 @@
+// What the manager knows about the building.
+
+pub type Capacity = Size where it >= 1, "has to be at least 1"
+
+// A floor where somebody works. The lobby is floor 0.
+pub data Floor { number: Size, people: Size } where number >= 1, people >= 1
+
+// Takes the populations of floors 1, 2, 3 and so on. Nobody rides to an empty floor, so the rest of
+// the program only sees the others.
+pub fn occupied_floors(populations: [Size]) -> List<Floor> {
+  var floors = List<Floor>()
+  for index, people in populations {
+    if people > 0 { floors.push(Floor { number: index + 1, people }) }
+  }
+
+  floors
+}
+
+pub fn population(floors: [Floor]) -> Size { floors.sum(floor => floor.people) }
+
+expect occupied_floors([0, 7, 0, 2, 0])
+  == [Floor { number: 2, people: 7 }, Floor { number: 4, people: 2 }]
