@@ -5,6 +5,11 @@ pub type Capacity = Size where it >= 1, "has to be at least 1"
 // A floor where somebody works. The lobby is floor 0.
 pub data Floor { number: Size, people: Size } where number >= 1, people >= 1
 
+// Whole seconds to travel one floor, to open and close the doors, and for one rider to get in or
+// out.
+pub data Timing { travel: Size, doors: Size, boarding: Size }
+  where travel > 0 or doors > 0 or boarding > 0
+
 // Takes the populations of floors 1, 2, 3 and so on. Nobody rides to an empty floor, so the rest of
 // the program only sees the others.
 pub fn occupied_floors(populations: [Size]) -> List<Floor> {

@@ -25,3 +25,29 @@ pub fn every_load(populations: [Int], capacity: Int) -> List<Load> {
 
   loads
 }
+
+pub data Seconds { travel: Int, doors: Int, boarding: Int }
+
+// Rides one load with a stopwatch.
+pub fn trip_seconds(load: Load, capacity: Int, seconds: Seconds) -> Int {
+  in_lobby = seconds.doors + capacity * seconds.boarding
+  going_up = load.highest_floor * seconds.travel
+  unloading = load.stops * seconds.doors + capacity * seconds.boarding
+  coming_down = load.highest_floor * seconds.travel
+  in_lobby + going_up + unloading + coming_down
+}
+
+// A fraction that's small enough for plain integers.
+pub data Ratio { above: Int, below: Int }
+
+pub fn Ratio.lowest_terms(self) -> Text {
+  common = @above.gcd(@below)
+  if common == @below { "{@above / common}" } else { "{@above / common}/{@below / common}" }
+}
+
+pub fn average(loads: [Load], measure: fn(Load) -> Int) -> Ratio {
+  Ratio {
+    above: loads.sum(load => load.weight * measure(load)),
+    below: loads.sum(load => load.weight),
+  }
+}
