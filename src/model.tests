@@ -51,3 +51,29 @@ pub fn average(loads: [Load], measure: fn(Load) -> Int) -> Ratio {
     below: loads.sum(load => load.weight),
   }
 }
+
+pub fn Ratio.is_below(self, other: Ratio) -> Bool {
+  i128(@above) * other.below < i128(other.above) * @below
+}
+
+pub data Shuttle { capacity: Int, round_trip: Ratio }
+
+// Tries each moment at which a car gets back, and returns the first when everyone has had a seat.
+pub fn clearing_time(people: Int, shuttles: [Shuttle]) -> Ratio {
+  var returns = List<(Ratio, Int)>()
+  for shuttle in shuttles {
+    for trip in 1..=people.ceil_div(shuttle.capacity) {
+      moment = Ratio { above: trip * shuttle.round_trip.above, below: shuttle.round_trip.below }
+      returns.push((moment, shuttle.capacity))
+    }
+  }
+
+  returns.sort_with((a, b) => a.0.is_below(b.0))
+  var carried = 0
+  for (moment, capacity) in returns {
+    carried += capacity
+    if carried >= people { return moment }
+  }
+
+  panic("any one car carries everyone in the end")
+}
