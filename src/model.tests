@@ -77,3 +77,32 @@ pub fn clearing_time(people: Int, shuttles: [Shuttle]) -> Ratio {
 
   panic("any one car carries everyone in the end")
 }
+
+// The floors at positions `start..end`, and the positions of the cars that go there.
+pub data Bank { start: Int, end: Int, cars: List<Int> }
+
+// Cuts the floors in every way, and sends each car to each part.
+pub fn every_division(floor_count: Int, car_count: Int) -> List<List<Bank>> {
+  var divisions = List<List<Bank>>()
+  for cuts in 0..1 << (floor_count - 1) {
+    var parts = List<Bank>(), start = 0
+    for end in 1..=floor_count {
+      if end == floor_count or (cuts >> (end - 1)) % 2 == 1 {
+        parts.push(Bank { start, end, cars: [] })
+        start = end
+      }
+    }
+
+    if parts.size > car_count { continue }
+    for code in 0..parts.size.pow(car_count) {
+      var banks = copy parts
+      for car in 0..car_count {
+        banks[code / parts.size.pow(car) % parts.size].cars.push(car)
+      }
+
+      if banks.all(bank => bank.cars.size > 0) { divisions.push(banks) }
+    }
+  }
+
+  divisions
+}

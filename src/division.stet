@@ -1,0 +1,105 @@
+// Finds the best way to divide floors among cars. It only knows floors by their positions, from 0
+// up, and takes their clearing times from a table.
+import ./fraction { Fraction, whole }
+
+pub const max_cars = 4
+
+pub type CarCount = Int where 1 <= it <= max_cars
+
+// A set of cars, with one bit for each.
+pub type Group = Int where 0 <= it < 1 << max_cars
+
+pub fn all_cars(count: CarCount) -> Group { (1 << count) - 1 }
+
+pub fn has_car(group: Group, car: Int) -> Bool {
+  require 0 <= car < max_cars
+
+  (group & (1 << car)) != 0
+}
+
+// The floors in `start..end`, and the cars that serve them.
+pub data Zone { start: Size, end: Size, cars: Group } where start < end, cars != 0
+
+// The clearing time of every zone that some division could have.
+pub type Times { pub readonly floor_count: Size, by_zone: List<List<List<Fraction>>> }
+
+// `by_group(start, end)` returns those floors' time for each group of cars, from group 1 up.
+pub fn Times.new(floor_count: Size, by_group: fn(Size, Size) -> List<Fraction>) -> Times {
+  by_zone = List.filled_by(floor_count, last => {
+    List.filled_by(last + 1, start => by_group(start, last + 1))
+  })
+
+  Times { floor_count, by_zone }
+}
+
+pub fn Times.of(self, zone: Zone) -> read Fraction {
+  @by_zone[zone.end - 1][zone.start][zone.cars - 1]
+}
+
+// Zones from the lowest up, and the clearing time of the slowest.
+pub data Division { zones: List<Zone>, slowest: Fraction }
+
+// Returns the division of all the floors and cars whose slowest zone clears soonest.
+//
+// Under its top zone, a best division can use the best one for the floors and cars that are left.
+// So this finds those for more and more floors, and has no need to list every division.
+pub fn best_division(times: Times, car_count: CarCount) -> Division {
+  require times.floor_count > 0
+
+  everyone = all_cars(car_count)
+  nothing_to_divide = Division { zones: [], slowest: whole(0) }
+
+  // best[end][cars] divides the floors below `end` among exactly those cars, if that can be done.
+  var best = List<List<Division?>>()
+  best.push(List.filled_by(everyone + 1, cars => if cars == 0 { nothing_to_divide } else { none }))
+  for _ in 0..times.floor_count {
+    best.push(List.filled_by(everyone + 1, cars => best_with_one_more_floor(best, cars, times)))
+  }
+
+  best[times.floor_count][everyone] else panic("all the cars can always share all the floors")
+}
+
+// Tries every top zone for the lowest `best.size` floors.
+fn best_with_one_more_floor(best: [List<Division?>], cars: Group, times: Times) -> Division? {
+  var winner: Division? = none
+  for start in 0..best.size {
+    // Going down gives the top zone the last cars, when it makes no difference.
+    for group in reverse 1..cars + 1 {
+      if (group & cars) != group { continue }
+      below = best[start][cars - group] else continue
+      candidate = below.with_top(Zone { start, end: best.size, cars: group }, times)
+      if winner is some(leader) and not candidate.beats(leader, times) { continue }
+      winner = candidate
+    }
+  }
+
+  winner
+}
+
+fn Division.with_top(self, top: Zone, times: Times) -> Division {
+  slowest = if @slowest.is_at_most(times.of(top)) { times.of(top) } else { @slowest }
+  Division { zones: @zones + [top], slowest }
+}
+
+fn Division.beats(self, other: Division, times: Times) -> Bool {
+  if not @slowest.is_at_most(other.slowest) { return false }
+  not other.slowest.is_at_most(@slowest) or @wins_tie(other, times)
+}
+
+// A tie goes to the quicker second-slowest zone, and so on, and then to the fewer zones.
+fn Division.wins_tie(self, other: Division, times: Times) -> Bool {
+  theirs = other.slowest_first(times)
+  for rank, zone in @slowest_first(times) {
+    rival = theirs.get(rank) else return false
+    if not times.of(zone).is_at_most(times.of(rival)) { return false }
+    if not times.of(rival).is_at_most(times.of(zone)) { return true }
+  }
+
+  @zones.size < theirs.size
+}
+
+fn Division.slowest_first(self, times: Times) -> List<Zone> {
+  var zones = copy @zones
+  zones.sort_with((a, b) => not times.of(a).is_at_most(times.of(b)))
+  zones
+}

@@ -1,0 +1,56 @@
+import random
+import ./model { Bank, every_division }
+
+type FloorCount = Int where 1 <= it <= 6
+type Spread = Int where 1 <= it <= 40
+
+fn bank_of(zone: Zone) -> Bank {
+  var cars = List<Int>()
+  for car in 0..max_cars {
+    if has_car(zone.cars, car) { cars.push(car) }
+  }
+
+  Bank { start: zone.start, end: zone.end, cars }
+}
+
+// The times follow no pattern, so a search that took a shortcut would miss the best. A small spread
+// makes many ties.
+test "the search matches a list of every division" (
+  floor_count: FloorCount,
+  car_count: CarCount,
+  spread: Spread,
+  seed: u64,
+) {
+  var rng = random.new(seed)
+  var seconds = Map<(Int, Int, Int), Size>()
+  for end in 1..=floor_count {
+    for start in 0..end {
+      for group in 1..16 { seconds[(start, end, group)] = Size(rng.below(spread)) }
+    }
+  }
+
+  times = Times.new(floor_count, (start, end) => {
+    List.filled_by(15, index => whole(seconds[(start, end, index + 1)]))
+  })
+
+  found = best_division(times, car_count)
+  banks = found.zones.map(bank_of)
+
+  divisions = every_division(floor_count, car_count)
+  expect divisions.has(banks)
+  expect divisions.map(division => ranking(division, seconds)).min() == ranking(banks, seconds)
+  expect found.slowest == whole(ranking(banks, seconds)[0])
+}
+
+fn ranking(banks: [Bank], seconds: Map<(Int, Int, Int), Size>) -> List<Size> {
+  banks
+    .map(bank => seconds[(bank.start, bank.end, bank.cars.sum(car => 1 << car))])
+    .sorted()
+    .reversed()
+}
+
+test "when all else is equal, the first cars get the lowest floors" {
+  times = Times.new(4, (start, end) => List.filled(15, whole(max(end - start, 2))))
+  expect best_division(times, 2).zones
+    == [Zone { start: 0, end: 2, cars: 0b01 }, Zone { start: 2, end: 4, cars: 0b10 }]
+}
