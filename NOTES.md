@@ -4,11 +4,15 @@
 - **What is a zone's "expected clearing time"?** SPEC.md doesn't define it. Here each car makes
   whole round trips, back to back, and each takes that car's expected time for a full load. The zone
   is clear when the trips have had a seat for everyone and the last car is back in the lobby. The
-  textbook's steady rate (people divided by seats a second) was turned down, since it says that one
-  person on floor 40 is cleared sooner than a car could get there. Two things follow:
+  textbook's steady rate (people divided by seats a second) was turned down, since it clears a zone
+  of a few people in a fraction of one trip. Two things follow:
   - A last, partly filled trip is timed as a full one.
   - The figure doesn't count luck among cars that share a zone: it's the latest of their expected
     finishes, and not the expectation of the latest.
+- **Is independence right for a zone of very few people?** SPEC.md assumes it, so a load may hold
+  one person twice and miss another. With ten people on floor 1 and one on floor 40, two cars of ten
+  are expected to clear both in 141 seconds, though a trip to floor 40 takes 196. The program
+  follows the spec. The gap fades when each floor has a few loads of people.
 - **Are there always four cars?** One to four are accepted, so that a morning with a car out of
   service can be planned.
 

@@ -106,3 +106,38 @@ pub fn every_division(floor_count: Int, car_count: Int) -> List<List<Bank>> {
 
   divisions
 }
+
+// Returns the clearing time of the slowest bank. Here a bank's positions count empty floors too.
+pub fn slowest_time(
+  banks: [Bank],
+  populations: [Int],
+  capacities: [Int],
+  seconds: Seconds,
+) -> Ratio {
+  var slowest = Ratio { above: 0, below: 1 }
+  for bank in banks {
+    served = List.filled(bank.start, 0) + populations[bank.start..bank.end]
+    shuttles = bank.cars.map(car => {
+      capacity = capacities[car]
+      loads = every_load(served, capacity)
+      Shuttle {
+        capacity,
+        round_trip: average(loads, load => trip_seconds(load, capacity, seconds)),
+      }
+    })
+
+    time = clearing_time(served.sum(), shuttles)
+    if slowest.is_below(time) { slowest = time }
+  }
+
+  slowest
+}
+
+// Returns the least of those times, over all divisions that send no car to an empty zone.
+pub fn best_time(populations: [Int], capacities: [Int], seconds: Seconds) -> Ratio {
+  var times = every_division(populations.size, capacities.size)
+    .filter(banks => banks.all(bank => populations[bank.start..bank.end].sum() > 0))
+    .map(banks => slowest_time(banks, populations, capacities, seconds))
+  times.sort_with((a, b) => a.is_below(b))
+  times[0]
+}

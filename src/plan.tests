@@ -1,0 +1,81 @@
+import ./building { occupied_floors }
+import ./model { Seconds, best_time, slowest_time }
+
+fn building_of(populations: [Size], capacities: [Capacity]) -> Building {
+  timing = Timing { travel: 2, doors: 8, boarding: 1 }
+  Building { floors: occupied_floors(populations), capacities, timing }
+}
+
+fn signs(plan: Plan) -> List<Text> {
+  plan.banks.map(bank => "{bank.cars} to {bank.floors.map(floor => floor.number)}")
+}
+
+test "two cars for two floors, worked by hand" {
+  building = building_of([20, 20], [10, 10])
+  plan = best_plan(building)
+  expect signs(plan) == ["[0] to [1]", "[1] to [2]"]
+  expect plan.seconds.exact_text() == "88"  // Two trips of 8 + 16 + 20 seconds.
+
+  // Each car makes two trips of 52 seconds, less 20 / 1024 for loads that all go to one floor.
+  expect undivided_seconds(building).exact_text() == "{104 * 128 - 5}/128"
+}
+
+test "the large car goes to the crowded floor, wherever it's listed" {
+  expect signs(best_plan(building_of([200, 0, 64], [4, 20]))) == ["[1] to [1]", "[0] to [3]"]
+  expect signs(best_plan(building_of([200, 0, 64], [20, 4]))) == ["[0] to [1]", "[1] to [3]"]
+}
+
+test "cars share a zone when a split would leave one idle" {
+  // A split takes 600 seconds, with the small car done after 180. Sharing takes about 589.
+  expect signs(best_plan(building_of([200, 0, 20], [4, 20]))) == ["[0, 1] to [1, 3]"]
+}
+
+test "with one occupied floor, all four cars go there" {
+  expect signs(best_plan(building_of([0, 1, 0], [8, 8, 8, 8]))) == ["[0, 1, 2, 3] to [2]"]
+}
+
+test "a zone of one person takes a whole trip" {
+  plan = best_plan(building_of(List.filled(39, Size(0)) + [1], [10, 10]))
+  expect plan.seconds.exact_text() == "196"  // 160 + 16 + 20 seconds
+}
+
+// NOTES.md has this as an open question.
+test "a lone person in a larger zone is only a chance of going that high" {
+  plan = best_plan(building_of([10] + List.filled(38, Size(0)) + [1], [10, 10]))
+  expect plan.seconds.exact_text() == "3651234618596/25937424601"  // about 141 seconds
+}
+
+type People = Int where 0 <= it <= 9
+type Seats = Int where 1 <= it <= 3
+type Delay = Int where 0 <= it <= 9
+
+test "the plan is as quick as the model's best" (
+  sample: [People; 5],
+  seats: [Seats; 4],
+  car_count: division.CarCount,
+  delays: [Delay; 3],
+) {
+  populations = sample.map(people => Int(people))
+  capacities = seats[..car_count].map(count => Int(count))
+  [travel, doors, boarding] = delays
+  if populations.sum() == 0 or travel + doors + boarding == 0 { return }
+
+  plan = best_plan(Building {
+    floors: occupied_floors(populations.map(people => Size(people))),
+    capacities: capacities.map(count => Capacity(count)),
+    timing: Timing { travel, doors, boarding },
+  })
+
+  seconds = Seconds { travel, doors, boarding }
+  expected = best_time(populations, capacities, seconds).lowest_terms()
+  expect plan.seconds.exact_text() == expected
+
+  // The signs themselves have to achieve that time.
+  banks = plan.banks.map(bank => model.Bank {
+    start: bank.floors[0].number - 1,
+    end: bank.floors[bank.floors.size - 1].number,
+    cars: bank.cars.map(car => Int(car)),
+  })
+
+  expect slowest_time(banks, populations, capacities, seconds).lowest_terms() == expected
+}
