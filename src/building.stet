@@ -1,6 +1,6 @@
 // What the manager knows about the building.
 
-pub type Capacity = Size where it >= 1, "has to be at least 1"
+pub type Capacity = Size where it >= 1
 
 // A floor where somebody works. The lobby is floor 0.
 pub data Floor { number: Size, people: Size } where number >= 1, people >= 1

@@ -11,7 +11,7 @@ pub fn whole(number: Size) -> Fraction { Fraction { numerator: nat(number), deno
 
 pub fn Fraction.plus(self, other: Fraction) -> Fraction {
   if @denominator == other.denominator {
-    return Fraction { numerator: @numerator.add(other.numerator), denominator: @denominator }
+    return Fraction { numerator: @numerator.add(other.numerator), denominator: copy @denominator }
   }
 
   Fraction {

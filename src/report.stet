@@ -1,0 +1,68 @@
+// Words a plan for the manager. This is the only place where numbers are rounded.
+import unicode
+import ./building { population }
+import ./fraction { Fraction, nat }
+import ./plan { Bank, Building, Plan, undivided_seconds }
+import ./trip { expected_trip }
+
+pub fn signs(building: Building, plan: Plan) -> Text {
+  sections = [sign_table(plan), verdict(building, plan), car_table(building, plan)]
+  sections.join("\n")
+}
+
+fn sign_table(plan: Plan) -> Text {
+  var rows: List<List<Text>> = [["Sign", "Cars", "People", "Clear in"]]
+  for bank in plan.banks {
+    people = population(bank.floors).with_commas()
+    rows.push([sign(bank), car_numbers(bank.cars), people, clock(bank.clearing.seconds)])
+  }
+
+  unicode.format_table(rows, [:left, :left, :right, :right])
+}
+
+fn verdict(building: Building, plan: Plan) -> Text {
+  cleared = "The lobby is clear in {clock(plan.seconds)}."
+  undivided = undivided_seconds(building)
+  if undivided.is_at_most(plan.seconds) { return "{cleared} No split of the floors is quicker.\n" }
+  "{cleared} With no signs it would take {clock(undivided)}.\n"
+}
+
+fn car_table(building: Building, plan: Plan) -> Text {
+  var rows: List<List<Text>> = [
+    ["Car", "Sign", "Capacity", "Trips", "Avg stops", "Avg highest", "Avg round trip"],
+  ]
+  for bank in plan.banks {
+    for index, car in bank.cars {
+      capacity = building.capacities[car]
+      trip = expected_trip(bank.floors, capacity, building.timing)
+      rows.push([
+        car_numbers([car]),
+        sign(bank),
+        capacity.with_commas(),
+        bank.clearing.trips[index].with_commas(),
+        trip.stops.tenths_text(),
+        trip.highest_floor.tenths_text(),
+        "{trip.seconds.tenths_text()}s",
+      ])
+    }
+  }
+
+  unicode.format_table(rows, [:left, :left, :right, :right, :right, :right, :right])
+}
+
+fn sign(bank: Bank) -> Text {
+  lowest = bank.floors[0].number
+  highest = bank.floors[bank.floors.size - 1].number
+  if lowest == highest { "Floor {lowest}" } else { "Floors {lowest}-{highest}" }
+}
+
+fn car_numbers(cars: [Size]) -> Text { cars.map(car => "{car + 1}").join(", ") }
+
+// Writes a time to the nearest second, as in "12m 05s".
+fn clock(seconds: Fraction) -> Text {
+  split = seconds.rounded().div_rem(nat(60)) else panic("60 isn't zero")
+  "{split.quotient}m {split.remainder.decimal().pad_start(2, '0')}s"
+}
+
+expect clock(fraction.whole(725)) == "12m 05s"
+expect clock(Fraction { numerator: nat(119), denominator: nat(2) }) == "1m 00s"
