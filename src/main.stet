@@ -1,4 +1,4 @@
-// Reads the building from the command line, and prints the best signs.
+// Reads the building from the command line, and prints the best signs and each car's odds.
 import cli
 import io
 import ./building { Capacity, Timing, occupied_floors }
@@ -14,6 +14,7 @@ data Options {
   travel: Size,    // time to travel one floor
   doors: Size,     // time to open and close the doors
   boarding: Size,  // time for one rider to get in or out
+  exact: Bool,     // print the odds as exact fractions
 } where travel > 0 or doors > 0 or boarding > 0, "--travel, --doors and --boarding can't all be 0"
 
 Options is cli.Cli {
@@ -58,7 +59,8 @@ fn main() -> u8 {
     timing: Timing { travel: options.travel, doors: options.doors, boarding: options.boarding },
   }
 
-  io.write_stdout(report.signs(building, best_plan(building))) catch e {
+  output = report.text(building, best_plan(building), if options.exact { :exact } else { :percent })
+  io.write_stdout(output) catch e {
     return io.report(1, "elevator-stops: the output is incomplete: {e}")
   }
 

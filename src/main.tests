@@ -25,6 +25,32 @@ test "four cars get their signs" with scenarios {
     2    Floors 7-9          12     10        2.0          9.0           84.0s
     4    Floors 10-12        16      8        3.0         12.0          111.6s
 
+    Floors 2-4, car 1: odds for 12 riders, in percent
+    Highest \\ stops     1    2     3   Any
+                  2  <0.1    -     -  <0.1
+                  3  <0.1  0.3     -   0.3
+                  4  <0.1  3.3  96.4  99.7
+                Any  <0.1  3.6  96.4   100
+
+    Floors 5-6, car 3: odds for 16 riders, in percent
+    Highest \\ stops     1      2    Any
+                  5  <0.1      -   <0.1
+                  6  <0.1  >99.9  >99.9
+                Any  <0.1  >99.9    100
+
+    Floors 7-9, car 2: odds for 12 riders, in percent
+    Highest \\ stops     1     2    Any
+                  7  <0.1     -   <0.1
+                  9   0.3  99.7  >99.9
+                Any   0.3  99.7    100
+
+    Floors 10-12, car 4: odds for 16 riders, in percent
+    Highest \\ stops     1    2     3   Any
+                 10  <0.1    -     -  <0.1
+                 11  <0.1  2.4     -   2.4
+                 12  <0.1  1.0  96.6  97.6
+                Any  <0.1  3.4  96.6   100
+
     """
   with_tool(() => {
     expect run_command("--cars 12,12,16,16 {timing} 0 40 55 60 80 80 45 0 70 65 30 25")
@@ -43,9 +69,43 @@ test "cars share a sign when there's one floor" with scenarios {
     1    Floor 2        10      2        1.0          2.0           44.0s
     2    Floor 2         5      2        1.0          2.0           34.0s
 
+    Floor 2, car 1: odds for 10 riders, in percent
+    Highest \\ stops    1  Any
+                  2  100  100
+                Any  100  100
+
+    Floor 2, car 2: odds for 5 riders, in percent
+    Highest \\ stops    1  Any
+                  2  100  100
+                Any  100  100
+
     """
   with_tool(() => {
     expect run_command("--cars 10,5 {timing} 0 25 0") == CommandResult { stdout: expected }
+  })
+}
+
+test "--exact lists fractions" with scenarios {
+  expected = """
+    Floors 1-3, car 1: odds for 2 riders
+    Highest  Stops  Chance
+          1      1  1/16
+          3      1  9/16
+          3      2  3/8
+
+    """
+  with_tool(() => {
+    expect run_command("--exact --cars 2 {timing} 1 0 3").stdout.ends_with(expected)
+  })
+}
+
+test "cars of one size under one sign share their odds" with scenarios {
+  with_tool(() => {
+    lines = run_command("--cars 10,1,10 {timing} 0 25").stdout.lines()
+    expect lines.filter(line => line.contains("odds")) == [
+      "Floor 2, cars 1, 3: odds for 10 riders, in percent",
+      "Floor 2, car 2: odds for 1 rider, in percent",
+    ]
   })
 }
 

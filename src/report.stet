@@ -1,12 +1,22 @@
-// Words a plan for the manager. This is the only place where numbers are rounded.
+// Words a plan for the manager.
 import unicode
-import ./building { population }
+import ./building { Capacity, population }
 import ./fraction { Fraction, nat }
+import ./odds { joint_odds }
+import ./odds_report
 import ./plan { Bank, Building, Plan, undivided_seconds }
 import ./trip { expected_trip }
 
-pub fn signs(building: Building, plan: Plan) -> Text {
-  sections = [sign_table(plan), verdict(building, plan), car_table(building, plan)]
+pub type OddsStyle = percent | exact
+
+pub fn text(building: Building, plan: Plan, style: OddsStyle) -> Text {
+  var sections: List<Text> = [sign_table(plan), verdict(building, plan), car_table(building, plan)]
+  for bank in plan.banks {
+    for capacity, cars in bank.cars.group_by(car => building.capacities[car]) {
+      sections.push(odds_section(bank, cars, capacity, style))
+    }
+  }
+
   sections.join("\n")
 }
 
@@ -48,6 +58,17 @@ fn car_table(building: Building, plan: Plan) -> Text {
   }
 
   unicode.format_table(rows, [:left, :left, :right, :right, :right, :right, :right])
+}
+
+// Cars of one size under one sign have the same odds, so they share a section.
+fn odds_section(bank: Bank, cars: [Size], capacity: Capacity, style: OddsStyle) -> Text {
+  noun = if cars.size == 1 { "car" } else { "cars" }
+  title = "{sign(bank)}, {noun} {car_numbers(cars)}: odds for {capacity.with_noun("rider")}"
+  outcomes = joint_odds(bank.floors, capacity)
+  match style {
+    :percent => "{title}, in percent\n{odds_report.grid(outcomes)}"
+    :exact => "{title}\n{odds_report.exact_list(outcomes)}"
+  }
 }
 
 fn sign(bank: Bank) -> Text {

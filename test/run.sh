@@ -14,6 +14,9 @@ Floors 131-163  4      3,186  1743m 23s
 END
 head -n 5 out | diff expected -
 
+# Each car's odds add up to exactly 1, which is the only chance that's printed as 100.
+[ "$(grep -c '^ *Any .* 100$' out)" = 4 ]
+
 code=0
 "$PROGRAM" --cars 0 --travel 2 --doors 8 --boarding 1 10 2> err || code=$?
 [ "$code" = 2 ]
