@@ -1,6 +1,8 @@
 // Finds the best way to divide floors among cars. It only knows floors by their positions, from 0
 // up, and takes their clearing times from a table.
-import ./fraction { Fraction, whole }
+part proofs/division
+
+import ./fraction { Fraction, at_most, whole }
 
 pub const max_cars = 4
 
@@ -33,7 +35,31 @@ pub fn Times.new(floor_count: Size, by_group: fn(Size, Size) -> List<Fraction>) 
 }
 
 pub fn Times.of(self, zone: Zone) -> read Fraction {
+  claim @listed(zone) == result
+
   @by_zone[zone.end - 1][zone.start][zone.cars - 1]
+}
+
+pub spec fn Times.listed(self, zone: Zone) -> Fraction? {
+  by_start = try @by_zone.get(zone.end - 1)
+  by_group = try by_start.get(zone.start)
+  by_group.get(zone.cars - 1)
+}
+
+pub spec fn Times.is_clear_by(self, zone: Zone, seconds: Fraction) -> Bool {
+  @listed(zone) is some(time) and at_most(time, seconds)
+}
+
+pub spec fn Times.needs_at_least(self, zone: Zone, seconds: Fraction) -> Bool {
+  @listed(zone) is some(time) and at_most(seconds, time)
+}
+
+// The zones are stacked from the bottom floor to the top, and share out exactly these cars.
+pub spec fn divides(zones: [Zone], floor_count: Int, cars: Group) -> Bool {
+  top = zones.last() else return floor_count == 0 and cars == 0
+  top.end == floor_count
+    and (top.cars & cars) == top.cars
+    and divides(zones[..zones.size - 1], top.start, cars - top.cars)
 }
 
 // Zones from the lowest up, and the clearing time of the slowest.
@@ -45,6 +71,15 @@ pub data Division { zones: List<Zone>, slowest: Fraction }
 // So this finds those for more and more floors, and has no need to list every division.
 pub fn best_division(times: Times, car_count: CarCount) -> Division {
   require times.floor_count > 0
+  claim divides(result.zones, times.floor_count, all_cars(car_count))
+  claim every zone in result.zones { times.is_clear_by(zone, result.slowest) }
+
+  // No division does better.
+  claim every rival: List<Zone> {
+    if divides(rival, times.floor_count, all_cars(car_count)) {
+      any zone in rival { times.needs_at_least(zone, result.slowest) }
+    }
+  }
 
   everyone = all_cars(car_count)
   nothing_to_divide = Division { zones: [], slowest: whole(0) }
@@ -52,7 +87,9 @@ pub fn best_division(times: Times, car_count: CarCount) -> Division {
   // best[end][cars] divides the floors below `end` among exactly those cars, if that can be done.
   var best = List<List<Division?>>()
   best.push(List.filled_by(everyone + 1, cars => if cars == 0 { nothing_to_divide } else { none }))
-  for _ in 0..times.floor_count {
+  for done in 0..times.floor_count {
+    invariant best.size == done + 1 and all_best(best, everyone, times)
+
     best.push(List.filled_by(everyone + 1, cars => best_with_one_more_floor(best, cars, times)))
   }
 
@@ -61,10 +98,20 @@ pub fn best_division(times: Times, car_count: CarCount) -> Division {
 
 // Tries every top zone for the lowest `best.size` floors.
 fn best_with_one_more_floor(best: [List<Division?>], cars: Group, times: Times) -> Division? {
+  proved require best.size > 0 and all_best(best, cars, times)
+  claim is_best(result, best.size, cars, times)
+
   var winner: Division? = none
   for start in 0..best.size {
+    invariant is_sound(winner, best.size, cars, times)
+    invariant every tried in 0..start { has_tried(winner, best, cars, tried, 1, times) }
+
     // Going down gives the top zone the last cars, when it makes no difference.
     for group in reverse 1..cars + 1 {
+      invariant is_sound(winner, best.size, cars, times)
+      invariant every tried in 0..start { has_tried(winner, best, cars, tried, 1, times) }
+      invariant has_tried(winner, best, cars, start, group, times)
+
       if (group & cars) != group { continue }
       below = best[start][cars - group] else continue
       candidate = below.with_top(Zone { start, end: best.size, cars: group }, times)
@@ -73,15 +120,22 @@ fn best_with_one_more_floor(best: [List<Division?>], cars: Group, times: Times) 
     }
   }
 
+  proof trying_every_top_is_enough(winner, best, cars, times)
   winner
 }
 
 fn Division.with_top(self, top: Zone, times: Times) -> Division {
+  claim result.zones == @zones + [top]
+  claim at_most(@slowest, result.slowest) and times.is_clear_by(top, result.slowest)
+  claim result.slowest == @slowest or times.listed(top) == result.slowest
+
   slowest = if @slowest.is_at_most(times.of(top)) { times.of(top) } else { @slowest }
   Division { zones: @zones + [top], slowest }
 }
 
 fn Division.beats(self, other: Division, times: Times) -> Bool {
+  claim if result { at_most(@slowest, other.slowest) } else { at_most(other.slowest, @slowest) }
+
   if not @slowest.is_at_most(other.slowest) { return false }
   not other.slowest.is_at_most(@slowest) or @wins_tie(other, times)
 }

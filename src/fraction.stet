@@ -34,6 +34,8 @@ pub fn Fraction.divided_by(self, divisor: Fraction) -> Fraction {
 }
 
 pub fn Fraction.is_at_most(self, other: Fraction) -> Bool {
+  claim result == at_most(self, other)
+
   @numerator.mul(other.denominator).compare(other.numerator.mul(@denominator)) <= 0
 }
 
@@ -59,4 +61,13 @@ pub fn Fraction.tenths_text(self) -> Text {
 fn quotient(dividend: Nat, divisor: Nat) -> Nat {
   division = dividend.div_rem(divisor) else panic("a denominator is never zero")
   division.quotient
+}
+
+pub spec fn at_most(a: Fraction, b: Fraction) -> Bool {
+  a.numerator.value() * b.denominator.value() <= b.numerator.value() * a.denominator.value()
+}
+
+pub proof fn at_most_is_transitive(a: Fraction, b: Fraction, c: Fraction) {
+  about at_most(a, b), at_most(b, c)
+  claim if at_most(a, b) and at_most(b, c) { at_most(a, c) }
 }

@@ -1,0 +1,89 @@
+part of division
+
+// The entry, if there is one, divides these floors and cars, and is done by the time that it gives.
+spec fn is_sound(entry: Division?, floor_count: Int, cars: Group, times: Times) -> Bool {
+  found = entry else return true
+  divides(found.zones, floor_count, cars)
+    and every zone in found.zones { times.is_clear_by(zone, found.slowest) }
+}
+
+spec fn is_no_worse_than(entry: Division?, rival: [Zone], times: Times) -> Bool {
+  found = entry else return false
+  found.slowest.numerator.value() == 0 and rival.is_empty()
+    or any zone in rival { times.needs_at_least(zone, found.slowest) }
+}
+
+spec fn is_best(entry: Division?, floor_count: Int, cars: Group, times: Times) -> Bool {
+  is_sound(entry, floor_count, cars, times) and every rival: List<Zone> {
+    if divides(rival, floor_count, cars) { is_no_worse_than(entry, rival, times) }
+  }
+}
+
+spec fn all_best(best: [List<Division?>], most_cars: Group, times: Times) -> Bool {
+  every floor_count, row in best {
+    row.size > most_cars
+      and every cars in 0..most_cars + 1 { is_best(row[cars], floor_count, cars, times) }
+  }
+}
+
+// The winner is no slower than `top` over the best division of what `top` leaves.
+spec fn has_tried_top(winner: Division?, below: Division?, top: Zone, times: Times) -> Bool {
+  rest = below else return true
+  found = winner else return false
+  top_time = times.listed(top) else return false
+  at_most(found.slowest, rest.slowest) or at_most(found.slowest, top_time)
+}
+
+// That holds for each top zone that has this start, and this group of cars or a later one.
+spec fn has_tried(
+  winner: Division?,
+  best: [List<Division?>],
+  cars: Group,
+  start: Int,
+  first_group: Int,
+  times: Times,
+) -> Bool {
+  0 <= start < best.size
+    and best.size <= 1 << 48
+    and cars < best[start].size
+    and every group in max(first_group, 1)..cars + 1 {
+      if (group & cars) == group {
+        has_tried_top(
+          winner,
+          best[start][cars - group],
+          Zone { start, end: best.size, cars: group },
+          times,
+        )
+      }
+    }
+}
+
+proof fn trying_every_top_is_enough(
+  winner: Division?,
+  best: [List<Division?>],
+  cars: Group,
+  times: Times,
+) {
+  require best.size > 0, all_best(best, cars, times), is_sound(winner, best.size, cars, times)
+  require every start in 0..best.size { has_tried(winner, best, cars, start, 1, times) }
+  claim is_best(winner, best.size, cars, times)
+
+  prove every rival: List<Zone> {
+    if divides(rival, best.size, cars) { is_no_worse_than(winner, rival, times) }
+  } by {
+    top = rival[rival.size - 1]
+    rest = rival[..rival.size - 1]
+    below = best[top.start][cars - top.cars]
+    prove has_tried(winner, best, cars, top.start, 1, times)
+    prove has_tried_top(winner, below, top, times)
+    prove is_best(below, top.start, cars - top.cars, times)
+    prove is_no_worse_than(below, rest, times)
+    top_keeps_the_lead(winner, below, rival, times)
+  }
+}
+
+proof fn top_keeps_the_lead(winner: Division?, below: Division?, rival: [Zone], times: Times) {
+  require rival.size > 0, is_no_worse_than(below, rival[..rival.size - 1], times)
+  require has_tried_top(winner, below, rival[rival.size - 1], times)
+  claim is_no_worse_than(winner, rival, times)
+}
