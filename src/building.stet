@@ -13,8 +13,27 @@ pub data Timing { travel: Size, doors: Size, boarding: Size }
 // Takes the populations of floors 1, 2, 3 and so on. Nobody rides to an empty floor, so the rest of
 // the program only sees the others.
 pub fn occupied_floors(populations: [Size]) -> List<Floor> {
+  claim every index, people in populations {
+    if people > 0 {
+      any floor in result { floor.number == index + 1 }
+    }
+  }
+
+  claim every floor in result { populations.get(floor.number - 1) == floor.people }
+  claim every i in 1..result.size { result[i - 1].number < result[i].number }
+
   var floors = List<Floor>()
   for index, people in populations {
+    invariant every done in 0..index {
+      if populations[done] > 0 {
+        any floor in floors { floor.number == done + 1 }
+      }
+    }
+
+    invariant every floor in floors {
+      floor.number <= index and populations.get(floor.number - 1) == floor.people
+    }
+
     if people > 0 { floors.push(Floor { number: index + 1, people }) }
   }
 

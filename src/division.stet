@@ -26,7 +26,14 @@ pub data Zone { start: Size, end: Size, cars: Group } where start < end, cars !=
 pub type Times { pub readonly floor_count: Size, by_zone: List<List<List<Fraction>>> }
 
 // `by_group(start, end)` returns those floors' time for each group of cars, from group 1 up.
-pub fn Times.new(floor_count: Size, by_group: fn(Size, Size) -> List<Fraction>) -> Times {
+pub fn Times.new(floor_count: Size, by_group: pure fn(Size, Size) -> List<Fraction>) -> Times {
+  claim result.floor_count == floor_count
+  claim every zone: Zone {
+    if zone.end <= floor_count {
+      result.listed(zone) == by_group(zone.start, zone.end).get(zone.cars - 1)
+    }
+  }
+
   by_zone = List.filled_by(floor_count, last => {
     List.filled_by(last + 1, start => by_group(start, last + 1))
   })
@@ -60,6 +67,27 @@ pub spec fn divides(zones: [Zone], floor_count: Int, cars: Group) -> Bool {
   top.end == floor_count
     and (top.cars & cars) == top.cars
     and divides(zones[..zones.size - 1], top.start, cars - top.cars)
+}
+
+// Such zones leave out no floor, and put each car in just one place.
+pub proof fn division_covers_all(zones: [Zone], floor_count: Int, cars: Group) {
+  require divides(zones, floor_count, cars)
+  claim every zone in zones { zone.end <= floor_count and zone.cars <= cars }
+  claim every floor in 0..floor_count {
+    any zone in zones { zone.start <= floor < zone.end }
+  }
+
+  claim every i in 0..zones.size {
+    every j in i + 1..zones.size { zones[i].end <= zones[j].start }
+  }
+
+  claim every car in 0..max_cars {
+    zones.count(zone => has_car(zone.cars, car)) == if has_car(cars, car) { 1 } else { 0 }
+  }
+
+  if zones.last() is some(top) {
+    division_covers_all(zones[..zones.size - 1], top.start, cars - top.cars)
+  }
 }
 
 // Zones from the lowest up, and the clearing time of the slowest.
