@@ -1,6 +1,8 @@
 // What to expect of one round trip by a full car. The search asks for every possible zone, so these
 // are closed forms, which are much quicker than adding up the joint odds.
-import big { Nat }
+part proofs/trip
+
+import big { Nat, power }
 import ./building { Capacity, Floor, Timing, population }
 import ./fraction { Fraction, nat, whole }
 
@@ -9,6 +11,11 @@ pub data Trip { stops: Fraction, highest_floor: Fraction, seconds: Fraction }
 // `floors` are the ones on the car's sign, from the lowest up.
 pub fn expected_trip(floors: [Floor], capacity: Capacity, timing: Timing) -> Trip {
   require not floors.is_empty()
+
+  // The expected stops are the average over all loads, with one stop for a floor however many pick
+  // it.
+  claim result.stops.numerator.value() == stops_of_all_loads(floors, [], capacity)
+  claim result.stops.denominator.value() == power(floors.sum(floor => floor.people), capacity)
 
   all_loads = nat(population(floors)).pow(capacity)
   stops = Fraction { numerator: total_stops(floors, capacity), denominator: all_loads }
@@ -21,16 +28,34 @@ pub fn expected_trip(floors: [Floor], capacity: Capacity, timing: Timing) -> Tri
   Trip { stops, highest_floor, seconds: travel.plus(doors).plus(boarding) }
 }
 
+// Lets each remaining rider be each person in turn, and adds up the floors that each load picks.
+// `picks` has the position of each earlier rider's floor.
+pub spec fn stops_of_all_loads(floors: [Floor], picks: [Int], riders_left: Int) -> Int {
+  decreases riders_left
+
+  positions = range_list(0, floors.size)
+  if riders_left <= 0 { return positions.count(floor => picks.has(floor)) }
+  positions.sum(
+    pick => floors[pick].people * stops_of_all_loads(floors, picks + [pick], riders_left - 1)
+  )
+}
+
 // Adds up the stops of all population^capacity loads. A floor is one stop in every load except
 // those whose riders all work elsewhere.
 fn total_stops(floors: [Floor], capacity: Size) -> Nat {
+  claim result.value() == stops_of_all_loads(floors, [], capacity)
+
   everyone = population(floors)
   all_loads = nat(everyone).pow(capacity)
   var total = Nat.zero()
-  for floor in floors {
+  for index, floor in floors {
+    invariant total.value()
+      == range_list(0, index).sum(done => loads_stopping_at(done, floors, [], capacity))
+
     total = total.add(difference(all_loads, nat(everyone - floor.people).pow(capacity)))
   }
 
+  proof stops_add_up_by_floor(floors, [], capacity)
   total
 }
 
