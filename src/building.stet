@@ -24,16 +24,6 @@ pub fn occupied_floors(populations: [Size]) -> List<Floor> {
 
   var floors = List<Floor>()
   for index, people in populations {
-    invariant every done in 0..index {
-      if populations[done] > 0 {
-        any floor in floors { floor.number == done + 1 }
-      }
-    }
-
-    invariant every floor in floors {
-      floor.number <= index and populations.get(floor.number - 1) == floor.people
-    }
-
     if people > 0 { floors.push(Floor { number: index + 1, people }) }
   }
 

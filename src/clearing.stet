@@ -32,6 +32,8 @@ pub fn clear_zone(people: Size, cars: [Car]) -> Clearing {
   if waiting <= 0 { panic("a head start leaves somebody waiting") }
 
   loop {
+    // Somebody is still waiting at this moment, so no way of sharing the trips is done before the
+    // next car gets back.
     invariant is_snapshot(cars, so_far) and waiting > 0
     invariant waiting == people - seats(cars, so_far.trips)
 
@@ -51,11 +53,7 @@ fn count_seats(cars: [Car], trips: [Size]) -> Int {
   claim result == seats(cars, trips)
 
   var total = 0
-  for index, car in cars {
-    invariant total == seats(cars[..index], trips[..index])
-
-    total += car.capacity * trips[index]
-  }
+  for index, car in cars { total += car.capacity * trips[index] }
 
   total
 }

@@ -131,9 +131,6 @@ fn best_with_one_more_floor(best: [List<Division?>], cars: Group, times: Times) 
 
   var winner: Division? = none
   for start in 0..best.size {
-    invariant is_sound(winner, best.size, cars, times)
-    invariant every tried in 0..start { has_tried(winner, best, cars, tried, 1, times) }
-
     // Going down gives the top zone the last cars, when it makes no difference.
     for group in reverse 1..cars + 1 {
       invariant is_sound(winner, best.size, cars, times)

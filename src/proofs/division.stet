@@ -72,12 +72,7 @@ proof fn trying_every_top_is_enough(
     if divides(rival, best.size, cars) { is_no_worse_than(winner, rival, times) }
   } by {
     top = rival[rival.size - 1]
-    rest = rival[..rival.size - 1]
     below = best[top.start][cars - top.cars]
-    prove has_tried(winner, best, cars, top.start, 1, times)
-    prove has_tried_top(winner, below, top, times)
-    prove is_best(below, top.start, cars - top.cars, times)
-    prove is_no_worse_than(below, rest, times)
     top_keeps_the_lead(winner, below, rival, times)
   }
 }

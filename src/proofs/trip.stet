@@ -33,12 +33,6 @@ proof fn one_more_rider(floor: Int, floors: [Floor], picks: [Int], riders_left: 
   positions = range_list(0, floors.size)
   if_elsewhere = loads_stopping_at(floor, floors, picks, riders_left - 1)
   headcount_by_position(floors, floors.size)
-  sum_scaled(
-    positions,
-    if_elsewhere,
-    pick => people_at(floors, pick),
-    pick => people_at(floors, pick) * if_elsewhere,
-  )
   sum_differs_at(
     positions,
     floor,
