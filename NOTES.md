@@ -23,3 +23,15 @@
 4. The odds are exact, and add up to exactly 1. Nothing is rounded until it's printed.
 5. No other division clears its slowest zone sooner than the recommended one does.
 6. Nobody is left in the lobby: a zone's trips have a seat for everyone who works there.
+
+## Other rules
+- If divisions tie, the quicker second-slowest zone wins, and so on, and then the fewer zones.
+- Cars are numbered in the order of `--cars`. Of two equal cars in different zones, the first gets
+  the lower one.
+- A sign runs from its zone's lowest occupied floor to its highest, so an empty floor between two
+  zones is on no sign.
+- A car that isn't needed still gets a sign, and shows 0 trips.
+- Printed times and percentages are rounded to the nearest, and a half goes up. A chance that would
+  round to nothing or to a certainty shows as `<0.1` or `>99.9`.
+- A building with nobody in it is refused, and so are three times that are all 0. No number, nor the
+  total population, may be above 2^56.
