@@ -107,37 +107,51 @@ pub fn every_division(floor_count: Int, car_count: Int) -> List<List<Bank>> {
   divisions
 }
 
-// Returns the clearing time of the slowest bank. Here a bank's positions count empty floors too.
-pub fn slowest_time(
+// Returns the loads that a car can take to a bank's floors. From here on, a bank's positions count
+// empty floors too.
+pub fn Bank.loads(self, populations: [Int], capacity: Int) -> List<Load> {
+  every_load(List.filled(@start, 0) + populations[@start..@end], capacity)
+}
+
+pub fn Bank.people(self, populations: [Int]) -> Int { populations[@start..@end].sum() }
+
+pub fn Bank.time(self, populations: [Int], capacities: [Int], seconds: Seconds) -> Ratio {
+  shuttles = @cars.map(car => {
+    capacity = capacities[car]
+    loads = @loads(populations, capacity)
+    Shuttle { capacity, round_trip: average(loads, load => trip_seconds(load, capacity, seconds)) }
+  })
+
+  clearing_time(@people(populations), shuttles)
+}
+
+// Returns the banks' clearing times, slowest first.
+pub fn ranked_times(
   banks: [Bank],
   populations: [Int],
   capacities: [Int],
   seconds: Seconds,
-) -> Ratio {
-  var slowest = Ratio { above: 0, below: 1 }
-  for bank in banks {
-    served = List.filled(bank.start, 0) + populations[bank.start..bank.end]
-    shuttles = bank.cars.map(car => {
-      capacity = capacities[car]
-      loads = every_load(served, capacity)
-      Shuttle {
-        capacity,
-        round_trip: average(loads, load => trip_seconds(load, capacity, seconds)),
-      }
-    })
-
-    time = clearing_time(served.sum(), shuttles)
-    if slowest.is_below(time) { slowest = time }
-  }
-
-  slowest
+) -> List<Ratio> {
+  var times = banks.map(bank => bank.time(populations, capacities, seconds))
+  times.sort_with((a, b) => b.is_below(a))
+  times
 }
 
-// Returns the least of those times, over all divisions that send no car to an empty zone.
-pub fn best_time(populations: [Int], capacities: [Int], seconds: Seconds) -> Ratio {
-  var times = every_division(populations.size, capacities.size)
-    .filter(banks => banks.all(bank => populations[bank.start..bank.end].sum() > 0))
-    .map(banks => slowest_time(banks, populations, capacities, seconds))
-  times.sort_with((a, b) => a.is_below(b))
-  times[0]
+// The first difference decides, and if there's none, the fewer zones.
+fn ranks_before(ours: [Ratio], theirs: [Ratio]) -> Bool {
+  for rank in 0..min(ours.size, theirs.size) {
+    if ours[rank].is_below(theirs[rank]) { return true }
+    if theirs[rank].is_below(ours[rank]) { return false }
+  }
+
+  ours.size < theirs.size
+}
+
+// Returns the best of those lists, over all divisions that send no car to an empty zone.
+pub fn best_times(populations: [Int], capacities: [Int], seconds: Seconds) -> List<Ratio> {
+  var rankings = every_division(populations.size, capacities.size)
+    .filter(banks => banks.all(bank => bank.people(populations) > 0))
+    .map(banks => ranked_times(banks, populations, capacities, seconds))
+  rankings.sort_with((a, b) => ranks_before(a, b))
+  rankings[0]
 }

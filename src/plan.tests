@@ -1,5 +1,5 @@
 import ./building { occupied_floors }
-import ./model { Seconds, best_time, slowest_time }
+import ./model { Seconds, best_times, ranked_times }
 
 fn building_of(populations: [Size], capacities: [Capacity]) -> Building {
   timing = Timing { travel: 2, doors: 8, boarding: 1 }
@@ -67,15 +67,37 @@ test "the plan is as quick as the model's best" (
   })
 
   seconds = Seconds { travel, doors, boarding }
-  expected = best_time(populations, capacities, seconds).lowest_terms()
-  expect plan.seconds.exact_text() == expected
+  expected = best_times(populations, capacities, seconds).map(time => time.lowest_terms())
+  expect plan.seconds.exact_text() == expected[0]
 
-  // The signs themselves have to achieve that time.
+  // The signs themselves have to achieve that time, and win any tie.
   banks = plan.banks.map(bank => model.Bank {
     start: bank.floors[0].number - 1,
     end: bank.floors[bank.floors.size - 1].number,
     cars: bank.cars.map(car => Int(car)),
   })
 
-  expect slowest_time(banks, populations, capacities, seconds).lowest_terms() == expected
+  expect ranked_times(banks, populations, capacities, seconds).map(time => time.lowest_terms())
+    == expected
+  expect equal_cars_go_in_order(plan, seats[..car_count].map(count => Capacity(count)))
+}
+
+fn equal_cars_go_in_order(plan: Plan, capacities: [Capacity]) -> Bool {
+  capacities.all(capacity => {
+    from_the_lowest_zone = plan.banks.flat_map(bank => bank.cars.sorted())
+    from_the_lowest_zone.filter(car => capacities[car] == capacity).is_sorted()
+  })
+}
+
+// With no time for travel, a zone's height doesn't matter, so many more divisions tie.
+test "of two equal cars, the first gets the lower zone" {
+  timing = Timing { travel: each(0, 2), doors: each(0, 8), boarding: 1 }
+  populations: List<Size> = each([6, 6], [6, 6, 6, 6], [18, 0, 6, 12], [1, 9, 2, 30, 4])
+  floors = occupied_floors(populations)
+
+  // Each of four cars takes each of three sizes.
+  for code in 0..3.pow(4) {
+    capacities = List.filled_by(4, car => Capacity(1 + code / 3.pow(car) % 3))
+    expect equal_cars_go_in_order(best_plan(Building { floors, capacities, timing }), capacities)
+  }
 }
