@@ -1,5 +1,7 @@
 // These tests run the real main on a simulated machine.
 import server/scenarios { CommandResult, run_command }
+import ./model { Seconds }
+import ./report_model { Morning, expected_lines, listed }
 
 const timing = "--travel 2 --doors 8 --boarding 1"
 
@@ -107,6 +109,56 @@ test "cars of one size under one sign share their odds" with scenarios {
       "Floor 2, car 2: odds for 1 rider, in percent",
     ]
   })
+}
+
+fn expect_true_report(morning: Morning, style: report.OddsStyle) {
+  Morning { populations, capacities, seconds } = morning
+  run = run_command(
+    [
+      "{if style == :exact { "--exact " } else { "" }}--cars {listed(capacities, ",")}",
+      "--travel {seconds.travel} --doors {seconds.doors} --boarding {seconds.boarding}",
+      listed(populations, " "),
+    ].join(" ")
+  )
+
+  expect (run.exit_code, run.stderr) == (0, "")
+  expect run.stdout.lines().map(line => line.words().list().join(" "))
+    == expected_lines(morning, style)
+}
+
+type People = Int where 0 <= it <= 20
+type Seats = Int where 1 <= it <= 3
+type Delay = Int where 0 <= it <= 9
+
+test "every printed figure is the model's" (
+  populations: [People; 5],
+  seats: [Seats; 4],
+  car_count: division.CarCount,
+  delays: [Delay; 3],
+  style: report.OddsStyle,
+) with scenarios {
+  [travel, doors, boarding] = delays
+  if populations.sum() == 0 or travel + doors + boarding == 0 { return }
+
+  morning = Morning {
+    populations: populations.map(people => Int(people)),
+    capacities: seats[..car_count].map(count => Int(count)),
+    seconds: Seconds { travel, doors, boarding },
+  }
+
+  with_tool(() => expect_true_report(morning, style))
+}
+
+// These have an idle car, cars of unequal trips under one sign, thousands of people, chances near
+// nothing and near certainty, and halves to round.
+test "every printed figure is the model's for lopsided buildings" with scenarios {
+  morning = Morning {
+    populations: each([0, 1], [1, 0, 2400], [1500, 1, 0, 1], [1, 3], [40, 40, 40, 40]),
+    capacities: each([1], [2], [4, 1], [1, 3, 1], [2, 2, 4, 4]),
+    seconds: Seconds { travel: 1, doors: 7, boarding: 2 },
+  }
+
+  with_tool(() => expect_true_report(morning, each(report.OddsStyle.all)))
 }
 
 test "cars that make no sense are refused" with scenarios {

@@ -21,3 +21,11 @@ code=0
 "$PROGRAM" --cars 0 --travel 2 --doors 8 --boarding 1 10 2> err || code=$?
 [ "$code" = 2 ]
 grep -q -- '--cars must be' err
+
+# Output that's lost isn't passed off as a success.
+if [ -w /dev/full ]; then
+  code=0
+  "$PROGRAM" --cars 4 --travel 2 --doors 8 --boarding 1 10 > /dev/full 2> err || code=$?
+  [ "$code" = 1 ]
+  grep -q 'the output is incomplete' err
+fi

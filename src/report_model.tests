@@ -1,0 +1,134 @@
+// Works out what the command should print, a slow and obvious way. It calls none of the wording.
+import ./model { Load, Ratio, Seconds, average, best_times, trip_seconds }
+import ./building { Capacity, Timing, occupied_floors }
+
+import ./plan { Building, best_plan }
+import ./report { OddsStyle }
+
+pub data Morning { populations: List<Int>, capacities: List<Int>, seconds: Seconds }
+
+// Only the zones, their cars and their trips come from the plan. The rest comes from the model, and
+// the columns aren't padded.
+pub fn expected_lines(morning: Morning, style: OddsStyle) -> List<Text> {
+  Morning { populations, capacities, seconds } = morning
+  plan = best_plan(Building {
+    floors: occupied_floors(populations.map(people => Size(people))),
+    capacities: capacities.map(capacity => Capacity(capacity)),
+    timing: Timing { travel: seconds.travel, doors: seconds.doors, boarding: seconds.boarding },
+  })
+
+  var signs: List<Text> = ["Sign Cars People Clear in"]
+  var cars: List<Text> = ["Car Sign Capacity Trips Avg stops Avg highest Avg round trip"]
+  var odds = List<Text>()
+  for planned in plan.banks {
+    numbers = planned.floors.map(floor => Int(floor.number))
+    (low, high) = (numbers.sorted()[0], numbers.sorted()[numbers.size - 1])
+    bank = model.Bank { start: low - 1, end: high, cars: planned.cars.map(car => Int(car)) }
+    name = if low == high { "Floor {low}" } else { "Floors {low}-{high}" }
+    time = minutes(bank.time(populations, capacities, seconds))
+    signs.push("{name} {from_one(bank.cars)} {bank.people(populations).with_commas()} {time}")
+
+    for index, car in bank.cars {
+      capacity = capacities[car]
+      loads = bank.loads(populations, capacity)
+      trips = planned.clearing.trips[index].with_commas()
+      stops = tenths(average(loads, load => load.stops))
+      highest = tenths(average(loads, load => load.highest_floor))
+      round_trip = tenths(average(loads, load => trip_seconds(load, capacity, seconds)))
+      cars.push("{car + 1} {name} {capacity} {trips} {stops} {highest} {round_trip}s")
+
+      alike = bank.cars.filter(other => capacities[other] == capacity)
+      if car != alike[0] { continue }
+      title = "{name}, car{plural(alike.size)} {from_one(alike)}: "
+        + "odds for {capacity} rider{plural(capacity)}"
+      odds.append(match style {
+        :percent => ["", "{title}, in percent"] + grid_lines(loads)
+        :exact => ["", title] + exact_lines(loads)
+      })
+    }
+  }
+
+  signs + ["", verdict_line(morning), ""] + cars + odds
+}
+
+fn verdict_line(morning: Morning) -> Text {
+  Morning { populations, capacities, seconds } = morning
+  best = best_times(populations, capacities, seconds)[0]
+  all_cars = List.filled_by(capacities.size, car => Int(car))
+  undivided = model.Bank { start: 0, end: populations.size, cars: all_cars }.time(
+    populations, capacities, seconds,
+  )
+  "The lobby is clear in {minutes(best)}. "
+    + if best.is_below(undivided) {
+      "With no signs it would take {minutes(undivided)}."
+    } else {
+      "No split of the floors is quicker."
+    }
+}
+
+// Here none stands for any floor, or any number of stops.
+fn chance(loads: [Load], floor: Int?, stops: Int?) -> Ratio {
+  average(loads, load => {
+    is_match = load.highest_floor == (floor else load.highest_floor)
+      and load.stops == (stops else load.stops)
+    if is_match { 1 } else { 0 }
+  })
+}
+
+fn grid_lines(loads: [Load]) -> List<Text> {
+  columns = distinct(loads.map(load => load.stops))
+  var lines: List<Text> = ["Highest \\ stops {listed(columns, " ")} Any"]
+  for floor in distinct(loads.map(load => load.highest_floor)) {
+    lines.push("{floor} {grid_cells(loads, floor, columns)}")
+  }
+
+  lines + ["Any {grid_cells(loads, none, columns)}"]
+}
+
+fn grid_cells(loads: [Load], floor: Int?, columns: [Int]) -> Text {
+  cells = columns.map(stops => in_percent(chance(loads, floor, stops)))
+  "{cells.join(" ")} {in_percent(chance(loads, floor, none))}"
+}
+
+fn exact_lines(loads: [Load]) -> List<Text> {
+  var outcomes = loads.map(load => (load.highest_floor, load.stops)).sorted()
+  outcomes.dedup()
+  var lines: List<Text> = ["Highest Stops Chance"]
+  for (floor, stops) in outcomes {
+    lines.push("{floor} {stops} {chance(loads, floor, stops).lowest_terms()}")
+  }
+
+  lines
+}
+
+fn in_percent(odds: Ratio) -> Text {
+  if odds.above == 0 { return "-" }
+  if odds.above == odds.below { return "100" }
+  if 2000 * odds.above < odds.below { return "<0.1" }
+  if 2000 * odds.above >= 1999 * odds.below { return ">99.9" }
+  tenths(Ratio { above: 100 * odds.above, below: odds.below })
+}
+
+fn nearest(above: Int, below: Int) -> Int {
+  above / below + if 2 * (above % below) >= below { 1 } else { 0 }
+}
+
+fn tenths(number: Ratio) -> Text {
+  count = nearest(10 * number.above, number.below)
+  "{count / 10}.{count % 10}"
+}
+
+fn minutes(time: Ratio) -> Text {
+  seconds = nearest(time.above, time.below)
+  "{seconds / 60}m {(seconds % 60).zero_pad(2)}s"
+}
+
+fn distinct(numbers: [Int]) -> List<Int> { Set.of(numbers).keys().sorted() }
+
+pub fn listed(numbers: [Int], separator: Str) -> Text { numbers.map(n => "{n}").join(separator) }
+
+fn from_one(cars: [Int]) -> Text { listed(cars.map(car => car + 1), ", ") }
+
+fn plural(count: Int) -> Str {
+  if count == 1 { "" } else { "s" }
+}
