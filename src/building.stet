@@ -20,7 +20,7 @@ pub fn occupied_floors(populations: [Size]) -> List<Floor> {
   }
 
   claim every floor in result { populations.get(floor.number - 1) == floor.people }
-  claim every i in 1..result.size { result[i - 1].number < result[i].number }
+  claim rises(result)
 
   var floors = List<Floor>()
   for index, people in populations {
@@ -28,6 +28,18 @@ pub fn occupied_floors(populations: [Size]) -> List<Floor> {
   }
 
   floors
+}
+
+pub fn is_ascending(floors: [Floor]) -> Bool {
+  claim result == rises(floors)
+
+  every i in 1..floors.size { floors[i - 1].number < floors[i].number }
+}
+
+pub spec fn rises(floors: [Floor]) -> Bool {
+  every high in 0..floors.size {
+    every low in 0..high { floors[low].number < floors[high].number }
+  }
 }
 
 pub fn population(floors: [Floor]) -> Size { floors.sum(floor => floor.people) }

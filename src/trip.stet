@@ -3,19 +3,27 @@
 part proofs/trip
 
 import big { Nat, power }
-import ./building { Capacity, Floor, Timing, population }
+import ./building { Capacity, Floor, Timing, is_ascending, population, rises }
 import ./fraction { Fraction, nat, whole }
+import ./loads {
+  headcount, headcount_by_position, highest_is_last_reached, is_load, number_at, load_count,
+  loads_under, loads_under_by_rider, over_loads, people_at, reach, sum_combined,
+}
 
 pub data Trip { stops: Fraction, highest_floor: Fraction, seconds: Fraction }
 
 // `floors` are the ones on the car's sign, from the lowest up.
 pub fn expected_trip(floors: [Floor], capacity: Capacity, timing: Timing) -> Trip {
-  require not floors.is_empty()
+  require not floors.is_empty(), is_ascending(floors)
 
   // The expected stops are the average over all loads, with one stop for a floor however many pick
   // it.
-  claim result.stops.numerator.value() == stops_of_all_loads(floors, [], capacity)
-  claim result.stops.denominator.value() == power(floors.sum(floor => floor.people), capacity)
+  claim result.stops.numerator.value() == over_loads(:stop_count, floors, [], capacity)
+  claim result.stops.denominator.value() == load_count(floors, capacity)
+
+  // The expected highest floor is the average over the same loads.
+  claim result.highest_floor.numerator.value() == over_loads(:highest_floor, floors, [], capacity)
+  claim result.highest_floor.denominator.value() == load_count(floors, capacity)
 
   all_loads = nat(population(floors)).pow(capacity)
   stops = Fraction { numerator: total_stops(floors, capacity), denominator: all_loads }
@@ -28,22 +36,10 @@ pub fn expected_trip(floors: [Floor], capacity: Capacity, timing: Timing) -> Tri
   Trip { stops, highest_floor, seconds: travel.plus(doors).plus(boarding) }
 }
 
-// Lets each remaining rider be each person in turn, and adds up the floors that each load picks.
-// `picks` has the position of each earlier rider's floor.
-pub spec fn stops_of_all_loads(floors: [Floor], picks: [Int], riders_left: Int) -> Int {
-  decreases riders_left
-
-  positions = range_list(0, floors.size)
-  if riders_left <= 0 { return positions.count(floor => picks.has(floor)) }
-  positions.sum(
-    pick => floors[pick].people * stops_of_all_loads(floors, picks + [pick], riders_left - 1)
-  )
-}
-
 // Adds up the stops of all population^capacity loads. A floor is one stop in every load except
 // those whose riders all work elsewhere.
 fn total_stops(floors: [Floor], capacity: Size) -> Nat {
-  claim result.value() == stops_of_all_loads(floors, [], capacity)
+  claim result.value() == over_loads(:stop_count, floors, [], capacity)
 
   everyone = population(floors)
   all_loads = nat(everyone).pow(capacity)
@@ -61,18 +57,26 @@ fn total_stops(floors: [Floor], capacity: Size) -> Nat {
 
 // Adds up the highest floors of all those loads. A floor is the highest in the loads that go no
 // higher, except those that stay below it.
-fn total_height(floors: [Floor], capacity: Size) -> Nat {
+fn total_height(floors: [Floor], capacity: Capacity) -> Nat {
+  proved require rises(floors)
+  claim result.value() == over_loads(:highest_floor, floors, [], capacity)
+
   var total = Nat.zero(), people = 0, loads_below = Nat.zero()
-  for floor in floors {
+  for index, floor in floors {
+    invariant people == headcount(floors[..index])
+    invariant loads_below.value() == loads_under(index, floors, [], capacity)
+    invariant total.value() == height_under(index, floors, [], capacity)
+
     people += floor.people
-    loads = nat(people).pow(capacity)
-    total = total.add(difference(loads, loads_below).mul(nat(floor.number)))
-    loads_below = loads
+    no_higher = nat(people).pow(capacity)
+    total = total.add(difference(no_higher, loads_below).mul(nat(floor.number)))
+    loads_below = no_higher
   }
 
+  proof heights_add_up_by_floor(floors, [], capacity)
   total
 }
 
-fn difference(loads: Nat, excluded: Nat) -> Nat {
-  loads.checked_sub(excluded) else panic("fewer people never make more loads")
+fn difference(count: Nat, excluded: Nat) -> Nat {
+  count.checked_sub(excluded) else panic("fewer people never make more loads")
 }

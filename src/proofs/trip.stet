@@ -1,9 +1,5 @@
 part of trip
 
-spec fn people_at(floors: [Floor], position: Int) -> Int { floors.get(position)?.people else 0 }
-
-spec fn headcount(floors: [Floor]) -> Int { floors.sum(floor => floor.people) }
-
 // How many of the loads that begin with `picks` stop at this floor.
 spec fn loads_stopping_at(floor: Int, floors: [Floor], picks: [Int], riders_left: Int) -> Int {
   missing = if picks.has(floor) {
@@ -13,13 +9,6 @@ spec fn loads_stopping_at(floor: Int, floors: [Floor], picks: [Int], riders_left
   }
 
   power(headcount(floors), riders_left) - missing
-}
-
-proof fn headcount_by_position(floors: [Floor], count: Int) {
-  require 0 <= count <= floors.size
-  claim range_list(0, count).sum(pick => people_at(floors, pick)) == headcount(floors[..count])
-
-  if count > 0 { headcount_by_position(floors, count - 1) }
 }
 
 // Those loads are the ones for each pick that the next rider could make.
@@ -45,13 +34,13 @@ proof fn one_more_rider(floor: Int, floors: [Floor], picks: [Int], riders_left: 
 proof fn stops_add_up_by_floor(floors: [Floor], picks: [Int], riders_left: Int) {
   require riders_left >= 0
   decreases riders_left
-  claim stops_of_all_loads(floors, picks, riders_left)
+  claim over_loads(:stop_count, floors, picks, riders_left)
     == range_list(0, floors.size).sum(floor => loads_stopping_at(floor, floors, picks, riders_left))
 
   positions = range_list(0, floors.size)
   if riders_left > 0 {
     prove every pick in positions {
-      people_at(floors, pick) * stops_of_all_loads(floors, picks + [pick], riders_left - 1)
+      people_at(floors, pick) * over_loads(:stop_count, floors, picks + [pick], riders_left - 1)
         == positions.sum(
           floor => people_at(floors, pick)
             * loads_stopping_at(floor, floors, picks + [pick], riders_left - 1)
@@ -80,8 +69,73 @@ proof fn stops_add_up_by_floor(floors: [Floor], picks: [Int], riders_left: Int) 
       positions,
       (pick, floor) => people_at(floors, pick)
         * loads_stopping_at(floor, floors, picks + [pick], riders_left - 1),
-      pick => people_at(floors, pick) * stops_of_all_loads(floors, picks + [pick], riders_left - 1),
+      pick => people_at(floors, pick)
+        * over_loads(:stop_count, floors, picks + [pick], riders_left - 1),
       floor => loads_stopping_at(floor, floors, picks, riders_left),
     )
+  }
+}
+
+// Adds up the highest floors of the loads that begin with `picks` and stay under this position.
+spec fn height_under(limit: Int, floors: [Floor], picks: [Int], riders_left: Int) -> Int {
+  decreases limit
+
+  if limit <= 0 { return 0 }
+  ending_here = loads_under(limit, floors, picks, riders_left)
+    - loads_under(limit - 1, floors, picks, riders_left)
+  height_under(limit - 1, floors, picks, riders_left) + number_at(floors, limit - 1) * ending_here
+}
+
+proof fn height_under_by_rider(limit: Int, floors: [Floor], picks: [Int], riders_left: Int) {
+  require 0 <= limit <= floors.size, riders_left > 0
+  decreases limit
+  claim height_under(limit, floors, picks, riders_left) == range_list(0, floors.size).sum(
+    pick => people_at(floors, pick) * height_under(limit, floors, picks + [pick], riders_left - 1)
+  )
+
+  if limit > 0 {
+    positions = range_list(0, floors.size)
+    rest = riders_left - 1
+    height_under_by_rider(limit - 1, floors, picks, riders_left)
+    loads_under_by_rider(limit, floors, picks, riders_left)
+    loads_under_by_rider(limit - 1, floors, picks, riders_left)
+    sum_combined(
+      positions,
+      pick => people_at(floors, pick) * height_under(limit, floors, picks + [pick], rest),
+      pick => people_at(floors, pick) * height_under(limit - 1, floors, picks + [pick], rest),
+      number_at(floors, limit - 1),
+      pick => people_at(floors, pick) * loads_under(limit, floors, picks + [pick], rest),
+      -number_at(floors, limit - 1),
+      pick => people_at(floors, pick) * loads_under(limit - 1, floors, picks + [pick], rest),
+    )
+  }
+}
+
+proof fn height_of_one_load(limit: Int, floors: [Floor], load: [Int]) {
+  require 0 <= limit <= floors.size
+  decreases limit
+  claim height_under(limit, floors, load, 0)
+    == if reach(load) <= limit { number_at(floors, reach(load) - 1) } else { 0 }
+
+  if limit > 0 { height_of_one_load(limit - 1, floors, load) }
+}
+
+proof fn heights_add_up_by_floor(floors: [Floor], picks: [Int], riders_left: Int) {
+  require rises(floors), is_load(floors, picks), riders_left >= 0
+  decreases riders_left
+  claim over_loads(:highest_floor, floors, picks, riders_left)
+    == height_under(floors.size, floors, picks, riders_left)
+
+  if riders_left == 0 {
+    height_of_one_load(floors.size, floors, picks)
+    highest_is_last_reached(floors, picks)
+  } else {
+    height_under_by_rider(floors.size, floors, picks, riders_left)
+    prove every pick in range_list(0, floors.size) {
+      over_loads(:highest_floor, floors, picks + [pick], riders_left - 1)
+        == height_under(floors.size, floors, picks + [pick], riders_left - 1)
+    } by {
+      heights_add_up_by_floor(floors, picks + [pick], riders_left - 1)
+    }
   }
 }
