@@ -10,6 +10,26 @@ pub fn nat(number: Size) -> Nat { Nat.from_u64(u64(number)) }
 pub fn whole(number: Size) -> Fraction { Fraction { numerator: nat(number), denominator: nat(1) } }
 
 pub fn Fraction.plus(self, other: Fraction) -> Fraction {
+  claim is_ratio(
+    result,
+    @numerator.value() * other.denominator.value() + other.numerator.value() * @denominator.value(),
+    @denominator.value() * other.denominator.value(),
+  )
+
+  // A long sum over one denominator doesn't make it grow.
+  claim if @denominator.value() == other.denominator.value() {
+    result.denominator.value() == @denominator.value()
+      and result.numerator.value() == @numerator.value() + other.numerator.value()
+  }
+
+  // Nor does adding a whole number.
+  claim if other.denominator.value() == 1 {
+    result.denominator.value() == @denominator.value()
+      and result.numerator.value()
+        == @numerator.value() + other.numerator.value() * @denominator.value()
+  }
+
+  proof @denominator.equals_by_value(other.denominator)
   if @denominator == other.denominator {
     return Fraction { numerator: @numerator.add(other.numerator), denominator: copy @denominator }
   }
@@ -61,6 +81,10 @@ pub fn Fraction.tenths_text(self) -> Text {
 fn quotient(dividend: Nat, divisor: Nat) -> Nat {
   division = dividend.div_rem(divisor) else panic("a denominator is never zero")
   division.quotient
+}
+
+pub spec fn is_ratio(value: Fraction, above: Int, below: Int) -> Bool {
+  below > 0 and value.numerator.value() * below == above * value.denominator.value()
 }
 
 pub spec fn at_most(a: Fraction, b: Fraction) -> Bool {

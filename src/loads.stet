@@ -5,10 +5,11 @@
 part proofs/loads
 
 import big { power }
-import ./building { Floor, rises }
+import ./building { Floor, Timing, rises }
+import ./fraction { Fraction, is_ratio }
 
 // Something to find out about one load.
-pub spec type Measure = stop_count | highest_floor
+pub spec type Measure = stop_count | highest_floor | round_trip(Timing)
 
 // Several riders going to one floor cause exactly one stop.
 pub spec fn stops_of(floors: [Floor], load: [Int]) -> Int {
@@ -20,10 +21,19 @@ pub spec fn highest_of(floors: [Floor], load: [Int]) -> Int {
   max(highest_of(floors, load[..load.size - 1]), number_at(floors, last))
 }
 
+// Rides one load with a stopwatch.
+pub spec fn seconds_of(floors: [Floor], load: [Int], timing: Timing) -> Int {
+  in_lobby = timing.doors + load.size * timing.boarding
+  one_way = highest_of(floors, load) * timing.travel
+  unloading = stops_of(floors, load) * timing.doors + load.size * timing.boarding
+  in_lobby + one_way + unloading + one_way
+}
+
 pub spec fn measured(measure: Measure, floors: [Floor], load: [Int]) -> Int {
   match measure {
     :stop_count => stops_of(floors, load)
     :highest_floor => highest_of(floors, load)
+    :round_trip(timing) => seconds_of(floors, load, timing)
   }
 }
 
@@ -36,6 +46,11 @@ pub spec fn over_loads(measure: Measure, floors: [Floor], picks: [Int], riders_l
   range_list(0, floors.size).sum(
     pick => people_at(floors, pick) * over_loads(measure, floors, picks + [pick], riders_left - 1)
   )
+}
+
+// The value is exactly the measure's average over all loads of that many riders.
+pub spec fn is_average(value: Fraction, measure: Measure, floors: [Floor], riders: Int) -> Bool {
+  is_ratio(value, over_loads(measure, floors, [], riders), load_count(floors, riders))
 }
 
 pub spec fn load_count(floors: [Floor], riders: Int) -> Int { power(headcount(floors), riders) }

@@ -6,8 +6,8 @@ import big { Nat, power }
 import ./building { Capacity, Floor, Timing, is_ascending, population, rises }
 import ./fraction { Fraction, nat, whole }
 import ./loads {
-  headcount, headcount_by_position, highest_is_last_reached, is_load, number_at, load_count,
-  loads_under, loads_under_by_rider, over_loads, people_at, reach, sum_combined,
+  headcount, headcount_by_position, highest_is_last_reached, is_average, is_load, number_at,
+  load_count, loads_under, loads_under_by_rider, over_loads, people_at, reach, sum_combined,
 }
 
 pub data Trip { stops: Fraction, highest_floor: Fraction, seconds: Fraction }
@@ -25,6 +25,9 @@ pub fn expected_trip(floors: [Floor], capacity: Capacity, timing: Timing) -> Tri
   claim result.highest_floor.numerator.value() == over_loads(:highest_floor, floors, [], capacity)
   claim result.highest_floor.denominator.value() == load_count(floors, capacity)
 
+  // So is the expected round trip, with each load timed from the lobby and back.
+  claim is_average(result.seconds, :round_trip(timing), floors, capacity)
+
   all_loads = nat(population(floors)).pow(capacity)
   stops = Fraction { numerator: total_stops(floors, capacity), denominator: all_loads }
   highest_floor = Fraction { numerator: total_height(floors, capacity), denominator: all_loads }
@@ -33,7 +36,19 @@ pub fn expected_trip(floors: [Floor], capacity: Capacity, timing: Timing) -> Tri
   travel = highest_floor.times(2).times(timing.travel)
   doors = stops.plus(whole(1)).times(timing.doors)
   boarding = whole(capacity).times(2).times(timing.boarding)
-  Trip { stops, highest_floor, seconds: travel.plus(doors).plus(boarding) }
+  seconds = travel.plus(doors).plus(boarding)
+
+  proof round_trips_add_up_by_part(floors, [], capacity, timing)
+  prove doors.denominator.value() == load_count(floors, capacity)
+  prove doors.numerator.value()
+    == (stops.numerator.value() + load_count(floors, capacity)) * timing.doors
+  prove seconds.denominator.value() == load_count(floors, capacity)
+  prove seconds.numerator.value()
+    == travel.numerator.value()
+      + doors.numerator.value()
+      + boarding.numerator.value() * load_count(floors, capacity)
+  prove seconds.numerator.value() == over_loads(:round_trip(timing), floors, [], capacity)
+  Trip { stops, highest_floor, seconds }
 }
 
 // Adds up the stops of all population^capacity loads. A floor is one stop in every load except

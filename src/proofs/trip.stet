@@ -139,3 +139,54 @@ proof fn heights_add_up_by_floor(floors: [Floor], picks: [Int], riders_left: Int
     }
   }
 }
+
+proof fn round_trips_add_up_by_part(
+  floors: [Floor],
+  picks: [Int],
+  riders_left: Int,
+  timing: Timing,
+) {
+  require riders_left >= 0
+  decreases riders_left
+  claim over_loads(:round_trip(timing), floors, picks, riders_left)
+    == fixed_seconds(picks.size + riders_left, timing) * load_count(floors, riders_left)
+      + 2 * timing.travel * over_loads(:highest_floor, floors, picks, riders_left)
+      + timing.doors * over_loads(:stop_count, floors, picks, riders_left)
+
+  if riders_left > 0 {
+    positions = range_list(0, floors.size)
+    rest = riders_left - 1
+    fixed = fixed_seconds(picks.size + riders_left, timing) * load_count(floors, rest)
+    prove every pick in positions {
+      over_loads(:round_trip(timing), floors, picks + [pick], rest)
+        == fixed
+          + 2 * timing.travel * over_loads(:highest_floor, floors, picks + [pick], rest)
+          + timing.doors * over_loads(:stop_count, floors, picks + [pick], rest)
+    } by {
+      round_trips_add_up_by_part(floors, picks + [pick], rest, timing)
+    }
+
+    headcount_by_position(floors, floors.size)
+    sum_scaled(
+      positions,
+      fixed,
+      pick => people_at(floors, pick),
+      pick => people_at(floors, pick) * fixed,
+    )
+    sum_combined(
+      positions,
+      pick => people_at(floors, pick)
+        * over_loads(:round_trip(timing), floors, picks + [pick], rest),
+      pick => people_at(floors, pick) * fixed,
+      2 * timing.travel,
+      pick => people_at(floors, pick) * over_loads(:highest_floor, floors, picks + [pick], rest),
+      timing.doors,
+      pick => people_at(floors, pick) * over_loads(:stop_count, floors, picks + [pick], rest),
+    )
+  }
+}
+
+// The part of a round trip that doesn't depend on where the riders go.
+spec fn fixed_seconds(riders: Int, timing: Timing) -> Int {
+  timing.doors + 2 * riders * timing.boarding
+}
