@@ -1,10 +1,13 @@
 // Puts trips, clearing times and the search together, to say which cars go where.
+part proofs/plan
+
 import ./building { Capacity, Floor, Timing, population }
-import ./clearing { Car, Clearing, clear_zone }
+import ./clearing { Car, Clearing, clear_zone, is_back_by, is_busy_until, seats, busy_before_back }
 import ./division {
   Group, Times, Zone, all_cars, best_division, divides, division_covers_all, has_car, max_cars,
 }
 import ./fraction { Fraction, at_most }
+import ./loads { headcount, is_average, load_count, over_loads }
 import ./trip { expected_trip }
 
 pub data Building { floors: List<Floor>, capacities: List<Capacity>, timing: Timing }
@@ -29,6 +32,12 @@ pub fn best_plan(building: Building) -> Plan {
   // Every car gets exactly one sign.
   claim every car in 0..building.capacities.size {
     result.banks.count(bank => bank.cars.has(car)) == 1
+  }
+
+  // Nobody is left in the lobby, and each bank's time is the least for its own floors and cars.
+  claim every bank in result.banks { clears(building, bank.floors, bank.cars, bank.clearing) }
+  claim every bank in result.banks {
+    takes_at_least(building, bank.floors, bank.cars, bank.clearing.seconds)
   }
 
   // Every zone is clear by the time that the plan gives, and no division would be clear sooner.
@@ -68,6 +77,45 @@ pub fn best_plan(building: Building) -> Plan {
   Plan { banks, seconds: best.slowest }
 }
 
+// The cars' trips have a seat for everyone on these floors, and are over by the time that's given.
+pub spec fn clears(building: Building, floors: [Floor], cars: [Size], clearing: Clearing) -> Bool {
+  trips = clearing.trips
+  trips.size == cars.size
+    and range_list(0, cars.size).sum(at => capacity_of(building, cars[at]) * trips[at])
+      >= headcount(floors)
+    and every at, car in cars {
+      finishes_by(building, floors, car, trips[at], clearing.seconds)
+    }
+}
+
+// That many of the car's average round trips to these floors take no longer than `seconds`.
+pub spec fn finishes_by(
+  building: Building,
+  floors: [Floor],
+  car: Int,
+  trips: Int,
+  seconds: Fraction,
+) -> Bool {
+  riders = capacity_of(building, car)
+  all_round_trips = over_loads(:round_trip(building.timing), floors, [], riders)
+  trips * all_round_trips * seconds.denominator.value()
+    <= seconds.numerator.value() * load_count(floors, riders)
+}
+
+// However the cars share the trips, they can't clear these floors any sooner.
+pub spec fn takes_at_least(
+  building: Building,
+  floors: [Floor],
+  cars: [Size],
+  seconds: Fraction,
+) -> Bool {
+  every other: Clearing {
+    if clears(building, floors, cars, other) { at_most(seconds, other.seconds) }
+  }
+}
+
+pub spec fn capacity_of(building: Building, car: Int) -> Int { building.capacities.get(car) else 0 }
+
 // Returns the clearing time with no signs, when every car serves every floor.
 pub fn undivided_seconds(building: Building) -> Fraction {
   zone = Zone { start: 0, end: building.floors.size, cars: all_cars(building.capacities.size) }
@@ -80,8 +128,26 @@ fn bank_for(building: Building, zone: Zone) -> Bank {
 }
 
 fn clearing_of(building: Building, zone: Zone) -> Clearing {
+  claim zone.end <= building.floors.size
+  claim clears(building, building.floors[zone.start..zone.end], cars_in(zone.cars), result)
+  claim takes_at_least(
+    building,
+    building.floors[zone.start..zone.end],
+    cars_in(zone.cars),
+    result.seconds,
+  )
+
   floors = building.floors[zone.start..zone.end]
-  clear_with(zone.cars, floors, cars_on(building, floors))
+  cars = cars_on(building, floors)
+  clearing = clear_with(zone.cars, floors, cars)
+  proof quickest_for_the_building(
+    building,
+    floors,
+    cars_in(zone.cars),
+    picked(cars, zone.cars),
+    clearing,
+  )
+  clearing
 }
 
 // Works out `clearing_of` for every zone, sharing the round trips among those with the same floors.
@@ -104,13 +170,23 @@ fn times_by_group(building: Building, start: Size, end: Size) -> List<Fraction> 
 }
 
 fn clear_with(group: Group, floors: [Floor], cars: [Car]) -> Clearing {
+  claim every car in cars_in(group) { car < cars.size }
+  claim is_quickest(headcount(floors), picked(cars, group), result)
+
   clear_zone(population(floors), members(group).map(index => cars[index]))
 }
 
 // Returns how each of the building's cars would do on these floors.
 fn cars_on(building: Building, floors: [Floor]) -> List<Car> {
+  // Each car has its own capacity, and the average round trip for that many riders.
+  claim result.size == building.capacities.size
+  claim every index, car in result { stands_for(car, building, floors, index) }
+
   var cars = List<Car>()
-  for capacity in building.capacities {
+  for done, capacity in building.capacities {
+    invariant cars.size == done
+      and every index, car in cars { stands_for(car, building, floors, index) }
+
     // Most of the program's time goes on trips, and cars of one size make the same trip.
     round_trip = cars.first_where(car => car.capacity == capacity)?.round_trip
       else expected_trip(floors, capacity, building.timing).seconds
@@ -120,9 +196,15 @@ fn cars_on(building: Building, floors: [Floor]) -> List<Car> {
   cars
 }
 
+spec fn stands_for(car: Car, building: Building, floors: [Floor], index: Int) -> Bool {
+  car.capacity == capacity_of(building, index)
+    and is_average(car.round_trip, :round_trip(building.timing), floors, car.capacity)
+}
+
 fn members(group: Group) -> List<Size> {
   claim every car in 0..max_cars { result.has(car) == has_car(group, car) }
   claim result.is_empty() == (group == 0)
+  claim result == cars_in(group)
 
   var cars = List<Size>()
   for car in 0..max_cars {
@@ -130,18 +212,4 @@ fn members(group: Group) -> List<Size> {
   }
 
   cars
-}
-
-proof fn banks_are_stacked(banks: [Bank], zones: [Zone], floors: [Floor], end: Int, cars: Group) {
-  require divides(zones, end, cars), 0 <= end <= floors.size, banks.size == zones.size
-  require every i, zone in zones {
-    zone.end <= floors.size and banks[i].floors == floors[zone.start..zone.end]
-  }
-
-  claim banks.flat_map(bank => bank.floors) == floors[..end]
-
-  if zones.last() is some(top) {
-    below = zones.size - 1
-    banks_are_stacked(banks[..below], zones[..below], floors, top.start, cars - top.cars)
-  }
 }

@@ -28,7 +28,7 @@ proof fn already_busy_earlier(car: Car, trips: Int, early: Fraction, late: Fract
   }
 }
 
-proof fn busy_before_back(car: Car, trips: Int, early: Fraction, late: Fraction) {
+pub proof fn busy_before_back(car: Car, trips: Int, early: Fraction, late: Fraction) {
   require is_busy_until(car, trips, early), is_back_by(car, trips, late)
   claim at_most(early, late)
 }
