@@ -48,6 +48,13 @@ pub fn best_plan(building: Building) -> Plan {
     }
   }
 
+  // The same goes for any plan that works, however its zones and trips were chosen. Unlike the
+  // claim above, these call none of the code that they judge.
+  claim is_workable(building, result)
+  claim every rival: Plan {
+    if is_workable(building, rival) { at_most(result.seconds, rival.seconds) }
+  }
+
   times = zone_times(building)
   best = best_division(times, building.capacities.size)
   banks = best.zones.map(zone => bank_for(building, zone))
@@ -60,10 +67,7 @@ pub fn best_plan(building: Building) -> Plan {
     building.floors.size,
     all_cars(building.capacities.size),
   )
-  prove every car in 0..building.capacities.size {
-    banks.count(bank => bank.cars.has(car)) == best.zones.count(zone => has_car(zone.cars, car))
-  }
-
+  proof banks_have_their_cars(banks, best.zones)
   prove every rival: List<Zone> {
     if divides(rival, building.floors.size, all_cars(building.capacities.size)) {
       every zone in rival {
@@ -74,7 +78,41 @@ pub fn best_plan(building: Building) -> Plan {
     division_covers_all(rival, building.floors.size, all_cars(building.capacities.size))
   }
 
+  prove every zones: List<Zone> {
+    if divides(zones, building.floors.size, all_cars(building.capacities.size)) {
+      any zone in zones { zone_takes_at_least(building, zone, best.slowest) }
+    }
+  }
+
+  prove every rival: Plan {
+    if is_workable(building, rival) { at_most(best.slowest, rival.seconds) }
+  } by {
+    plans_are_divisions(building, rival, best.slowest)
+  }
+
   Plan { banks, seconds: best.slowest }
+}
+
+// The banks share out all the floors, in runs of neighbors, and all the cars. Each one clears its
+// floors by the plan's time.
+pub spec fn is_workable(building: Building, plan: Plan) -> Bool {
+  plan.banks.flat_map(bank => bank.floors) == building.floors
+    and (every car in 0..building.capacities.size {
+      plan.banks.count(bank => bank.cars.has(car)) == 1
+    })
+    and every bank in plan.banks {
+      bank.floors.size > 0
+        and lists_cars(bank.cars, building.capacities.size)
+        and clears(building, bank.floors, bank.cars, bank.clearing)
+        and at_most(bank.clearing.seconds, plan.seconds)
+    }
+}
+
+// The list has one or more of the first `count` cars, in order, and none of them twice.
+pub spec fn lists_cars(cars: [Size], count: Int) -> Bool {
+  cars.size > 0
+    and (every car in cars { car < count })
+    and every at in 1..cars.size { cars[at - 1] < cars[at] }
 }
 
 // The cars' trips have a seat for everyone on these floors, and are over by the time that's given.
@@ -118,17 +156,27 @@ pub spec fn capacity_of(building: Building, car: Int) -> Int { building.capaciti
 
 // Returns the clearing time with no signs, when every car serves every floor.
 pub fn undivided_seconds(building: Building) -> Fraction {
+  claim takes_at_least(building, building.floors, every_car(building), result)
+  claim any clearing: Clearing {
+    clearing.seconds == result and clears(building, building.floors, every_car(building), clearing)
+  }
+
   zone = Zone { start: 0, end: building.floors.size, cars: all_cars(building.capacities.size) }
   clearing_of(building, zone).seconds
 }
 
+pub spec fn every_car(building: Building) -> [Size] { [0, 1, 2, 3][..building.capacities.size] }
+
 fn bank_for(building: Building, zone: Zone) -> Bank {
+  claim lists_cars(result.cars, building.capacities.size)
+
   floors = building.floors[zone.start..zone.end]
   Bank { floors, cars: members(zone.cars), clearing: clearing_of(building, zone) }
 }
 
 fn clearing_of(building: Building, zone: Zone) -> Clearing {
   claim zone.end <= building.floors.size
+    and lists_cars(cars_in(zone.cars), building.capacities.size)
   claim clears(building, building.floors[zone.start..zone.end], cars_in(zone.cars), result)
   claim takes_at_least(
     building,
@@ -156,6 +204,12 @@ fn zone_times(building: Building) -> Times {
   claim every zone: Zone {
     if zone.end <= building.floors.size and zone.cars <= all_cars(building.capacities.size) {
       result.listed(zone) == clearing_of(building, zone).seconds
+    }
+  }
+
+  claim every zone: Zone {
+    if zone.end <= building.floors.size and zone.cars <= all_cars(building.capacities.size) {
+      result.listed(zone) is some(time) and zone_takes_at_least(building, zone, time)
     }
   }
 

@@ -131,3 +131,114 @@ proof fn quickest_for_the_building(
     }
   }
 }
+
+spec fn zone_takes_at_least(building: Building, zone: Zone, seconds: Fraction) -> Bool {
+  zone.end <= building.floors.size
+    and takes_at_least(building, building.floors[zone.start..zone.end], cars_in(zone.cars), seconds)
+}
+
+spec fn group_of(cars: [Size]) -> Group {
+  (if cars.has(0) { 1 } else { 0 })
+    + (if cars.has(1) { 2 } else { 0 })
+    + (if cars.has(2) { 4 } else { 0 })
+    + (if cars.has(3) { 8 } else { 0 })
+}
+
+proof fn group_reads_back(cars: [Size]) {
+  require lists_cars(cars, max_cars)
+  claim group_of(cars) != 0 and cars_in(group_of(cars)) == cars
+  claim every car in 0..max_cars { has_car(group_of(cars), car) == cars.has(car) }
+
+  prove every at in 0..cars.size { cars[at] >= at }
+  prove cars.size <= max_cars
+  prove cars_in(group_of(cars)) == cars by { cases cars.size }
+}
+
+// The zones of banks that are stacked up to `end`.
+spec fn zones_of(banks: [Bank], end: Size) -> List<Zone> {
+  top = banks.last() else return []
+  if not (0 < top.floors.size <= end) or group_of(top.cars) == 0 { return [] }
+  start = end - top.floors.size
+  zones_of(banks[..banks.size - 1], start) + [Zone { start, end, cars: group_of(top.cars) }]
+}
+
+spec fn is_bank_for(bank: Bank, zone: Zone, floors: [Floor]) -> Bool {
+  zone.end <= floors.size
+    and bank.floors == floors[zone.start..zone.end]
+    and bank.cars == cars_in(zone.cars)
+}
+
+proof fn banks_make_a_division(banks: [Bank], floors: [Floor], end: Size, cars: Group) {
+  require end <= floors.size, banks.flat_map(bank => bank.floors) == floors[..end]
+  require every bank in banks { bank.floors.size > 0 and lists_cars(bank.cars, max_cars) }
+  require every car in 0..max_cars {
+    banks.count(bank => bank.cars.has(car)) == if has_car(cars, car) { 1 } else { 0 }
+  }
+
+  claim divides(zones_of(banks, end), end, cars) and zones_of(banks, end).size == banks.size
+  claim every at, zone in zones_of(banks, end) { is_bank_for(banks[at], zone, floors) }
+
+  if banks.last() is some(top) {
+    below = banks[..banks.size - 1]
+    group = group_of(top.cars)
+    group_reads_back(top.cars)
+    prove floors[..end] == below.flat_map(bank => bank.floors) + top.floors
+    prove every car in 0..max_cars {
+      banks.count(bank => bank.cars.has(car))
+        == below.count(bank => bank.cars.has(car)) + if has_car(group, car) { 1 } else { 0 }
+    }
+
+    taking_cars_out(cars, group)
+    banks_make_a_division(below, floors, end - top.floors.size, cars - group)
+  } else {
+    prove not has_car(cars, 0)
+      and not has_car(cars, 1)
+      and not has_car(cars, 2)
+      and not has_car(cars, 3)
+  }
+}
+
+proof fn taking_cars_out(cars: Group, group: Group) {
+  require if has_car(group, 0) { has_car(cars, 0) }, if has_car(group, 1) { has_car(cars, 1) }
+  require if has_car(group, 2) { has_car(cars, 2) }, if has_car(group, 3) { has_car(cars, 3) }
+  claim (group & cars) == group and group <= cars
+  claim every car in 0..max_cars {
+    has_car(cars - group, car) == (has_car(cars, car) and not has_car(group, car))
+  }
+}
+
+proof fn plans_are_divisions(building: Building, plan: Plan, seconds: Fraction) {
+  require is_workable(building, plan)
+  require every zones: List<Zone> {
+    if divides(zones, building.floors.size, all_cars(building.capacities.size)) {
+      any zone in zones { zone_takes_at_least(building, zone, seconds) }
+    }
+  }
+
+  claim at_most(seconds, plan.seconds)
+
+  cars = all_cars(building.capacities.size)
+  prove every car in 0..max_cars { has_car(cars, car) == (car < building.capacities.size) }
+  prove every car in building.capacities.size..max_cars {
+    plan.banks.count(bank => bank.cars.has(car)) == 0
+  }
+
+  banks_make_a_division(plan.banks, building.floors, building.floors.size, cars)
+  prove every at, zone in zones_of(plan.banks, building.floors.size) {
+    if zone_takes_at_least(building, zone, seconds) {
+      at_most(seconds, plan.banks[at].clearing.seconds)
+    }
+  }
+}
+
+proof fn banks_have_their_cars(banks: [Bank], zones: [Zone]) {
+  require banks.size == zones.size, every at, zone in zones { banks[at].cars == cars_in(zone.cars) }
+  claim every car in 0..max_cars {
+    banks.count(bank => bank.cars.has(car)) == zones.count(zone => has_car(zone.cars, car))
+  }
+
+  if zones.last() is some(top) {
+    banks_have_their_cars(banks[..banks.size - 1], zones[..zones.size - 1])
+    prove every car in 0..max_cars { cars_in(top.cars).has(car) == has_car(top.cars, car) }
+  }
+}
