@@ -3,9 +3,12 @@
 // Riders pick floors independently, in proportion to population. That's as if each were drawn, with
 // replacement, from all the people who work on the car's floors. So there are population^capacity
 // equally likely loads, and odds come from counting them.
-import big { Nat }
+part proofs/odds
+
+import big { Nat, power }
 import ./building { Capacity, Floor, population }
 import ./fraction { Fraction, nat }
+import ./loads { people_at, sum_combined }
 
 pub data Outcome { highest_floor: Size, stops: Size, chance: Fraction }
 
@@ -15,43 +18,98 @@ pub fn joint_odds(floors: [Floor], capacity: Capacity) -> List<Outcome> {
   all_loads = nat(population(floors)).pow(capacity)
   most_stops = min(capacity, floors.size)
 
-  // loads[riders][stops] counts the loads of that many riders, all for the floors seen so far, that
-  // make that many stops.
-  var loads = List.filled(capacity + 1, List.filled(most_stops + 1, Nat.zero()))
-  loads[0][0] = nat(1)
+  // smaller[riders][stops] counts the loads of that many riders, all for the floors seen so far,
+  // that make that many stops.
+  var smaller = List.filled(capacity, List.filled(most_stops + 1, Nat.zero()))
+  smaller[0][0] = nat(1)
 
   var outcomes = List<Outcome>()
-  for floor in floors {
-    // Going down means that the smaller loads still leave this floor out when they're read.
-    for riders in reverse 1..=capacity {
-      for stops, count in loads_ending_at(floor, riders, loads) {
-        loads[riders][stops] = loads[riders][stops].add(count)
-        if riders == capacity and not count.is_zero() {
-          chance = Fraction { numerator: count, denominator: all_loads }
-          outcomes.push(Outcome { highest_floor: floor.number, stops, chance })
-        }
-      }
+  for position, floor in floors {
+    invariant smaller.size == capacity and is_table(smaller, most_stops + 1, floors, position)
+
+    for stops, count in loads_ending_at(floors, position, capacity, smaller) {
+      if count.is_zero() { continue }
+      chance = Fraction { numerator: count, denominator: all_loads }
+      outcomes.push(Outcome { highest_floor: floor.number, stops, chance })
     }
+
+    add_floor(edit smaller, floors, position)
   }
 
   outcomes
 }
 
-// Counts the loads of `riders` whose highest floor is `floor`, for each number of stops. `below`
-// has the counts for loads that stay below it.
-fn loads_ending_at(floor: Floor, riders: Size, below: [List<Nat>]) -> List<Nat> {
+// Adds the loads whose highest floor is the one at `position`.
+fn add_floor(edit counts: List<List<Nat>>, floors: [Floor], position: Size) {
+  proved require counts.size > 0 and is_table(counts, counts[0].size, floors, position)
+  require position < floors.size
+  claim counts.size == old counts.size
+    and is_table(counts, old counts[0].size, floors, position + 1)
+
+  spec width = counts[0].size
+
+  // Going down means that the smaller loads still leave this floor out when they're read.
+  for riders in reverse 1..counts.size {
+    invariant counts.size == old counts.size
+    invariant every row in 0..riders { is_row(counts[row], width, floors, position, row) }
+    invariant every row in riders..counts.size {
+      is_row(counts[row], width, floors, position + 1, row)
+    }
+
+    ending_here = loads_ending_at(floors, position, riders, counts[..riders])
+    counts[riders] =
+      List.filled_by(ending_here.size, stops => counts[riders][stops].add(ending_here[stops]))
+  }
+}
+
+// Counts the loads of `riders` whose highest floor is the one at `position`, for each number of
+// stops. `below` has the counts for smaller loads that stay below it.
+fn loads_ending_at(floors: [Floor], position: Size, riders: Size, below: [List<Nat>]) -> List<Nat> {
+  proved require below.size == riders > 0 and is_table(below, below[0].size, floors, position)
+  require position < floors.size
+  claim result.size == below[0].size
+  claim every stops, count in result { count.value() == ending_at(stops, floors, position, riders) }
+
+  people = floors[position].people
   var counts = List.filled(below[0].size, Nat.zero())
 
   // The ways to choose which riders leave here, and who they are: C(riders, leaving)
   // people^leaving.
   var ways = nat(1)
-  for leaving in 1..=riders {
-    ways = next_ways(ways, riders, leaving).mul(nat(floor.people))
+  for leaving in 1..riders + 1 {
+    invariant ways.value() == ways_to_leave(riders, leaving - 1, people)
+    invariant counts.size == below[0].size
+    invariant every stops, count in counts {
+      count.value() == by_leaving(stops, floors, position, riders, riders, leaving - 1)
+    }
+
+    proof next_ways_are_exact(riders, leaving, people)
+    ways = next_ways(ways, riders, leaving).mul(nat(people))
+    prove ways.value() == ways_to_leave(riders, leaving, people)
 
     // However many leave here, they add one stop to those of the other riders.
     for stops in 1..counts.size {
+      invariant counts.size == below[0].size
+      invariant every at, count in counts {
+        count.value() == by_leaving(
+          at,
+          floors,
+          position,
+          riders,
+          riders,
+          if at < stops { leaving } else { leaving - 1 },
+        )
+      }
+
       counts[stops] = counts[stops].add(ways.mul(below[riders - leaving][stops - 1]))
     }
+  }
+
+  prove every stops in 0..counts.size {
+    ending_at(stops, floors, position, riders)
+      == by_leaving(stops, floors, position, riders, riders, riders)
+  } by {
+    ending_by_leaving(stops, floors, position, riders)
   }
 
   counts
@@ -59,5 +117,8 @@ fn loads_ending_at(floor: Floor, riders: Size, below: [List<Nat>]) -> List<Nat> 
 
 // Turns a multiple of C(riders, leaving - 1) into the same multiple of C(riders, leaving).
 fn next_ways(ways: Nat, riders: Size, leaving: Size) -> Nat {
+  require leaving > 0
+  claim result.value() == ways.value() * (riders - leaving + 1) / leaving
+
   Fraction { numerator: ways.mul(nat(riders - leaving + 1)), denominator: nat(leaving) }.floor()
 }
