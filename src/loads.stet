@@ -9,7 +9,11 @@ import ./building { Floor, Timing, rises }
 import ./fraction { Fraction, is_ratio }
 
 // Something to find out about one load.
-pub spec type Measure = stop_count | highest_floor | round_trip(Timing)
+pub spec type Measure =
+  | stop_count
+  | highest_floor
+  | round_trip(Timing)
+  | outcome(Int, Int)  // 1 if it has this highest floor and this many stops, or else 0
 
 // Several riders going to one floor cause exactly one stop.
 pub spec fn stops_of(floors: [Floor], load: [Int]) -> Int {
@@ -34,6 +38,12 @@ pub spec fn measured(measure: Measure, floors: [Floor], load: [Int]) -> Int {
     :stop_count => stops_of(floors, load)
     :highest_floor => highest_of(floors, load)
     :round_trip(timing) => seconds_of(floors, load, timing)
+    :outcome(highest, stops) => if highest_of(floors, load) == highest
+        and stops_of(floors, load) == stops {
+      1
+    } else {
+      0
+    }
   }
 }
 

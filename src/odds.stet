@@ -3,18 +3,42 @@
 // Riders pick floors independently, in proportion to population. That's as if each were drawn, with
 // replacement, from all the people who work on the car's floors. So there are population^capacity
 // equally likely loads, and odds come from counting them.
-part proofs/odds
+part proofs/odds, proofs/outcomes
 
 import big { Nat, power }
-import ./building { Capacity, Floor, population }
+import ./building { Capacity, Floor, is_ascending, population, rises }
 import ./fraction { Fraction, nat }
-import ./loads { people_at, sum_combined }
+import ./loads {
+  headcount, headcount_by_position, highest_is_last_reached, is_average, is_load, load_count,
+  number_at, over_loads, people_at, reach, stops_of, sum_combined,
+}
 
 pub data Outcome { highest_floor: Size, stops: Size, chance: Fraction }
 
 // Returns every outcome that can happen, by highest floor and then by stops. `floors` are the ones
 // on the car's sign, from the lowest up.
 pub fn joint_odds(floors: [Floor], capacity: Capacity) -> List<Outcome> {
+  require is_ascending(floors)
+
+  // Each chance is exactly the share of all loads that go that high and make that many stops, with
+  // one stop for a floor however many pick it.
+  claim every outcome in result {
+    is_average(outcome.chance, :outcome(outcome.highest_floor, outcome.stops), floors, capacity)
+  }
+
+  // An outcome is listed if it can happen, and only then, and only once.
+  claim every highest: Int {
+    every stops: Int {
+      (over_loads(:outcome(highest, stops), floors, [], capacity) != 0)
+        == lists(result, highest, stops)
+    }
+  }
+
+  claim is_in_order(result)
+
+  // No car stops more often than it has riders or floors, and none skips its stop.
+  claim every outcome in result { 1 <= outcome.stops <= min(capacity, floors.size) }
+
   all_loads = nat(population(floors)).pow(capacity)
   most_stops = min(capacity, floors.size)
 
@@ -26,14 +50,52 @@ pub fn joint_odds(floors: [Floor], capacity: Capacity) -> List<Outcome> {
   var outcomes = List<Outcome>()
   for position, floor in floors {
     invariant smaller.size == capacity and is_table(smaller, most_stops + 1, floors, position)
+    invariant lists_all_under(outcomes, floors, capacity, position)
 
-    for stops, count in loads_ending_at(floors, position, capacity, smaller) {
-      if count.is_zero() { continue }
-      chance = Fraction { numerator: count, denominator: all_loads }
-      outcomes.push(Outcome { highest_floor: floor.number, stops, chance })
-    }
-
+    counts = loads_ending_at(floors, position, capacity, smaller)
+    ending_here = outcomes_at(floor, counts, all_loads)
+    proof one_more_floor(outcomes, ending_here, counts, floors, capacity, position)
+    outcomes.append(ending_here)
     add_floor(edit smaller, floors, position)
+  }
+
+  prove every highest: Int {
+    every stops: Int {
+      (over_loads(:outcome(highest, stops), floors, [], capacity) != 0)
+        == lists(outcomes, highest, stops)
+    }
+  } by {
+    nothing_else_happens(outcomes, highest, stops, floors, capacity)
+  }
+
+  outcomes
+}
+
+pub spec fn lists(outcomes: [Outcome], highest: Int, stops: Int) -> Bool {
+  any outcome in outcomes { outcome.highest_floor == highest and outcome.stops == stops }
+}
+
+pub spec fn is_in_order(outcomes: [Outcome]) -> Bool {
+  every late in 0..outcomes.size {
+    every early in 0..late {
+      outcomes[early].highest_floor < outcomes[late].highest_floor
+        or outcomes[early].highest_floor == outcomes[late].highest_floor
+          and outcomes[early].stops < outcomes[late].stops
+    }
+  }
+}
+
+// `counts` has the loads that end at this floor, for each number of stops.
+fn outcomes_at(floor: Floor, counts: [Nat], all_loads: Nat) -> List<Outcome> {
+  claim lists_counts(result, floor.number, counts, counts.size, all_loads.value())
+
+  var outcomes = List<Outcome>()
+  for stops, count in counts {
+    invariant lists_counts(outcomes, floor.number, counts, stops, all_loads.value())
+
+    if count.is_zero() { continue }
+    chance = Fraction { numerator: count, denominator: all_loads }
+    outcomes.push(Outcome { highest_floor: floor.number, stops, chance })
   }
 
   outcomes
