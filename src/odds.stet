@@ -36,6 +36,13 @@ pub fn joint_odds(floors: [Floor], capacity: Capacity) -> List<Outcome> {
 
   claim is_in_order(result)
 
+  // The chances add up to exactly 1.
+  claim every outcome in result {
+    outcome.chance.denominator.value() == load_count(floors, capacity)
+  }
+
+  claim loads_listed(result) == load_count(floors, capacity)
+
   // No car stops more often than it has riders or floors, and none skips its stop.
   claim every outcome in result { 1 <= outcome.stops <= min(capacity, floors.size) }
 
@@ -51,10 +58,12 @@ pub fn joint_odds(floors: [Floor], capacity: Capacity) -> List<Outcome> {
   for position, floor in floors {
     invariant smaller.size == capacity and is_table(smaller, most_stops + 1, floors, position)
     invariant lists_all_under(outcomes, floors, capacity, position)
+    invariant loads_listed(outcomes) == load_count(floors[..position], capacity)
 
     counts = loads_ending_at(floors, position, capacity, smaller)
     ending_here = outcomes_at(floor, counts, all_loads)
     proof one_more_floor(outcomes, ending_here, counts, floors, capacity, position)
+    proof counts_add_up(counts, floors, position, capacity)
     outcomes.append(ending_here)
     add_floor(edit smaller, floors, position)
   }
@@ -75,6 +84,10 @@ pub spec fn lists(outcomes: [Outcome], highest: Int, stops: Int) -> Bool {
   any outcome in outcomes { outcome.highest_floor == highest and outcome.stops == stops }
 }
 
+pub spec fn loads_listed(outcomes: [Outcome]) -> Int {
+  outcomes.sum(outcome => outcome.chance.numerator.value())
+}
+
 pub spec fn is_in_order(outcomes: [Outcome]) -> Bool {
   every late in 0..outcomes.size {
     every early in 0..late {
@@ -88,10 +101,12 @@ pub spec fn is_in_order(outcomes: [Outcome]) -> Bool {
 // `counts` has the loads that end at this floor, for each number of stops.
 fn outcomes_at(floor: Floor, counts: [Nat], all_loads: Nat) -> List<Outcome> {
   claim lists_counts(result, floor.number, counts, counts.size, all_loads.value())
+  claim loads_listed(result) == counts.sum(count => count.value())
 
   var outcomes = List<Outcome>()
   for stops, count in counts {
     invariant lists_counts(outcomes, floor.number, counts, stops, all_loads.value())
+    invariant loads_listed(outcomes) == counts[..stops].sum(done => done.value())
 
     if count.is_zero() { continue }
     chance = Fraction { numerator: count, denominator: all_loads }

@@ -219,3 +219,70 @@ proof fn nothing_else_happens(
     no_such_floor(highest, stops, floors, [], riders)
   }
 }
+
+// Every load makes some number of stops.
+proof fn making_adds_up(width: Int, floors: [Floor], limit: Int, picks: [Int], riders_left: Int) {
+  require 0 <= limit <= floors.size, riders_left >= 0
+  require width > min(limit, stops_under(limit, picks) + riders_left)
+  decreases riders_left
+  claim range_list(0, width).sum(stops => making(stops, floors, limit, picks, riders_left))
+    == load_count(floors[..limit], riders_left)
+
+  if riders_left == 0 {
+    sum_differs_at(
+      range_list(0, width),
+      stops_under(limit, picks),
+      stops => making(stops, floors, limit, picks, riders_left),
+      _ => 0,
+    )
+  } else {
+    rest = riders_left - 1
+    each_rest = load_count(floors[..limit], rest)
+    prove every pick in range_list(0, limit) {
+      people_at(floors, pick) * each_rest == range_list(0, width)
+        .sum(stops => people_at(floors, pick) * making(stops, floors, limit, picks + [pick], rest))
+    } by {
+      a_rider_adds_a_stop_at_most(limit, picks, pick)
+      making_adds_up(width, floors, limit, picks + [pick], rest)
+      sum_scaled(
+        range_list(0, width),
+        people_at(floors, pick),
+        stops => making(stops, floors, limit, picks + [pick], rest),
+        stops => people_at(floors, pick) * making(stops, floors, limit, picks + [pick], rest),
+      )
+    }
+
+    sum_by_rows_or_columns(
+      range_list(0, limit),
+      range_list(0, width),
+      (pick, stops) => people_at(floors, pick) * making(stops, floors, limit, picks + [pick], rest),
+      pick => people_at(floors, pick) * each_rest,
+      stops => making(stops, floors, limit, picks, riders_left),
+    )
+    headcount_by_position(floors, limit)
+    sum_scaled(
+      range_list(0, limit),
+      each_rest,
+      pick => people_at(floors, pick),
+      pick => people_at(floors, pick) * each_rest,
+    )
+  }
+}
+
+proof fn counts_add_up(counts: [Nat], floors: [Floor], position: Int, riders: Int) {
+  require 0 <= position < floors.size, riders >= 0, counts.size > min(riders, floors.size)
+  require every stops, count in counts {
+    count.value() == ending_at(stops, floors, position, riders)
+  }
+
+  claim counts.sum(count => count.value())
+    == load_count(floors[..position + 1], riders) - load_count(floors[..position], riders)
+
+  making_adds_up(counts.size, floors, position, [], riders)
+  making_adds_up(counts.size, floors, position + 1, [], riders)
+  prove every done in 0..=counts.size {
+    counts[..done].sum(count => count.value())
+      == range_list(0, done).sum(stops => making(stops, floors, position + 1, [], riders))
+        - range_list(0, done).sum(stops => making(stops, floors, position, [], riders))
+  }
+}
