@@ -62,7 +62,13 @@ pub fn Fraction.is_at_most(self, other: Fraction) -> Bool {
 pub fn Fraction.floor(self) -> Nat { quotient(@numerator, @denominator) }
 
 // Returns the nearest whole number. A half is rounded up.
-pub fn Fraction.rounded(self) -> Nat { @plus(whole(1).divided_by(whole(2))).floor() }
+pub fn Fraction.rounded(self) -> Nat {
+  // result - 1/2 <= self < result + 1/2
+  claim (2 * result.value() - 1) * @denominator.value() <= 2 * @numerator.value()
+  claim 2 * @numerator.value() < (2 * result.value() + 1) * @denominator.value()
+
+  @plus(whole(1).divided_by(whole(2))).floor()
+}
 
 // Writes the fraction in lowest terms, as in "3/8", or "2" if it's whole.
 pub fn Fraction.exact_text(self) -> Text {
