@@ -13,6 +13,10 @@
   one person twice and miss another. With ten people on floor 1 and one on floor 40, two cars of ten
   are expected to clear both in 141 seconds, though a trip to floor 40 takes 196. The program
   follows the spec. The gap fades when each floor has a few loads of people.
+- **When is a car not needed?** Here it's when everyone has a seat before its first trip would end.
+  A quick car isn't held back just because a slower one could do it all in the same time. With 20
+  people on one floor and cars of 1 and 20, the small car makes two trips while the large one makes
+  its one.
 - **Are there always four cars?** One to four are accepted, so that a morning with a car out of
   service can be planned.
 

@@ -20,6 +20,9 @@ pub fn clear_zone(people: Size, cars: [Car]) -> Clearing {
   claim result.trips.size == cars.size and seats(cars, result.trips) >= people
   claim every index, car in cars { is_back_by(car, result.trips[index], result.seconds) }
 
+  // No car stands idle when it could be back from another trip before then.
+  claim every index, car in cars { is_busy_until(car, result.trips[index] + 1, result.seconds) }
+
   // No other way to share the trips is done sooner.
   claim every trips: List<Size> {
     if trips.size == cars.size and seats(cars, trips) >= people {
