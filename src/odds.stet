@@ -43,7 +43,7 @@ pub fn joint_odds(floors: [Floor], capacity: Capacity) -> List<Outcome> {
 
   claim loads_listed(result) == load_count(floors, capacity)
 
-  // No car stops more often than it has riders or floors, and none skips its stop.
+  // A car makes at least one stop, and never more than it has riders or floors.
   claim every outcome in result { 1 <= outcome.stops <= min(capacity, floors.size) }
 
   all_loads = nat(population(floors)).pow(capacity)
@@ -57,6 +57,8 @@ pub fn joint_odds(floors: [Floor], capacity: Capacity) -> List<Outcome> {
   var outcomes = List<Outcome>()
   for position, floor in floors {
     invariant smaller.size == capacity and is_table(smaller, most_stops + 1, floors, position)
+
+    // The outcomes so far are those of the loads that stay below this floor.
     invariant lists_all_under(outcomes, floors, capacity, position)
     invariant loads_listed(outcomes) == load_count(floors[..position], capacity)
 
@@ -105,9 +107,6 @@ fn outcomes_at(floor: Floor, counts: [Nat], all_loads: Nat) -> List<Outcome> {
 
   var outcomes = List<Outcome>()
   for stops, count in counts {
-    invariant lists_counts(outcomes, floor.number, counts, stops, all_loads.value())
-    invariant loads_listed(outcomes) == counts[..stops].sum(done => done.value())
-
     if count.is_zero() { continue }
     chance = Fraction { numerator: count, denominator: all_loads }
     outcomes.push(Outcome { highest_floor: floor.number, stops, chance })
@@ -127,7 +126,6 @@ fn add_floor(edit counts: List<List<Nat>>, floors: [Floor], position: Size) {
 
   // Going down means that the smaller loads still leave this floor out when they're read.
   for riders in reverse 1..counts.size {
-    invariant counts.size == old counts.size
     invariant every row in 0..riders { is_row(counts[row], width, floors, position, row) }
     invariant every row in riders..counts.size {
       is_row(counts[row], width, floors, position + 1, row)

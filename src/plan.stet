@@ -237,10 +237,7 @@ fn cars_on(building: Building, floors: [Floor]) -> List<Car> {
   claim every index, car in result { stands_for(car, building, floors, index) }
 
   var cars = List<Car>()
-  for done, capacity in building.capacities {
-    invariant cars.size == done
-      and every index, car in cars { stands_for(car, building, floors, index) }
-
+  for capacity in building.capacities {
     // Most of the program's time goes on trips, and cars of one size make the same trip.
     round_trip = cars.first_where(car => car.capacity == capacity)?.round_trip
       else expected_trip(floors, capacity, building.timing).seconds

@@ -1,3 +1,5 @@
+// Shows that counting loads a floor at a time, by who leaves there, agrees with counting them a
+// rider at a time.
 part of odds
 
 spec fn stops_under(limit: Int, picks: [Int]) -> Int {
@@ -97,7 +99,6 @@ proof fn next_ways_are_exact(riders: Int, leaving: Int, people: Int) {
 
   next_choice(riders, leaving)
   next = choose(riders, leaving) * power(people, leaving - 1)
-  prove ways_to_leave(riders, leaving - 1, people) * (riders - leaving + 1) == next * leaving
   prove next * leaving / leaving == next
 }
 
@@ -265,9 +266,7 @@ proof fn mixed_by_leaving(
     == making(if is_picked { stops - 1 } else { stops }, floors, position, [], free + low)
       + by_leaving(stops, floors, position, free + low, free, most)
 
-  if free == 0 {
-    prove every count in 0..=most { by_leaving(stops, floors, position, low, 0, count) == 0 }
-  } else {
+  if free == 0 {} else {
     mixed_by_leaving(stops, floors, position, free - 1, low + 1, is_picked, most)
     mixed_by_leaving(stops, floors, position, free - 1, low, true, most - 1)
     one_more_free_rider(stops, floors, position, free + low, free, most)

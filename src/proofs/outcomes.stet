@@ -1,3 +1,4 @@
+// Shows that the counts by floor give the odds that loads.stet defines, and that they add up to 1.
 part of odds
 
 // The outcomes are those of the first `done` counts that aren't zero.
@@ -95,8 +96,6 @@ proof fn outcome_by_floor(
   if riders_left == 0 {
     highest_is_last_reached(floors, picks)
     stops_by_position(floors.size, picks)
-    stops_by_position(position, picks)
-    stops_by_position(position + 1, picks)
   } else {
     rest = riders_left - 1
     prove every pick in range_list(0, floors.size) {
@@ -108,6 +107,8 @@ proof fn outcome_by_floor(
     }
 
     staying_by_rider(stops, floors, position + 1, picks, riders_left)
+
+    // The loads that stay below the floor split by the next rider's pick in the same way.
     staying_by_rider(stops, floors, position, picks, riders_left)
     sum_combined(
       range_list(0, floors.size),
@@ -153,7 +154,6 @@ proof fn no_such_floor(highest: Int, stops: Int, floors: [Floor], picks: [Int], 
 
   if riders_left == 0 {
     highest_is_last_reached(floors, picks)
-    prove picks[0] < reach(picks)
   } else {
     prove every pick in range_list(0, floors.size) {
       over_loads(:outcome(highest, stops), floors, picks + [pick], riders_left - 1) == 0
@@ -193,9 +193,6 @@ proof fn one_more_floor(
   prove every outcome in added { is_right(outcome, floors, riders) } by {
     outcome_by_floor(outcome.stops, floors, position, [], riders)
   }
-
-  prove number_at(floors, position - 1) < number_at(floors, position)
-  prove is_in_order(below + added)
 }
 
 proof fn nothing_else_happens(
@@ -244,12 +241,6 @@ proof fn making_adds_up(width: Int, floors: [Floor], limit: Int, picks: [Int], r
     } by {
       a_rider_adds_a_stop_at_most(limit, picks, pick)
       making_adds_up(width, floors, limit, picks + [pick], rest)
-      sum_scaled(
-        range_list(0, width),
-        people_at(floors, pick),
-        stops => making(stops, floors, limit, picks + [pick], rest),
-        stops => people_at(floors, pick) * making(stops, floors, limit, picks + [pick], rest),
-      )
     }
 
     sum_by_rows_or_columns(
@@ -260,12 +251,6 @@ proof fn making_adds_up(width: Int, floors: [Floor], limit: Int, picks: [Int], r
       stops => making(stops, floors, limit, picks, riders_left),
     )
     headcount_by_position(floors, limit)
-    sum_scaled(
-      range_list(0, limit),
-      each_rest,
-      pick => people_at(floors, pick),
-      pick => people_at(floors, pick) * each_rest,
-    )
   }
 }
 

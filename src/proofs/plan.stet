@@ -1,3 +1,5 @@
+// Restates the clearing times in terms of the building, and shows that every workable plan is one
+// of the divisions that the search compares.
 part of plan
 
 proof fn banks_are_stacked(banks: [Bank], zones: [Zone], floors: [Floor], end: Int, cars: Group) {
@@ -42,35 +44,6 @@ spec fn is_quickest(people: Int, cars: [Car], clearing: Clearing) -> Bool {
     }
 }
 
-proof fn same_finish(
-  car: Car,
-  building: Building,
-  floors: [Floor],
-  index: Int,
-  trips: Int,
-  seconds: Fraction,
-) {
-  require stands_for(car, building, floors, index)
-  claim is_back_by(car, trips, seconds) == finishes_by(building, floors, index, trips, seconds)
-
-  same_order(
-    car.round_trip.numerator.value(),
-    car.round_trip.denominator.value(),
-    over_loads(:round_trip(building.timing), floors, [], car.capacity),
-    load_count(floors, car.capacity),
-    trips * seconds.denominator.value(),
-    seconds.numerator.value(),
-  )
-}
-
-// If a/b is c/d, then both compare with y/x in the same way.
-proof fn same_order(a: Int, b: Int, c: Int, d: Int, x: Int, y: Int) {
-  require b > 0, d > 0, a * d == c * b
-  claim (x * a <= y * b) == (x * c <= y * d)
-
-  prove (x * a - y * b) * d == (x * c - y * d) * b
-}
-
 proof fn same_seats(building: Building, numbers: [Size], cars: [Car], trips: [Size], count: Int) {
   require numbers.size == cars.size, trips.size == cars.size, 0 <= count <= cars.size
   require every at, car in cars { car.capacity == capacity_of(building, numbers[at]) }
@@ -99,8 +72,6 @@ proof fn same_clearing(
     prove every at, car in cars {
       is_back_by(car, clearing.trips[at], clearing.seconds)
         == finishes_by(building, floors, numbers[at], clearing.trips[at], clearing.seconds)
-    } by {
-      same_finish(car, building, floors, numbers[at], clearing.trips[at], clearing.seconds)
     }
   }
 }
@@ -148,10 +119,6 @@ proof fn group_reads_back(cars: [Size]) {
   require lists_cars(cars, max_cars)
   claim group_of(cars) != 0 and cars_in(group_of(cars)) == cars
   claim every car in 0..max_cars { has_car(group_of(cars), car) == cars.has(car) }
-
-  prove every at in 0..cars.size { cars[at] >= at }
-  prove cars.size <= max_cars
-  prove cars_in(group_of(cars)) == cars by { cases cars.size }
 }
 
 // The zones of banks that are stacked up to `end`.
@@ -182,19 +149,9 @@ proof fn banks_make_a_division(banks: [Bank], floors: [Floor], end: Size, cars: 
     below = banks[..banks.size - 1]
     group = group_of(top.cars)
     group_reads_back(top.cars)
-    prove floors[..end] == below.flat_map(bank => bank.floors) + top.floors
-    prove every car in 0..max_cars {
-      banks.count(bank => bank.cars.has(car))
-        == below.count(bank => bank.cars.has(car)) + if has_car(group, car) { 1 } else { 0 }
-    }
 
     taking_cars_out(cars, group)
     banks_make_a_division(below, floors, end - top.floors.size, cars - group)
-  } else {
-    prove not has_car(cars, 0)
-      and not has_car(cars, 1)
-      and not has_car(cars, 2)
-      and not has_car(cars, 3)
   }
 }
 
@@ -218,10 +175,6 @@ proof fn plans_are_divisions(building: Building, plan: Plan, seconds: Fraction) 
   claim at_most(seconds, plan.seconds)
 
   cars = all_cars(building.capacities.size)
-  prove every car in 0..max_cars { has_car(cars, car) == (car < building.capacities.size) }
-  prove every car in building.capacities.size..max_cars {
-    plan.banks.count(bank => bank.cars.has(car)) == 0
-  }
 
   banks_make_a_division(plan.banks, building.floors, building.floors.size, cars)
   prove every at, zone in zones_of(plan.banks, building.floors.size) {
@@ -239,6 +192,5 @@ proof fn banks_have_their_cars(banks: [Bank], zones: [Zone]) {
 
   if zones.last() is some(top) {
     banks_have_their_cars(banks[..banks.size - 1], zones[..zones.size - 1])
-    prove every car in 0..max_cars { cars_in(top.cars).has(car) == has_car(top.cars, car) }
   }
 }

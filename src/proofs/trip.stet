@@ -47,13 +47,6 @@ proof fn stops_add_up_by_floor(floors: [Floor], picks: [Int], riders_left: Int) 
         )
     } by {
       stops_add_up_by_floor(floors, picks + [pick], riders_left - 1)
-      sum_scaled(
-        positions,
-        people_at(floors, pick),
-        floor => loads_stopping_at(floor, floors, picks + [pick], riders_left - 1),
-        floor => people_at(floors, pick)
-          * loads_stopping_at(floor, floors, picks + [pick], riders_left - 1),
-      )
     }
 
     prove every floor in positions {
@@ -98,6 +91,8 @@ proof fn height_under_by_rider(limit: Int, floors: [Floor], picks: [Int], riders
     rest = riders_left - 1
     height_under_by_rider(limit - 1, floors, picks, riders_left)
     loads_under_by_rider(limit, floors, picks, riders_left)
+
+    // The loads that stay below the top floor split by the next rider's pick in the same way.
     loads_under_by_rider(limit - 1, floors, picks, riders_left)
     sum_combined(
       positions,
