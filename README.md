@@ -53,16 +53,40 @@ steeply with it: cars of 500 take a few seconds for 20 floors.
   of the cars. The one whose slowest zone clears soonest wins.
 
 ## What's proved and what's tested
+The claims take their meaning from src/loads.stet, which goes through every load that a car could
+have, and times each one as above. It calls none of the code that it judges.
+
 Proved, for every plan that's returned:
 - Every occupied floor is in a zone with at least one car. Zones are runs of neighboring floors and
   don't overlap, and each car is in exactly one.
-- No other division has a quicker slowest zone, going by the zones' clearing times.
-- Given the cars' round trips, a clearing time has a seat for everyone, and no other way to share
-  the trips is done sooner. That its shortcut doesn't overshoot is checked on every call.
-- A car's expected stops are the average over every possible load, with one stop for a floor
-  however many riders pick it.
+- Each zone's trips have a seat for everyone who works there, and are over by its clearing time, with
+  each car taking its own expected round trip to those floors. No other way to share the trips among
+  those cars is done sooner.
+- Every zone is clear by the plan's time, and no other choice of zones, cars and trips is clear
+  sooner. The time with no signs is the least in which all the cars can clear all the floors.
 
-Only tested, against a model that lists every load and every division of small buildings: the joint
-odds, the expected highest floor, the round trip, the passing of those trips to the clearing times,
-and how ties are broken. Reading the arguments, rounding and printing are tested by examples. So is
-that the largest populations and times don't overflow, which is also checked at run time.
+Proved, for any floors and any capacity:
+- Each joint chance is exactly the share of all loads that have that highest floor and that many
+  stops, with one stop for a floor however many riders pick it. Every outcome that can happen is
+  listed once, no other is listed, and the chances add up to exactly 1.
+- The expected stops, highest floor and round trip are exactly the averages over all loads.
+- Rounding to a whole number goes to the nearest, and a half goes up.
+
+The proofs start at the populations, capacities and times, and stop at exact numbers, before they're
+put into words. They don't show that the program finishes, or that it has enough memory. The proof
+that a plan is the quickest supposes that each zone's clearing time can be worked out.
+
+Checked on every call, so that a slip would stop the program and not give a wrong answer: that
+nothing overflows, that floors come from the lowest up, and that the shortcut in a clearing time
+doesn't overshoot.
+
+Only tested:
+- How ties between divisions are broken, against a model that lists every load and every division of
+  small buildings. That the first of two equal cars gets the lower zone is tested on those buildings
+  too, and on every mix of four cars in three sizes.
+- That the printed tables say what the plan holds. The real command's whole output is compared with
+  a model's, on generated small buildings and some lopsided ones. That covers which floors and car
+  each table is for, the grid's totals, lowest terms, tenths and minutes.
+- By examples: reading the arguments, lining up the columns, which car makes a trip when two tie for
+  it, and that the largest populations and times don't overflow. A script runs the built program on
+  163 floors, and checks that it fails if its output is lost.
