@@ -168,6 +168,15 @@ test "cars that make no sense are refused" with scenarios {
   })
 }
 
+test "an option that's given twice is refused, so that no car or time is dropped" with scenarios {
+  (option, value) =
+    each(("--cars", "16,16"), ("--travel", "3"), ("--doors", "5"), ("--boarding", "2"))
+  with_tool(() => {
+    expect run_command("--cars 12,12 {timing} {option} {value} 40 50 60")
+      == refused("{option} was given twice")
+  })
+}
+
 test "populations that make no sense are refused" with scenarios {
   with_tool(() => {
     nobody = refused("POPULATION: has to be above 0 for at least one floor")
