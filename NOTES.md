@@ -39,3 +39,4 @@
   round to nothing or to a certainty shows as `<0.1` or `>99.9`.
 - A building with nobody in it is refused, and so are three times that are all 0. No number, nor the
   total population, may be above 2^56.
+- `--cars` or a time that's given twice is refused.

@@ -52,7 +52,10 @@ Cars is FromText {
 }
 
 fn main() -> u8 {
-  options = cli.read<Options>("elevator-stops") catch e { return cli.report(e) }
+  options = cli.read<Options>("elevator-stops", reject_repeats: true) catch e {
+    return cli.report(e)
+  }
+
   building = Building {
     floors: occupied_floors(options.populations),
     capacities: options.cars.capacities,
