@@ -168,6 +168,13 @@ test "cars that make no sense are refused" with scenarios {
   })
 }
 
+test "capacities that ran together for want of a comma are refused" with scenarios {
+  with_tool(() => {
+    run = run_command("--cars {each("12121616", "12,12,1616")} {timing} 40 50")
+    expect (run.exit_code, run.stdout) == (2, "")
+  })
+}
+
 test "an option that's given twice is refused, so that no car or time is dropped" with scenarios {
   (option, value) =
     each(("--cars", "16,16"), ("--travel", "3"), ("--doors", "5"), ("--boarding", "2"))
