@@ -19,6 +19,8 @@
   its one.
 - **Are there always four cars?** One to four are accepted, so that a morning with a car out of
   service can be planned.
+- **Is 500 riders enough for a car?** SPEC.md sets no limit, but the work grows so steeply with
+  capacity that a missed comma, as in `--cars 12121616`, would never finish. So more is refused.
 
 ## Rules that must always hold
 1. Every occupied floor is served by at least one car.
@@ -37,6 +39,6 @@
 - A car that isn't needed still gets a sign, and shows 0 trips.
 - Printed times and percentages are rounded to the nearest, and a half goes up. A chance that would
   round to nothing or to a certainty shows as `<0.1` or `>99.9`.
-- A building with nobody in it is refused, and so are three times that are all 0. No number, nor the
-  total population, may be above 2^56.
+- A building with nobody in it is refused, and so are three times that are all 0. No car may hold
+  more than 500, and no other number, nor the total population, may be above 2^56.
 - `--cars` or a time that's given twice is refused.

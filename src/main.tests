@@ -217,3 +217,20 @@ test "the largest populations and times that are accepted don't overflow" with s
     expect (run.exit_code, run.stderr) == (0, "")
   })
 }
+
+// Each kind of number has a limit, which NOTES.md gives. One that's too large to work with and
+// isn't refused makes this test run out of time or memory.
+test "a number of any length, in any place, gets a plan or is refused" with scenarios {
+  var numbers = [12, 16, 2, 8, 1, 40, 50]
+  place = each(0..numbers.size)
+  numbers[place] = 10.pow(each(0..=18))
+  [first_car, second_car, travel, doors, boarding, low_floor, high_floor] = numbers
+  is_allowed = max(first_car, second_car) <= 500 and numbers[place] <= 1 << 56
+
+  with_tool(() => {
+    times = "--travel {travel} --doors {doors} --boarding {boarding}"
+    run = run_command("--cars {first_car},{second_car} {times} {low_floor} {high_floor}")
+    expect run.exit_code == if is_allowed { 0 } else { 2 }
+    expect run.stdout.contains("The lobby is clear in") == is_allowed
+  })
+}
