@@ -40,8 +40,8 @@ whole building:
           3      2  3/8
 
 It exits with 2 for a mistake in the arguments. With cars of about 25, 163 floors take a second or
-two, and 600 take about a minute and 400 MB. Capacity has no set limit, but the time grows
-steeply with it: cars of 500 take a few seconds for 20 floors.
+two, and 600 take about a minute and 400 MB. A car may hold up to 500, but the time grows steeply
+with capacity: cars of 500 take a few seconds for 20 floors, and minutes for 163.
 
 ## How it decides
 - Riders pick among their sign's floors independently, in proportion to population.
@@ -65,7 +65,7 @@ Proved, for every plan that's returned:
 - Every zone is clear by the plan's time, and no other choice of zones, cars and trips is clear
   sooner. The time with no signs is the least in which all the cars can clear all the floors.
 
-Proved, for any floors and any capacity:
+Proved, for any floors and any capacity that's accepted:
 - Each joint chance is exactly the share of all loads that have that highest floor and that many
   stops, with one stop for a floor however many riders pick it. Every outcome that can happen is
   listed once, no other is listed, and the chances add up to exactly 1.

@@ -1,6 +1,8 @@
 // What the manager knows about the building.
 
-pub type Capacity = Size where it >= 1
+// The work grows steeply with capacity, so a mistyped one would never finish. No real car is near
+// this limit.
+pub type Capacity = Size where 1 <= it <= 500
 
 // A floor where somebody works. The lobby is floor 0.
 pub data Floor { number: Size, people: Size } where number >= 1, people >= 1

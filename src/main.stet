@@ -10,7 +10,7 @@ import ./report
 // is how many people work on floor 1, on floor 2 and so on. The lobby is floor 0.
 data Options {
   populations: Populations,
-  cars: Cars,      // how many riders each car holds, as in 12,12,16,16
+  cars: Cars,      // how many riders each car holds, up to 500, as in 12,12,16,16
   travel: Size,    // time to travel one floor
   doors: Size,     // time to open and close the doors
   boarding: Size,  // time for one rider to get in or out
@@ -42,7 +42,7 @@ Cars is Shown {
 }
 
 Cars is FromText {
-  misfit = "must be one to four capacities of at least 1, as in 12,12,16,16"
+  misfit = "must be one to four capacities from 1 to 500, as in 12,12,16,16"
 
   fn read(text: Str) -> Cars? {
     var capacities = List<Capacity>()

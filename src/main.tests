@@ -163,8 +163,8 @@ test "every printed figure is the model's for lopsided buildings" with scenarios
 
 test "cars that make no sense are refused" with scenarios {
   with_tool(() => {
-    expect run_command("--cars {each("0", "4,-1", "4,", "4,x", "1,2,3,4,5")} {timing} 9")
-      == refused("--cars must be one to four capacities of at least 1, as in 12,12,16,16")
+    expect run_command("--cars {each("0", "501", "4,-1", "4,", "4,x", "1,2,3,4,5")} {timing} 9")
+      == refused("--cars must be one to four capacities from 1 to 500, as in 12,12,16,16")
   })
 }
 

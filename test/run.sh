@@ -17,6 +17,11 @@ head -n 5 out | diff expected -
 # Each car's odds add up to exactly 1, which is the only chance that's printed as 100.
 [ "$(grep -c '^ *Any .* 100$' out)" = 4 ]
 
+# The largest cars that are accepted get their odds too.
+"$PROGRAM" --cars 500,500,500,500 --travel 2 --doors 8 --boarding 1 $(seq 500 100 1600) > out
+grep -q 'odds for 500 riders' out
+[ "$(grep -c '^ *Any .* 100$' out)" = "$(grep -c 'odds for' out)" ]
+
 code=0
 "$PROGRAM" --cars 0 --travel 2 --doors 8 --boarding 1 10 2> err || code=$?
 [ "$code" = 2 ]
