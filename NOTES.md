@@ -5,10 +5,18 @@
   whole round trips, back to back, and each takes that car's expected time for a full load. The zone
   is clear when the trips have had a seat for everyone and the last car is back in the lobby. The
   textbook's steady rate (people divided by seats a second) was turned down, since it clears a zone
-  of a few people in a fraction of one trip. Two things follow:
-  - A last, partly filled trip is timed as a full one.
+  of a few people in a fraction of one trip. Four things follow:
+  - A last, partly filled trip is timed as a full one. One car of 20 is given 120 seconds for 21
+    people on floor 1, though it needs 82. (The examples here use README.md's times.)
   - The figure doesn't count luck among cars that share a zone: it's the latest of their expected
     finishes, and not the expectation of the latest.
+  - So other signs can be a little quicker on a real morning. Four cars of 20, with populations
+    `70 87 72 50 47 91 27 53 51 37`, are told to share floors 6-10 between two cars. With luck and
+    a lighter last load simulated, that averages 14m 37s, while splitting them into 6-7 and 8-10
+    averages 13m 57s. About one ordinary building in ten was like that, by up to 5%. Counting them
+    would mean following the odds from trip to trip, which is slower, or giving up exactness.
+  - "The lobby is clear in" gives the time when the last car is back. The last rider has left the
+    lobby about one round trip earlier.
 - **Is independence right for a zone of very few people?** SPEC.md assumes it, so a load may hold
   one person twice and miss another. With ten people on floor 1 and one on floor 40, two cars of ten
   are expected to clear both in 141 seconds, though a trip to floor 40 takes 196. The program
@@ -16,9 +24,10 @@
 - **When is a car not needed?** Here it's when everyone has a seat before its first trip would end.
   A quick car isn't held back just because a slower one could do it all in the same time. With 20
   people on one floor and cars of 1 and 20, the small car makes two trips while the large one makes
-  its one.
+  its one, though nobody is left for the second. That changes the Trips column, and no sign or time.
 - **Are there always four cars?** One to four are accepted, so that a morning with a car out of
-  service can be planned.
+  service can be planned. The price is that `--cars 12 12 16 16`, with spaces for commas, is read
+  without a warning as one car and three more floors. Insisting on four would catch that.
 - **Is 500 riders enough for a car?** SPEC.md sets no limit, but the work grows so steeply with
   capacity that a missed comma, as in `--cars 12121616`, would never finish. So more is refused.
 

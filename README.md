@@ -6,7 +6,8 @@ makes and how high it goes.
 
 ## Running it
 Build it with `stet build`, which writes tmp/main. Give it the cars' capacities, three times in whole
-seconds, and the population of floors 1, 2, 3 and so on. The lobby is floor 0.
+seconds, and the population of floors 1, 2, 3 and so on. The lobby is floor 0. Put commas
+between the capacities, since a number after a space is read as a floor's population.
 
     $ tmp/main --cars 12,12,16,16 --travel 2 --doors 8 --boarding 1  0 40 55 60 80 80 45 0 70 65 30 25
     Sign          Cars  People  Clear in
@@ -54,7 +55,9 @@ with capacity: cars of 500 take a few seconds for 20 floors, and minutes for 163
 
 ## What's proved and what's tested
 The claims take their meaning from src/loads.stet, which goes through every load that a car could
-have, and times each one as above. It calls none of the code that it judges.
+have, and times each one as above. It calls none of the code that it judges. "Clear" and "sooner"
+always mean the clearing time above, with every trip full and of average length. On a real morning,
+luck and a lighter last load can make other signs a few percent quicker (see NOTES.md).
 
 Proved, for every plan that's returned:
 - Every occupied floor is in a zone with at least one car. Zones are runs of neighboring floors and
