@@ -5,8 +5,8 @@ prints the signs. For each car it also gives the exact joint odds of how many st
 makes and how high it goes.
 
 ## Running it
-Build it with `stet build`, which writes tmp/main. Give it the cars' capacities, three times in whole
-seconds, and the population of floors 1, 2, 3 and so on. The lobby is floor 0. Put commas
+Build it with `stet build`, which writes tmp/main. Give it the cars' capacities, three times in
+whole seconds, and the population of floors 1, 2, 3 and so on. The lobby is floor 0. Put commas
 between the capacities, since a number after a space is read as a floor's population.
 
     $ tmp/main --cars 12,12,16,16 --travel 2 --doors 8 --boarding 1  0 40 55 60 80 80 45 0 70 65 30 25
