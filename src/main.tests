@@ -184,6 +184,20 @@ test "an option that's given twice is refused, so that no car or time is dropped
   })
 }
 
+const apart =
+  "the populations must be given together, and capacities take commas, as in 12,12,16,16"
+
+test "a stray number isn't taken for a floor" with scenarios {
+  arguments = each(
+    "--cars 12 12 16 16 {timing} 0 40 55 60 80 80 45 0 70 65 30 25",
+    "--cars 4 --travel 2 8 --doors 8 --boarding 1 4 5",
+    "--cars 4 {timing} 4 --exact 5",
+    "--cars 4 {timing} 4 -- 5",
+    "0 --cars 4 {timing} 4 5",
+  )
+  with_tool(() => { expect run_command(arguments) == refused(apart) })
+}
+
 test "populations that make no sense are refused" with scenarios {
   with_tool(() => {
     nobody = refused("POPULATION: has to be above 0 for at least one floor")
