@@ -1,4 +1,5 @@
 // These tests run the real main on a simulated machine.
+import random
 import server/scenarios { CommandResult, run_command }
 import ./model { Seconds }
 import ./report_model { Morning, expected_lines, listed }
@@ -196,6 +197,56 @@ test "a stray number isn't taken for a floor" with scenarios {
     "0 --cars 4 {timing} 4 5",
   )
   with_tool(() => { expect run_command(arguments) == refused(apart) })
+}
+
+// Some of these look like an option's value, and one starts with a dash.
+table Spelling | word: Str {
+  zero         | "0"
+  two          | "2"
+  eight        | "8"
+  minus_zero   | "-0"
+  plus_one     | "+1"
+}
+
+// Returns the options in a random order, each with its value after either a space or an `=`.
+fn shuffled_options(seed: u64, is_exact: Bool) -> List<Text> {
+  var rng = random.new(seed), options = List<Text>()
+  for (name, value) in [("--cars", 2), ("--travel", 2), ("--doors", 8), ("--boarding", 1)] {
+    options.push(if rng.below(2) == 0 { "{name} {value}" } else { "{name}={value}" })
+  }
+
+  if is_exact { options.push("--exact") }
+  rng.shuffle(edit options)
+  options
+}
+
+test "populations get the same plan wherever they stand, unless anything parts them" (
+  spellings: [Spelling; 3],
+  seed: u64,
+  is_exact: Bool,
+  ends_options: Bool,
+) with scenarios {
+  populations = spellings.map(spelling => "{spelling.word}") + ["5"]
+  var options = shuffled_options(seed, is_exact)
+  if ends_options { options.push("--") }
+
+  with_tool(() => {
+    style = if is_exact { "--exact" } else { "" }
+    usual = run_command("{style} --cars 2 {timing} {populations.join(" ")}")
+    expect (usual.exit_code, usual.stderr) == (0, "")
+
+    for cut in 1..populations.size {
+      for start in 0..=options.size {
+        for end in start..=options.size {
+          between = options[start..end]
+          words =
+            options[..start] + populations[..cut] + between + populations[cut..] + options[end..]
+          expect run_command(words.join(" "))
+            == if between.is_empty() { usual } else { refused(apart) }
+        }
+      }
+    }
+  })
 }
 
 test "populations that make no sense are refused" with scenarios {
