@@ -26,8 +26,7 @@
   people on one floor and cars of 1 and 20, the small car makes two trips while the large one makes
   its one, though nobody is left for the second. That changes the Trips column, and no sign or time.
 - **Are there always four cars?** One to four are accepted, so that a morning with a car out of
-  service can be planned. The price is that `--cars 12 12 16 16`, with spaces for commas, is read
-  without a warning as one car and three more floors. Insisting on four would catch that.
+  service can be planned.
 - **Is 500 riders enough for a car?** SPEC.md sets no limit, but the work grows so steeply with
   capacity that a missed comma, as in `--cars 12121616`, would never finish. So more is refused.
 
@@ -38,6 +37,8 @@
 4. The odds are exact, and add up to exactly 1. Nothing is rounded until it's printed.
 5. No other division clears its slowest zone sooner than the recommended one does.
 6. Nobody is left in the lobby: a zone's trips have a seat for everyone who works there.
+7. Populations with anything else among them never get a plan.
+8. Wherever an unbroken run of populations stands among the options, the output is the same.
 
 ## Other rules
 - If divisions tie, the quicker second-slowest zone wins, and so on, and then the fewer zones.

@@ -7,7 +7,7 @@ makes and how high it goes.
 ## Running it
 Build it with `stet build`, which writes tmp/main. Give it the cars' capacities, three times in
 whole seconds, and the population of floors 1, 2, 3 and so on. The lobby is floor 0. Put commas
-between the capacities, since a number after a space is read as a floor's population.
+between the capacities.
 
     $ tmp/main --cars 12,12,16,16 --travel 2 --doors 8 --boarding 1  0 40 55 60 80 80 45 0 70 65 30 25
     Sign          Cars  People  Clear in
@@ -39,6 +39,11 @@ whole building:
           1      1  1/16
           3      1  9/16
           3      2  3/8
+
+The populations must stand together in one unbroken run, before, after or between the options. If
+anything comes between two of them, even `--exact` or `--`, they're refused. That catches most stray
+numbers, but one that's right next to the populations can't be told from a floor. So
+`--cars 12 16 40 55` is read, with no warning, as one car and floors of 16, 40 and 55 people.
 
 It exits with 2 for a mistake in the arguments. With cars of about 25, 163 floors take a second or
 two, and 600 take about a minute and 400 MB. A car may hold up to 500, but the time grows steeply
@@ -90,6 +95,8 @@ Only tested:
 - That the printed tables say what the plan holds. The real command's whole output is compared with
   a model's, on generated small buildings and some lopsided ones. That covers which floors and car
   each table is for, the grid's totals, lowest terms, tenths and minutes.
-- By examples: reading the arguments, lining up the columns, which car makes a trip when two tie for
-  it, and that the largest populations and times don't overflow. A script runs the built program on
-  163 floors, and checks that it fails if its output is lost.
+- That populations with anything among them are refused, and that an unbroken run gives the same
+  output wherever it stands, on generated orders and spellings of the options.
+- By examples: the rest of reading the arguments, lining up the columns, which car makes a trip when
+  two tie for it, and that the largest populations and times don't overflow. A script runs the built
+  program on 163 floors, and checks that it fails if its output is lost.

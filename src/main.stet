@@ -6,6 +6,8 @@ import ./division { max_cars }
 import ./plan { Building, best_plan }
 import ./report
 
+const tool: Literal = "elevator-stops"
+
 // Divides a building's floors among its elevators, to clear the morning crowd soonest. POPULATION
 // is how many people work on floor 1, on floor 2 and so on. The lobby is floor 0.
 data Options {
@@ -51,11 +53,44 @@ Cars is FromText {
   }
 }
 
-fn main() -> u8 {
-  options = cli.read<Options>("elevator-stops", reject_repeats: true) catch e {
-    return cli.report(e)
+// The command line in the order that it was typed, which Options doesn't keep. Each field of
+// Options needs a case here.
+data Layout { arguments: List<Argument> }
+
+type Argument =
+  | population(Text)
+  | cars(Text)
+  | travel(Text)
+  | doors(Text)
+  | boarding(Text)
+  | exact
+  | end_of_options
+
+Layout is cli.Cli
+Argument is cli.Cli { population as "POPULATION", end_of_options as "--" }
+
+fn Layout.has_populations_together(self) -> Bool {
+  runs = @arguments.split_where(argument => argument is not :population(_))
+  runs.count(run => not run.is_empty()) <= 1
+}
+
+fn read_options() -> Options {
+  options = cli.read<Options>(tool, reject_repeats: true)
+
+  // A stray number, as in `--travel 2 8`, would otherwise be a floor, and move all those above it.
+  words = Env.args()
+  if not cli.parse<Layout>(tool, words.map(word => word[..])).has_populations_together() {
+    fail cli.invalid(
+      tool,
+      "the populations must be given together, and capacities take commas, as in 12,12,16,16",
+    )
   }
 
+  options
+}
+
+fn main() -> u8 {
+  options = read_options() catch e { return cli.report(e) }
   building = Building {
     floors: occupied_floors(options.populations),
     capacities: options.cars.capacities,
@@ -63,9 +98,7 @@ fn main() -> u8 {
   }
 
   output = report.text(building, best_plan(building), if options.exact { :exact } else { :percent })
-  io.write_stdout(output) catch e {
-    return io.report(1, "elevator-stops: the output is incomplete: {e}")
-  }
+  io.write_stdout(output) catch e { return io.report(1, "{tool}: the output is incomplete: {e}") }
 
   0
 }

@@ -199,6 +199,14 @@ test "a stray number isn't taken for a floor" with scenarios {
   with_tool(() => { expect run_command(arguments) == refused(apart) })
 }
 
+test "--help is given even if the populations are apart" with scenarios {
+  with_tool(() => {
+    help = run_command("--help")
+    expect help.exit_code == 0 and help.stdout.starts_with("usage: elevator-stops")
+    expect run_command("--cars 12 12 {timing} 4 --help 5") == help
+  })
+}
+
 // Some of these look like an option's value, and one starts with a dash.
 table Spelling | word: Str {
   zero         | "0"
