@@ -88,6 +88,29 @@ test "cars share a sign when there's one floor" with scenarios {
   })
 }
 
+// Everyone has left the lobby after 18 seconds.
+test "the verdict says that its time is when the last car is back" with scenarios {
+  expected = """
+    Sign      Cars  People  Clear in
+    Floor 10  1         10    1m 16s
+
+    The last car is back in 1m 16s. No split of the floors is quicker.
+
+    Car  Sign      Capacity  Trips  Avg stops  Avg highest  Avg round trip
+    1    Floor 10        10      1        1.0         10.0           76.0s
+
+    Floor 10, car 1: odds for 10 riders, in percent
+    Highest \\ stops    1  Any
+                 10  100  100
+                Any  100  100
+
+    """
+  with_tool(() => {
+    expect run_command("--cars 10 {timing} 0 0 0 0 0 0 0 0 0 10")
+      == CommandResult { stdout: expected }
+  })
+}
+
 test "--exact lists fractions" with scenarios {
   expected = """
     Floors 1-3, car 1: odds for 2 riders
