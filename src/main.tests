@@ -2,7 +2,7 @@
 import random
 import server/scenarios { CommandResult, run_command }
 import ./model { Seconds }
-import ./report_model { Morning, expected_lines, listed }
+import ./report_model { Morning, expected_lines, last_return, listed }
 
 const timing = "--travel 2 --doors 8 --boarding 1"
 
@@ -146,6 +146,9 @@ fn expect_true_report(morning: Morning, style: report.OddsStyle) {
   )
 
   expect (run.exit_code, run.stderr) == (0, "")
+
+  // The verdict's time is that of the moment that it names.
+  expect run.stdout.contains("\nThe last car is back in {last_return(morning)}. ")
   expect run.stdout.lines().map(line => line.words().list().join(" "))
     == expected_lines(morning, style)
 }

@@ -2,25 +2,28 @@
 import ./model { Load, Ratio, Seconds, average, best_times, trip_seconds }
 import ./building { Capacity, Timing, occupied_floors }
 
-import ./plan { Building, best_plan }
+import ./plan { Building, Plan, best_plan }
 import ./report { OddsStyle }
 
 pub data Morning { populations: List<Int>, capacities: List<Int>, seconds: Seconds }
+
+fn plan_for(morning: Morning) -> Plan {
+  Morning { populations, capacities, seconds } = morning
+  best_plan(Building {
+    floors: occupied_floors(populations.map(people => Size(people))),
+    capacities: capacities.map(capacity => Capacity(capacity)),
+    timing: Timing { travel: seconds.travel, doors: seconds.doors, boarding: seconds.boarding },
+  })
+}
 
 // Only the zones, their cars and their trips come from the plan. The rest comes from the model, and
 // the columns aren't padded.
 pub fn expected_lines(morning: Morning, style: OddsStyle) -> List<Text> {
   Morning { populations, capacities, seconds } = morning
-  plan = best_plan(Building {
-    floors: occupied_floors(populations.map(people => Size(people))),
-    capacities: capacities.map(capacity => Capacity(capacity)),
-    timing: Timing { travel: seconds.travel, doors: seconds.doors, boarding: seconds.boarding },
-  })
-
   var signs: List<Text> = ["Sign Cars People Clear in"]
   var cars: List<Text> = ["Car Sign Capacity Trips Avg stops Avg highest Avg round trip"]
   var odds = List<Text>()
-  for planned in plan.banks {
+  for planned in plan_for(morning).banks {
     numbers = planned.floors.map(floor => Int(floor.number))
     (low, high) = (numbers.sorted()[0], numbers.sorted()[numbers.size - 1])
     bank = model.Bank { start: low - 1, end: high, cars: planned.cars.map(car => Int(car)) }
@@ -49,6 +52,26 @@ pub fn expected_lines(morning: Morning, style: OddsStyle) -> List<Text> {
   }
 
   signs + ["", verdict_line(morning), ""] + cars + odds
+}
+
+// Rides each car's planned trips with a stopwatch, and returns when the last one is back.
+pub fn last_return(morning: Morning) -> Text {
+  Morning { populations, capacities, seconds } = morning
+  var latest = Ratio { above: 0, below: 1 }
+  for planned in plan_for(morning).banks {
+    var served = List.filled(populations.size, 0)
+    for floor in planned.floors { served[floor.number - 1] = populations[floor.number - 1] }
+
+    for index, car in planned.cars {
+      capacity = capacities[car]
+      trips = planned.clearing.trips[index]
+      loads = model.every_load(served, capacity)
+      back = average(loads, load => trips * trip_seconds(load, capacity, seconds))
+      if latest.is_below(back) { latest = back }
+    }
+  }
+
+  minutes(latest)
 }
 
 fn verdict_line(morning: Morning) -> Text {
