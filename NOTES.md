@@ -5,7 +5,7 @@
   whole round trips, back to back, and each takes that car's expected time for a full load. The zone
   is clear when the trips have had a seat for everyone and the last car is back in the lobby. The
   textbook's steady rate (people divided by seats a second) was turned down, since it clears a zone
-  of a few people in a fraction of one trip. Four things follow:
+  of a few people in a fraction of one trip. Three things follow:
   - A last, partly filled trip is timed as a full one. One car of 20 is given 120 seconds for 21
     people on floor 1, though it needs 82. (The examples here use README.md's times.)
   - The figure doesn't count luck among cars that share a zone: it's the latest of their expected
@@ -15,8 +15,6 @@
     a lighter last load simulated, that averages 14m 37s, while splitting them into 6-7 and 8-10
     averages 13m 57s. About one ordinary building in ten was like that, by up to 5%. Counting them
     would mean following the odds from trip to trip, which is slower, or giving up exactness.
-  - "The lobby is clear in" gives the time when the last car is back. The last rider has left the
-    lobby about one round trip earlier.
 - **Is independence right for a zone of very few people?** SPEC.md assumes it, so a load may hold
   one person twice and miss another. With ten people on floor 1 and one on floor 40, two cars of ten
   are expected to clear both in 141 seconds, though a trip to floor 40 takes 196. The program

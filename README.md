@@ -16,7 +16,7 @@ between the capacities.
     Floors 7-9    2        115   14m 00s
     Floors 10-12  4        120   14m 53s
 
-    The lobby is clear in 15m 32s. With no signs it would take 24m 07s.
+    The last car is back in 15m 32s. With no signs it would take 24m 07s.
 
     Car  Sign          Capacity  Trips  Avg stops  Avg highest  Avg round trip
     1    Floors 2-4          12     13        3.0          4.0           71.7s
@@ -29,6 +29,9 @@ between the capacities.
                   4  <0.1  3.3  96.4  99.7
                 Any  <0.1  3.6  96.4   100
     ...
+
+"Clear in" is when a zone's last car is back in the lobby, and the sentence below it gives the
+latest of those. The last riders have left the lobby up to a round trip earlier.
 
 A `-` can't happen. `--exact` prints the odds as fractions, and a single car gives the odds for the
 whole building:

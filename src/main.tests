@@ -20,7 +20,7 @@ test "four cars get their signs" with scenarios {
     Floors 7-9    2        115   14m 00s
     Floors 10-12  4        120   14m 53s
 
-    The lobby is clear in 15m 32s. With no signs it would take 24m 07s.
+    The last car is back in 15m 32s. With no signs it would take 24m 07s.
 
     Car  Sign          Capacity  Trips  Avg stops  Avg highest  Avg round trip
     1    Floors 2-4          12     13        3.0          4.0           71.7s
@@ -66,7 +66,7 @@ test "cars share a sign when there's one floor" with scenarios {
     Sign     Cars  People  Clear in
     Floor 2  1, 2      25    1m 28s
 
-    The lobby is clear in 1m 28s. No split of the floors is quicker.
+    The last car is back in 1m 28s. No split of the floors is quicker.
 
     Car  Sign     Capacity  Trips  Avg stops  Avg highest  Avg round trip
     1    Floor 2        10      2        1.0          2.0           44.0s
@@ -330,6 +330,6 @@ test "a number of any length, in any place, gets a plan or is refused" with scen
     times = "--travel {travel} --doors {doors} --boarding {boarding}"
     run = run_command("--cars {first_car},{second_car} {times} {low_floor} {high_floor}")
     expect run.exit_code == if is_allowed { 0 } else { 2 }
-    expect run.stdout.contains("The lobby is clear in") == is_allowed
+    expect run.stdout.contains("The last car is back in") == is_allowed
   })
 }

@@ -31,10 +31,10 @@ fn sign_table(plan: Plan) -> Text {
 }
 
 fn verdict(building: Building, plan: Plan) -> Text {
-  cleared = "The lobby is clear in {clock(plan.seconds)}."
+  all_back = "The last car is back in {clock(plan.seconds)}."
   undivided = undivided_seconds(building)
-  if undivided.is_at_most(plan.seconds) { return "{cleared} No split of the floors is quicker.\n" }
-  "{cleared} With no signs it would take {clock(undivided)}.\n"
+  if undivided.is_at_most(plan.seconds) { return "{all_back} No split of the floors is quicker.\n" }
+  "{all_back} With no signs it would take {clock(undivided)}.\n"
 }
 
 fn car_table(building: Building, plan: Plan) -> Text {

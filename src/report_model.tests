@@ -81,7 +81,7 @@ fn verdict_line(morning: Morning) -> Text {
   undivided = model.Bank { start: 0, end: populations.size, cars: all_cars }.time(
     populations, capacities, seconds,
   )
-  "The lobby is clear in {minutes(best)}. "
+  "The last car is back in {minutes(best)}. "
     + if best.is_below(undivided) {
       "With no signs it would take {minutes(undivided)}."
     } else {
