@@ -225,6 +225,57 @@ test "a stray number isn't taken for a floor" with scenarios {
   with_tool(() => { expect run_command(arguments) == refused(apart) })
 }
 
+test "populations may come before the options" with scenarios {
+  expected = """
+    Sign        Cars  People  Clear in
+    Floors 1-3  1          4    1m 09s
+
+    The last car is back in 1m 09s. No split of the floors is quicker.
+
+    Car  Sign        Capacity  Trips  Avg stops  Avg highest  Avg round trip
+    1    Floors 1-3         2      2        1.4          2.9           34.5s
+
+    Floors 1-3, car 1: odds for 2 riders
+    Highest  Stops  Chance
+          1      1  1/16
+          3      1  9/16
+          3      2  3/8
+
+    """
+  with_tool(() => {
+    expect run_command("1 0 3 --cars 2 {timing} --exact") == CommandResult { stdout: expected }
+  })
+}
+
+test "populations may come between the options" with scenarios {
+  expected = """
+    Sign     Cars  People  Clear in
+    Floor 1  1          4    0m 48s
+    Floor 5  2          2    0m 40s
+
+    The last car is back in 0m 48s. With no signs it would take 1m 13s.
+
+    Car  Sign     Capacity  Trips  Avg stops  Avg highest  Avg round trip
+    1    Floor 1         2      2        1.0          1.0           24.0s
+    2    Floor 5         2      1        1.0          5.0           40.0s
+
+    Floor 1, car 1: odds for 2 riders, in percent
+    Highest \\ stops    1  Any
+                  1  100  100
+                Any  100  100
+
+    Floor 5, car 2: odds for 2 riders, in percent
+    Highest \\ stops    1  Any
+                  5  100  100
+                Any  100  100
+
+    """
+  with_tool(() => {
+    expect run_command("--cars 2,2 --travel 2 4 0 0 0 2 --doors 8 --boarding 1")
+      == CommandResult { stdout: expected }
+  })
+}
+
 test "--help is given even if the populations are apart" with scenarios {
   with_tool(() => {
     help = run_command("--help")
