@@ -16,7 +16,7 @@ test "one person takes a whole round trip, in the quickest car" {
   expect summary(1, [car(20, 90), car(8, 50), car(8, 50)]) == "[0, 1, 0] 50"
 }
 
-// NOTES.md has this as an open question.
+// The owner chose this, and NOTES.md has the rule.
 test "a small car keeps going though a large one has a seat for everyone" {
   expect summary(20, [car(1, 22), car(20, 60)]) == "[2, 1] 60"
 }

@@ -39,7 +39,7 @@ test "a zone of one person takes a whole trip" {
   expect plan.seconds.exact_text() == "196"  // 160 + 16 + 20 seconds
 }
 
-// NOTES.md has this as an open question.
+// The owner chose this, and NOTES.md has the rule.
 test "a lone person in a larger zone is only a chance of going that high" {
   plan = best_plan(building_of([10] + List.filled(38, Size(0)) + [1], [10, 10]))
   expect plan.seconds.exact_text() == "3651234618596/25937424601"  // about 141 seconds
