@@ -8,10 +8,14 @@ None.
 2. Every car gets exactly one sign, for a run of neighboring floors.
 3. Several riders going to one floor cause exactly one stop.
 4. The odds are exact, and add up to exactly 1. Nothing is rounded until it's printed.
-5. No other division clears its slowest zone sooner than the recommended one does.
+5. No other division that keeps the manager's fixed signs, if there are any, clears its slowest zone
+   sooner than the recommended one does.
 6. Nobody is left in the lobby: a zone's trips have a seat for everyone who works there.
 7. Populations with anything else among them never get a plan.
 8. Wherever an unbroken run of populations stands among the options, the output is the same.
+9. Every fixed sign is in the plan, with exactly its occupied floors, and exactly its cars if it
+   names them.
+10. Giving the printed signs and their cars back with `--sign` gives the same tables.
 
 ## Other rules
 The examples here use README.md's times.
@@ -34,9 +38,10 @@ The examples here use README.md's times.
   is left for the second.
 - One to four cars are accepted, since a car is sometimes out of service.
 - A car holds at most 500 riders.
-- If divisions tie, the quicker second-slowest zone wins, and so on, and then the fewer zones.
+- If divisions tie, the quicker second-slowest zone wins, and so on, and then the fewer zones. A
+  fixed sign counts like any other zone, so the rest is still divided well when it's the slowest.
 - Cars are numbered in the order of `--cars`. Of two equal cars in different zones, the first gets
-  the lower one.
+  the lower one, unless a `--sign` names either of them.
 - A sign runs from its zone's lowest occupied floor to its highest, so an empty floor between two
   zones is on no sign.
 - A car isn't needed if everyone has a seat before its first trip would end. It still gets a sign,
@@ -46,3 +51,13 @@ The examples here use README.md's times.
 - A building with nobody in it is refused, and so are three times that are all 0. No time or
   population, nor the total population, may be above 2^56.
 - `--cars` or a time that's given twice is refused.
+- A `--sign` has only digits, `-`, `:` and commas. So cars that are printed as `1, 2` are given back
+  as `1,2`.
+- A `--sign` is refused if its floors run backwards, include floor 0 or one above the last
+  population, or are all empty. So are two that share a floor, even an empty one, and a car that
+  doesn't exist or is named twice.
+- Sound signs are refused with "too few cars" unless there's an unnamed car for each sign without
+  cars, and for each stretch of other occupied floors below, between or above the signs. They're
+  refused with "no floors", and the number of each such car, if they leave a car nothing to serve.
+- With a `--sign`, the verdict always gives the time with no signs. Its second line compares exact
+  times, so the best signs can be called quicker and still round to the same second.
