@@ -22,6 +22,22 @@ pub fn has_car(group: Group, car: Int) -> Bool {
 // The floors in `start..end`, and the cars that serve them.
 pub data Zone { start: Size, end: Size, cars: Group } where start < end, cars != 0
 
+// Floors in `start..end` that have to be one zone, with exactly these cars if there are any.
+pub data FixedZone { start: Size, end: Size, cars: Group? } where start < end
+
+// A zone has to be the fixed one, or else stay off its floors. That keeps other zones from its cars
+// too, since a division puts each car in just one place.
+fn FixedZone.allows(self, zone: Zone) -> Bool {
+  claim result == (@is_kept_by(zone) or @is_apart_from(zone))
+
+  if zone.end <= @start or @end <= zone.start { return true }
+  zone.start == @start and zone.end == @end and zone.cars == (@cars else zone.cars)
+}
+
+pub spec fn FixedZone.is_kept_by(self, zone: Zone) -> Bool {
+  zone.start == @start and zone.end == @end and (@cars is none or @cars == zone.cars)
+}
+
 // The clearing time of every zone that some division could have.
 pub type Times { pub readonly floor_count: Size, by_zone: List<List<List<Fraction>>> }
 
@@ -90,21 +106,30 @@ pub proof fn division_covers_all(zones: [Zone], floor_count: Int, cars: Group) {
   }
 }
 
+// Each fixed zone is one of these zones.
+pub spec fn keeps(zones: [Zone], fixed: [FixedZone]) -> Bool {
+  every wanted in fixed {
+    any zone in zones { wanted.is_kept_by(zone) }
+  }
+}
+
 // Zones from the lowest up, and the clearing time of the slowest.
 pub data Division { zones: List<Zone>, slowest: Fraction }
 
-// Returns the division of all the floors and cars whose slowest zone clears soonest.
+// Of the divisions of all the floors and cars that keep the fixed zones, returns the one whose
+// slowest zone clears soonest. There has to be one.
 //
 // Under its top zone, a best division can use the best one for the floors and cars that are left.
 // So this finds those for more and more floors, and has no need to list every division.
-pub fn best_division(times: Times, car_count: CarCount) -> Division {
-  require times.floor_count > 0
+pub fn best_division(times: Times, car_count: CarCount, fixed: [FixedZone]) -> Division {
+  require times.floor_count > 0, fixed.all(zone => zone.end <= times.floor_count)
   claim divides(result.zones, times.floor_count, all_cars(car_count))
+  claim keeps(result.zones, fixed)
   claim every zone in result.zones { times.is_clear_by(zone, result.slowest) }
 
-  // No division does better.
+  // No such division does better.
   claim every rival: List<Zone> {
-    if divides(rival, times.floor_count, all_cars(car_count)) {
+    if divides(rival, times.floor_count, all_cars(car_count)) and keeps(rival, fixed) {
       any zone in rival { times.needs_at_least(zone, result.slowest) }
     }
   }
@@ -116,36 +141,45 @@ pub fn best_division(times: Times, car_count: CarCount) -> Division {
   var best = List<List<Division?>>()
   best.push(List.filled_by(everyone + 1, cars => if cars == 0 { nothing_to_divide } else { none }))
   for done in 0..times.floor_count {
-    invariant best.size == done + 1 and all_best(best, everyone, times)
+    invariant best.size == done + 1 and all_best(best, everyone, times, fixed)
 
-    best.push(List.filled_by(everyone + 1, cars => best_with_one_more_floor(best, cars, times)))
+    best.push(
+      List.filled_by(everyone + 1, cars => best_with_one_more_floor(best, cars, times, fixed))
+    )
   }
 
-  best[times.floor_count][everyone] else panic("all the cars can always share all the floors")
+  best[times.floor_count][everyone] else panic("some division keeps the fixed zones")
 }
 
-// Tries every top zone for the lowest `best.size` floors.
-fn best_with_one_more_floor(best: [List<Division?>], cars: Group, times: Times) -> Division? {
-  proved require best.size > 0 and all_best(best, cars, times)
-  claim is_best(result, best.size, cars, times)
+// Tries every top zone that's allowed for the lowest `best.size` floors.
+fn best_with_one_more_floor(
+  best: [List<Division?>],
+  cars: Group,
+  times: Times,
+  fixed: [FixedZone],
+) -> Division? {
+  proved require best.size > 0 and all_best(best, cars, times, fixed)
+  claim is_best(result, best.size, cars, times, fixed)
 
   var winner: Division? = none
   for start in 0..best.size {
     // Going down gives the top zone the last cars, when it makes no difference.
     for group in reverse 1..cars + 1 {
-      invariant is_sound(winner, best.size, cars, times)
-      invariant every tried in 0..start { has_tried(winner, best, cars, tried, 1, times) }
-      invariant has_tried(winner, best, cars, start, group, times)
+      invariant is_sound(winner, best.size, cars, times, fixed)
+      invariant every tried in 0..start { has_tried(winner, best, cars, tried, 1, times, fixed) }
+      invariant has_tried(winner, best, cars, start, group, times, fixed)
 
       if (group & cars) != group { continue }
+      top = Zone { start, end: best.size, cars: group }
+      if not fixed.all(zone => zone.allows(top)) { continue }
       below = best[start][cars - group] else continue
-      candidate = below.with_top(Zone { start, end: best.size, cars: group }, times)
+      candidate = below.with_top(top, times)
       if winner is some(leader) and not candidate.beats(leader, times) { continue }
       winner = candidate
     }
   }
 
-  proof trying_every_top_is_enough(winner, best, cars, times)
+  proof trying_every_top_is_enough(winner, best, cars, times, fixed)
   winner
 }
 

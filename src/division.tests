@@ -15,13 +15,11 @@ fn bank_of(zone: Zone) -> Bank {
 
 // The times follow no pattern, so a search that took a shortcut would miss the best. A small spread
 // makes many ties.
-test "the search matches a list of every division" (
-  floor_count: FloorCount,
-  car_count: CarCount,
+fn random_seconds(
+  edit rng: random.Rng,
+  floor_count: Size,
   spread: Spread,
-  seed: u64,
-) {
-  var rng = random.new(seed)
+) -> Map<(Int, Int, Int), Size> {
   var seconds = Map<(Int, Int, Int), Size>()
   for end in 1..=floor_count {
     for start in 0..end {
@@ -29,14 +27,58 @@ test "the search matches a list of every division" (
     }
   }
 
-  times = Times.new(floor_count, (start, end) => {
+  seconds
+}
+
+fn times_of(floor_count: Size, seconds: Map<(Int, Int, Int), Size>) -> Times {
+  Times.new(floor_count, (start, end) => {
     List.filled_by(15, index => whole(seconds[(start, end, index + 1)]))
   })
+}
 
-  found = best_division(times, car_count)
+test "the search matches a list of every division" (
+  floor_count: FloorCount,
+  car_count: CarCount,
+  spread: Spread,
+  seed: u64,
+) {
+  var rng = random.new(seed)
+  seconds = random_seconds(edit rng, floor_count, spread)
+  found = best_division(times_of(floor_count, seconds), car_count, [])
   banks = found.zones.map(bank_of)
 
   divisions = every_division(floor_count, car_count)
+  expect divisions.has(banks)
+  expect divisions.map(division => ranking(division, seconds)).min() == ranking(banks, seconds)
+  expect found.slowest == whole(ranking(banks, seconds)[0])
+}
+
+test "the search matches a list of every division that keeps some fixed zones" (
+  floor_count: FloorCount,
+  car_count: CarCount,
+  spread: Spread,
+  seed: u64,
+) {
+  var rng = random.new(seed)
+  seconds = random_seconds(edit rng, floor_count, spread)
+
+  // Some zones of one division are fixed, with or without their cars.
+  var divisions = every_division(floor_count, car_count), fixed = List<FixedZone>()
+  chosen = divisions[rng.below(divisions.size)]
+  for bank in chosen {
+    if rng.below(2) == 0 { continue }
+    has_cars = rng.below(2) == 0
+    cars: Group? = if has_cars { Group(bank.cars.sum(car => 1 << car)) } else { none }
+    fixed.push(FixedZone { start: bank.start, end: bank.end, cars })
+    divisions.retain(division => division.any(other => {
+      if has_cars { other == bank } else { (other.start, other.end) == (bank.start, bank.end) }
+    }))
+  }
+
+  rng.shuffle(edit fixed)
+  found = best_division(times_of(floor_count, seconds), car_count, fixed)
+  banks = found.zones.map(bank_of)
+
   expect divisions.has(banks)
   expect divisions.map(division => ranking(division, seconds)).min() == ranking(banks, seconds)
   expect found.slowest == whole(ranking(banks, seconds)[0])
@@ -51,6 +93,6 @@ fn ranking(banks: [Bank], seconds: Map<(Int, Int, Int), Size>) -> List<Size> {
 
 test "when all else is equal, the first cars get the lowest floors" {
   times = Times.new(4, (start, end) => List.filled(15, whole(max(end - start, 2))))
-  expect best_division(times, 2).zones
+  expect best_division(times, 2, []).zones
     == [Zone { start: 0, end: 2, cars: 0b01 }, Zone { start: 2, end: 4, cars: 0b10 }]
 }

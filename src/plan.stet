@@ -56,7 +56,7 @@ pub fn best_plan(building: Building) -> Plan {
   }
 
   times = zone_times(building)
-  best = best_division(times, building.capacities.size)
+  best = best_division(times, building.capacities.size, [])
   banks = best.zones.map(zone => bank_for(building, zone))
 
   proof division_covers_all(best.zones, building.floors.size, all_cars(building.capacities.size))

@@ -1,9 +1,29 @@
 part of division
 
-// The entry, if there is one, divides these floors and cars, and is done by the time that it gives.
-spec fn is_sound(entry: Division?, floor_count: Int, cars: Group, times: Times) -> Bool {
+spec fn FixedZone.is_apart_from(self, zone: Zone) -> Bool {
+  zone.end <= @start or @end <= zone.start
+}
+
+spec fn is_allowed(zone: Zone, fixed: [FixedZone]) -> Bool {
+  every wanted in fixed { wanted.is_kept_by(zone) or wanted.is_apart_from(zone) }
+}
+
+spec fn are_allowed(zones: [Zone], fixed: [FixedZone]) -> Bool {
+  every zone in zones { is_allowed(zone, fixed) }
+}
+
+// The entry, if there is one, divides these floors and cars into zones that are allowed, and is
+// done by the time that it gives.
+spec fn is_sound(
+  entry: Division?,
+  floor_count: Int,
+  cars: Group,
+  times: Times,
+  fixed: [FixedZone],
+) -> Bool {
   found = entry else return true
   divides(found.zones, floor_count, cars)
+    and are_allowed(found.zones, fixed)
     and every zone in found.zones { times.is_clear_by(zone, found.slowest) }
 }
 
@@ -13,21 +33,42 @@ spec fn is_no_worse_than(entry: Division?, rival: [Zone], times: Times) -> Bool 
     or any zone in rival { times.needs_at_least(zone, found.slowest) }
 }
 
-spec fn is_best(entry: Division?, floor_count: Int, cars: Group, times: Times) -> Bool {
-  is_sound(entry, floor_count, cars, times) and every rival: List<Zone> {
-    if divides(rival, floor_count, cars) { is_no_worse_than(entry, rival, times) }
+spec fn is_best(
+  entry: Division?,
+  floor_count: Int,
+  cars: Group,
+  times: Times,
+  fixed: [FixedZone],
+) -> Bool {
+  is_sound(entry, floor_count, cars, times, fixed) and every rival: List<Zone> {
+    if divides(rival, floor_count, cars) and are_allowed(rival, fixed) {
+      is_no_worse_than(entry, rival, times)
+    }
   }
 }
 
-spec fn all_best(best: [List<Division?>], most_cars: Group, times: Times) -> Bool {
+spec fn all_best(
+  best: [List<Division?>],
+  most_cars: Group,
+  times: Times,
+  fixed: [FixedZone],
+) -> Bool {
   every floor_count, row in best {
     row.size > most_cars
-      and every cars in 0..most_cars + 1 { is_best(row[cars], floor_count, cars, times) }
+      and every cars in 0..most_cars + 1 { is_best(row[cars], floor_count, cars, times, fixed) }
   }
 }
 
-// The winner is no slower than `top` over the best division of what `top` leaves.
-spec fn has_tried_top(winner: Division?, below: Division?, top: Zone, times: Times) -> Bool {
+// The winner is no slower than `top` over the best division of what `top` leaves, if `top` is
+// allowed.
+spec fn has_tried_top(
+  winner: Division?,
+  below: Division?,
+  top: Zone,
+  times: Times,
+  fixed: [FixedZone],
+) -> Bool {
+  if not is_allowed(top, fixed) { return true }
   rest = below else return true
   found = winner else return false
   top_time = times.listed(top) else return false
@@ -42,6 +83,7 @@ spec fn has_tried(
   start: Int,
   first_group: Int,
   times: Times,
+  fixed: [FixedZone],
 ) -> Bool {
   0 <= start < best.size
     and best.size <= 1 << 48
@@ -53,6 +95,7 @@ spec fn has_tried(
           best[start][cars - group],
           Zone { start, end: best.size, cars: group },
           times,
+          fixed,
         )
       }
     }
@@ -63,22 +106,33 @@ proof fn trying_every_top_is_enough(
   best: [List<Division?>],
   cars: Group,
   times: Times,
+  fixed: [FixedZone],
 ) {
-  require best.size > 0, all_best(best, cars, times), is_sound(winner, best.size, cars, times)
-  require every start in 0..best.size { has_tried(winner, best, cars, start, 1, times) }
-  claim is_best(winner, best.size, cars, times)
+  require best.size > 0, all_best(best, cars, times, fixed)
+  require is_sound(winner, best.size, cars, times, fixed)
+  require every start in 0..best.size { has_tried(winner, best, cars, start, 1, times, fixed) }
+  claim is_best(winner, best.size, cars, times, fixed)
 
   prove every rival: List<Zone> {
-    if divides(rival, best.size, cars) { is_no_worse_than(winner, rival, times) }
+    if divides(rival, best.size, cars) and are_allowed(rival, fixed) {
+      is_no_worse_than(winner, rival, times)
+    }
   } by {
     top = rival[rival.size - 1]
     below = best[top.start][cars - top.cars]
-    top_keeps_the_lead(winner, below, rival, times)
+    top_keeps_the_lead(winner, below, rival, times, fixed)
   }
 }
 
-proof fn top_keeps_the_lead(winner: Division?, below: Division?, rival: [Zone], times: Times) {
+proof fn top_keeps_the_lead(
+  winner: Division?,
+  below: Division?,
+  rival: [Zone],
+  times: Times,
+  fixed: [FixedZone],
+) {
   require rival.size > 0, is_no_worse_than(below, rival[..rival.size - 1], times)
-  require has_tried_top(winner, below, rival[rival.size - 1], times)
+  require is_allowed(rival[rival.size - 1], fixed)
+  require has_tried_top(winner, below, rival[rival.size - 1], times, fixed)
   claim is_no_worse_than(winner, rival, times)
 }
