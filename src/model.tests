@@ -147,10 +147,38 @@ fn ranks_before(ours: [Ratio], theirs: [Ratio]) -> Bool {
   ours.size < theirs.size
 }
 
-// Returns the best of those lists, over all divisions that send no car to an empty zone.
-pub fn best_times(populations: [Int], capacities: [Int], seconds: Seconds) -> List<Ratio> {
-  var rankings = every_division(populations.size, capacities.size)
+// A sign that the manager fixes, with floors and cars numbered from 1. It may leave the cars open.
+pub data Promise { low: Int, high: Int, cars: List<Int> }
+
+// The bank has exactly the sign's occupied floors, and exactly its cars if it names any.
+pub fn Bank.keeps(self, promise: Promise, populations: [Int]) -> Bool {
+  for index, people in populations {
+    is_on_sign = promise.low <= index + 1 <= promise.high
+    if people > 0 and is_on_sign != (@start <= index < @end) { return false }
+  }
+
+  promise.cars.is_empty() or promise.cars.sorted() == @cars.map(car => car + 1)
+}
+
+// Lists the divisions that keep every promise, and send no car to an empty zone.
+pub fn divisions_keeping(
+  promises: [Promise],
+  populations: [Int],
+  car_count: Int,
+) -> List<List<Bank>> {
+  every_division(populations.size, car_count)
     .filter(banks => banks.all(bank => bank.people(populations) > 0))
+    .filter(banks => promises.all(promise => banks.any(bank => bank.keeps(promise, populations))))
+}
+
+// Returns the best `ranked_times` of all those divisions.
+pub fn best_times(
+  populations: [Int],
+  capacities: [Int],
+  seconds: Seconds,
+  promises: [Promise] = [],
+) -> List<Ratio> {
+  var rankings = divisions_keeping(promises, populations, capacities.size)
     .map(banks => ranked_times(banks, populations, capacities, seconds))
   rankings.sort_with((a, b) => ranks_before(a, b))
   rankings[0]

@@ -1,0 +1,113 @@
+// The signs that the manager fixes, and whether a building can have them.
+import ./building { Floor, occupied_floors }
+
+// Floors and cars have the numbers that the manager gave, so the first car is 1. If there are no
+// cars, the program chooses them.
+pub data Sign { lowest: Int, highest: Int, cars: List<Int> }
+
+pub fn Sign.covers(self, floor: Floor) -> Bool { @lowest <= floor.number <= @highest }
+
+pub Sign is Shown {
+  fn text(self) -> Text {
+    floors: Text = if @lowest == @highest { "{@lowest}" } else { "{@lowest}-{@highest}" }
+    if @cars.is_empty() { floors } else { "{floors}:{@cars.map(car => "{car}").join(",")}" }
+  }
+}
+
+pub Sign is FromText {
+  misfit = "must be floors with or without cars, as in 2-4:1,3 or 7:2 or 7-9 or 7"
+
+  fn read(text: Str) -> Sign? {
+    (floors, named) = text.cut(':')
+    (first, last) = floors.cut('-')
+    var cars = List<Int>()
+    if named is some(numbers) {
+      for number in numbers.split(',') { cars.push(try number.parse_digits(10)) }
+    }
+
+    Sign {
+      lowest: try first.parse_digits(10),
+      highest: try (last else first).parse_digits(10),
+      cars,
+    }
+  }
+}
+
+pub type Refusal =
+  | backwards(Sign)
+  | lobby(Sign)
+  | above_top(Sign, top: Size)
+  | nobody(Sign)
+  | shared_floor(Sign, Sign)
+  | unknown_car(Sign, car: Int)
+  | repeated_car(Int)
+  | too_few_cars(needed: Int, unnamed: Int)
+  | spare_cars(List<Int>)
+
+pub fn Refusal.message(self) -> Text {
+  match self {
+    :backwards(sign) => "--sign {sign} has floors that run backwards"
+    :lobby(sign) => "--sign {sign} has floor 0, which is the lobby"
+    :above_top(sign, top) => "--sign {sign} goes above the top floor, which is {top}"
+    :nobody(sign) => "--sign {sign} only has floors where nobody works"
+    :shared_floor(one, other) =>
+      "--sign {one} and --sign {other} share floor {max(one.lowest, other.lowest)}"
+    :unknown_car(sign, car) => "--sign {sign} names car {car}, which doesn't exist"
+    :repeated_car(car) => "--sign names car {car} twice"
+    :too_few_cars(needed, unnamed) =>
+      "too few cars: what's left needs {needed.with_noun("car")}, and --sign leaves {unnamed}"
+    :spare_cars(cars) => "--sign leaves no floors for {cars.map(car => "car {car}").join(" or ")}"
+  }
+}
+
+// Returns a reason why no plan can keep these signs, or none if one can. `populations` are those of
+// floors 1, 2, 3 and so on.
+pub fn refusal(signs: [Sign], populations: [Size], car_count: Size) -> Refusal? {
+  floors = occupied_floors(populations)
+  mistake_in_floors(signs, floors, populations.size)
+    else mistake_in_cars(signs, car_count)
+    else mismatch_in_the_rest(signs, floors, car_count)
+}
+
+fn mistake_in_floors(signs: [Sign], floors: [Floor], top: Size) -> Refusal? {
+  for index, sign in signs {
+    if sign.lowest > sign.highest { return :backwards(sign) }
+    if sign.lowest < 1 { return :lobby(sign) }
+    if sign.highest > top { return :above_top(sign, top) }
+    if not floors.any(floor => sign.covers(floor)) { return :nobody(sign) }
+    for earlier in signs[..index] {
+      if earlier.lowest <= sign.highest and sign.lowest <= earlier.highest {
+        return :shared_floor(earlier, sign)
+      }
+    }
+  }
+
+  none
+}
+
+fn mistake_in_cars(signs: [Sign], car_count: Size) -> Refusal? {
+  var named = List<Int>()
+  for sign in signs {
+    for car in sign.cars {
+      if not (1 <= car <= car_count) { return :unknown_car(sign, car) }
+      if named.has(car) { return :repeated_car(car) }
+      named.push(car)
+    }
+  }
+
+  none
+}
+
+// Each sign without cars needs an unnamed car, and so does each stretch of the other floors. Any
+// more can join those, so a car is only spare if there are none to join.
+fn mismatch_in_the_rest(signs: [Sign], floors: [Floor], car_count: Size) -> Refusal? {
+  stretches = floors.split_where(floor => signs.any(sign => sign.covers(floor)))
+  needed = signs.count(sign => sign.cars.is_empty()) + stretches.count(run => not run.is_empty())
+  unnamed = List
+    .filled_by(car_count, index => Int(index + 1))
+    .filter(car => not signs.any(sign => sign.cars.has(car)))
+
+  if unnamed.size < needed { return :too_few_cars(needed, unnamed.size) }
+  if needed == 0 and not unnamed.is_empty() { return :spare_cars(unnamed) }
+  none
+}

@@ -1,0 +1,85 @@
+import ./model { Promise, divisions_keeping }
+
+test "a sign has a floor or a run of them, and may have cars" {
+  expect Sign.read("2-4:3,1") == Sign { lowest: 2, highest: 4, cars: [3, 1] }
+  expect Sign.read(each("7:2", "7-7:2")) == Sign { lowest: 7, highest: 7, cars: [2] }
+  expect Sign.read("7-19") == Sign { lowest: 7, highest: 19, cars: [] }
+  expect Sign.read(each("7", "7-7")) == Sign { lowest: 7, highest: 7, cars: [] }
+}
+
+test "nothing else is a sign" {
+  bad_floors = ["", "x", "-", "-3", "3-", "1-2-3", "1--3", "1,2", "+1", "1.5", " 1", ":1"]
+  bad_cars = ["1:", "1:x", "1:1,", "1:,1", "1:1,,2", "1:1-2", "1:1:2", "1:-1", "1:+1", "1:1, 2"]
+  for text in bad_floors[..] + bad_cars { expect Sign.read(text) is none }
+}
+
+// Four cars serve six floors, of which the third and the sixth are empty.
+fn message_for(words: Str) -> Text? {
+  signs = words.words().map(word => Sign.read(word) else panic("the test's signs are well formed"))
+  refusal(signs, [5, 5, 0, 5, 5, 0], 4).map(reason => reason.message())
+}
+
+test "floors that make no sense are refused" {
+  expect message_for("4-2") == "--sign 4-2 has floors that run backwards"
+  expect message_for("0-2:1") == "--sign 0-2:1 has floor 0, which is the lobby"
+  expect message_for("5-7") == "--sign 5-7 goes above the top floor, which is 6"
+  expect message_for("3") == "--sign 3 only has floors where nobody works"
+  expect message_for("3-4 1-3") == "--sign 3-4 and --sign 1-3 share floor 3"
+  expect message_for("1-5 2:1") == "--sign 1-5 and --sign 2:1 share floor 2"
+  expect message_for("2 2") == "--sign 2 and --sign 2 share floor 2"
+}
+
+test "cars that make no sense are refused" {
+  expect message_for("1:0") == "--sign 1:0 names car 0, which doesn't exist"
+  expect message_for("1:2,5") == "--sign 1:2,5 names car 5, which doesn't exist"
+  expect message_for(each("1:2,3,2", "1:2 2:1,2")) == "--sign names car 2 twice"
+}
+
+test "signs that leave too few cars, or a car with no floors, are refused" {
+  expect message_for("2:1,2,3") == "too few cars: what's left needs 2 cars, and --sign leaves 1"
+  expect message_for("1 4:1,2") == "too few cars: what's left needs 3 cars, and --sign leaves 2"
+  expect message_for("1-2:1,2 4-5:4") == "--sign leaves no floors for car 3"
+  expect message_for("1-5:1,3") == "--sign leaves no floors for car 2 or car 4"
+}
+
+test "empty floors need no car, and a sign may take them in" {
+  expect message_for(each("", "1-2:1,2 4-5:3,4", "3-6:1,2,3", "1-6", "1 2 4 5")) is none
+}
+
+// Lists every run of three floors, with every set of three cars.
+fn every_sign() -> List<Sign> {
+  var signs = List<Sign>()
+  for lowest in 1..=3 {
+    for highest in lowest..=3 {
+      for set in 0..8 {
+        signs.push(Sign {
+          lowest,
+          highest,
+          cars: [1, 2, 3].filter(car => (set >> (car - 1)) % 2 == 1),
+        })
+      }
+    }
+  }
+
+  signs
+}
+
+fn expect_refused_unless_keepable(signs: [Sign], populations: [Size], car_count: Size) {
+  are_apart = [1, 2, 3].all(floor => signs.count(sign => sign.lowest <= floor <= sign.highest) <= 1)
+  promises = signs.map(sign => Promise { low: sign.lowest, high: sign.highest, cars: sign.cars })
+  can_be_kept = are_apart
+    and divisions_keeping(promises, populations.map(people => Int(people)), car_count).size > 0
+  expect (refusal(signs, populations, car_count) is none) == can_be_kept
+}
+
+test "one or two signs are accepted just when they're apart and some division keeps them" {
+  populations: List<Size> = each([1, 1, 1], [1, 0, 1], [0, 1, 1], [0, 1, 0])
+  car_count = Size(each(1..=3))
+  all_signs = every_sign()
+  for first in all_signs {
+    expect_refused_unless_keepable([first], populations, car_count)
+    for second in all_signs {
+      expect_refused_unless_keepable([first, second], populations, car_count)
+    }
+  }
+}
