@@ -1,4 +1,5 @@
 // A slow and obvious version of SPEC.md, for tests to compare with. It calls none of the program.
+import random
 
 pub type SmallPopulation = Int where 0 <= it <= 5
 pub type SmallCapacity = Int where 1 <= it <= 4
@@ -169,6 +170,21 @@ pub fn divisions_keeping(
   every_division(populations.size, car_count)
     .filter(banks => banks.all(bank => bank.people(populations) > 0))
     .filter(banks => promises.all(promise => banks.any(bank => bank.keeps(promise, populations))))
+}
+
+// Picks a division, and promises one or more of its zones, with or without their cars.
+pub fn random_promises(seed: u64, populations: [Int], car_count: Int) -> List<Promise> {
+  var rng = random.new(seed), promises = List<Promise>()
+  divisions = divisions_keeping([], populations, car_count)
+  for bank in divisions[rng.below(divisions.size)] {
+    var cars: List<Int> = if rng.below(2) == 0 { [] } else { bank.cars.map(car => car + 1) }
+    rng.shuffle(edit cars)
+    promises.push(Promise { low: bank.start + 1, high: bank.end, cars })
+  }
+
+  rng.shuffle(edit promises)
+  promises.truncate(1 + rng.below(promises.size))
+  promises
 }
 
 // Returns the best `ranked_times` of all those divisions.

@@ -1,13 +1,15 @@
 // Puts trips, clearing times and the search together, to say which cars go where.
 part proofs/plan
 
-import ./building { Capacity, Floor, Timing, population }
+import ./building { Capacity, Floor, Timing, is_ascending, population }
 import ./clearing { Car, Clearing, clear_zone, is_back_by, is_busy_until, seats, busy_before_back }
 import ./division {
-  Group, Times, Zone, all_cars, best_division, divides, division_covers_all, has_car, max_cars,
+  FixedZone, Group, Times, Zone, all_cars, best_division, divides, division_covers_all, has_car,
+  keeps, max_cars,
 }
 import ./fraction { Fraction, at_most }
 import ./loads { headcount, is_average, load_count, over_loads }
+import ./signs { Sign }
 import ./trip { expected_trip }
 
 pub data Building { floors: List<Floor>, capacities: List<Capacity>, timing: Timing }
@@ -21,6 +23,27 @@ pub data Bank { floors: List<Floor>, cars: List<Size>, clearing: Clearing }
 pub data Plan { banks: List<Bank>, seconds: Fraction }
 
 pub fn best_plan(building: Building) -> Plan {
+  claim is_best_plan(building, [], result)
+
+  choose_plan(building, [], zone_times(building))
+}
+
+// The best plan that keeps the manager's signs, and the best if none were fixed.
+pub data Comparison { kept: Plan, free: Plan }
+
+// The signs have to be ones that `signs.refusal` accepts.
+pub fn plan_around(building: Building, signs: [Sign]) -> Comparison {
+  claim is_best_plan(building, signs, result.kept)
+  claim is_best_plan(building, [], result.free)
+
+  // Most of the work is in these times, so both searches use them.
+  times = zone_times(building)
+  Comparison { kept: choose_plan(building, signs, times), free: choose_plan(building, [], times) }
+}
+
+fn choose_plan(building: Building, signs: [Sign], times: Times) -> Plan {
+  proved require are_zone_times(building, times)
+
   // Every occupied floor is served by at least one car.
   claim every floor in building.floors {
     any bank in result.banks { bank.floors.has(floor) and bank.cars.size > 0 }
@@ -40,23 +63,22 @@ pub fn best_plan(building: Building) -> Plan {
     takes_at_least(building, bank.floors, bank.cars, bank.clearing.seconds)
   }
 
-  // Every zone is clear by the time that the plan gives, and no division would be clear sooner.
+  // Every zone is clear by the time that the plan gives, and no division that keeps the signs would
+  // be clear sooner.
   claim every bank in result.banks { at_most(bank.clearing.seconds, result.seconds) }
   claim every rival: List<Zone> {
-    if divides(rival, building.floors.size, all_cars(building.capacities.size)) {
+    if divides(rival, building.floors.size, all_cars(building.capacities.size))
+        and keeps(rival, fixed_zones(building, signs)) {
       any zone in rival { at_most(result.seconds, clearing_of(building, zone).seconds) }
     }
   }
 
   // The same goes for any plan that works, however its zones and trips were chosen. Unlike the
-  // claim above, these call none of the code that they judge.
-  claim is_workable(building, result)
-  claim every rival: Plan {
-    if is_workable(building, rival) { at_most(result.seconds, rival.seconds) }
-  }
+  // claim above, this calls none of the code that it judges.
+  claim is_best_plan(building, signs, result)
 
-  times = zone_times(building)
-  best = best_division(times, building.capacities.size, [])
+  fixed = fixed_zones(building, signs)
+  best = best_division(times, building.capacities.size, fixed)
   banks = best.zones.map(zone => bank_for(building, zone))
 
   proof division_covers_all(best.zones, building.floors.size, all_cars(building.capacities.size))
@@ -91,6 +113,30 @@ pub fn best_plan(building: Building) -> Plan {
   }
 
   Plan { banks, seconds: best.slowest }
+}
+
+// The plan works and keeps the signs, and no other that does is clear sooner.
+pub spec fn is_best_plan(building: Building, signs: [Sign], plan: Plan) -> Bool {
+  is_workable(building, plan) and keeps_signs(building, signs, plan.banks) and every rival: Plan {
+    if is_workable(building, rival) and keeps_signs(building, signs, rival.banks) {
+      at_most(plan.seconds, rival.seconds)
+    }
+  }
+}
+
+pub spec fn keeps_signs(building: Building, signs: [Sign], banks: [Bank]) -> Bool {
+  every sign in signs {
+    any bank in banks { keeps_sign(building, sign, bank) }
+  }
+}
+
+// The bank has exactly the sign's occupied floors, and exactly its cars if it names any.
+pub spec fn keeps_sign(building: Building, sign: Sign, bank: Bank) -> Bool {
+  bank.floors == building.floors.filter(floor => sign.lowest <= floor.number <= sign.highest)
+    and (sign.cars.is_empty()
+      or (every car in sign.cars {
+        any at in bank.cars { car == at + 1 }
+      }) and every at in bank.cars { sign.cars.has(at + 1) })
 }
 
 // The banks share out all the floors, in runs of neighbors, and all the cars. Each one clears its
@@ -167,6 +213,26 @@ pub fn undivided_seconds(building: Building) -> Fraction {
 
 pub spec fn every_car(building: Building) -> [Size] { [0, 1, 2, 3][..building.capacities.size] }
 
+fn fixed_zones(building: Building, signs: [Sign]) -> List<FixedZone> {
+  signs.map(sign => fixed_zone(building.floors, sign))
+}
+
+// The search knows floors and cars by their positions, and not by their numbers.
+fn fixed_zone(floors: [Floor], sign: Sign) -> FixedZone {
+  require is_ascending(floors), sign.cars.all(car => 1 <= car <= max_cars)
+
+  var cars: Group = 0
+  for car in 0..max_cars {
+    if sign.cars.has(car + 1) { cars += 1 << car }
+  }
+
+  FixedZone {
+    start: floors.partition_point(floor => floor.number < sign.lowest),
+    end: floors.partition_point(floor => floor.number <= sign.highest),
+    cars: if sign.cars.is_empty() { none } else { cars },
+  }
+}
+
 fn bank_for(building: Building, zone: Zone) -> Bank {
   claim lists_cars(result.cars, building.capacities.size)
 
@@ -200,20 +266,19 @@ fn clearing_of(building: Building, zone: Zone) -> Clearing {
 
 // Works out `clearing_of` for every zone, sharing the round trips among those with the same floors.
 fn zone_times(building: Building) -> Times {
-  claim result.floor_count == building.floors.size
-  claim every zone: Zone {
-    if zone.end <= building.floors.size and zone.cars <= all_cars(building.capacities.size) {
-      result.listed(zone) == clearing_of(building, zone).seconds
-    }
-  }
-
-  claim every zone: Zone {
-    if zone.end <= building.floors.size and zone.cars <= all_cars(building.capacities.size) {
-      result.listed(zone) is some(time) and zone_takes_at_least(building, zone, time)
-    }
-  }
+  claim are_zone_times(building, result)
 
   Times.new(building.floors.size, (start, end) => times_by_group(building, start, end))
+}
+
+spec fn are_zone_times(building: Building, times: Times) -> Bool {
+  times.floor_count == building.floors.size and every zone: Zone {
+    if zone.end <= building.floors.size and zone.cars <= all_cars(building.capacities.size) {
+      times.listed(zone) == clearing_of(building, zone).seconds
+        and times.listed(zone) is some(time)
+        and zone_takes_at_least(building, zone, time)
+    }
+  }
 }
 
 fn times_by_group(building: Building, start: Size, end: Size) -> List<Fraction> {

@@ -1,5 +1,5 @@
 import ./building { occupied_floors }
-import ./model { Seconds, best_times, ranked_times }
+import ./model { Seconds, best_times, random_promises, ranked_times }
 
 fn building_of(populations: [Size], capacities: [Capacity]) -> Building {
   timing = Timing { travel: 2, doors: 8, boarding: 1 }
@@ -71,20 +71,60 @@ test "the plan is as quick as the model's best" (
   expect plan.seconds.exact_text() == expected[0]
 
   // The signs themselves have to achieve that time, and win any tie.
-  banks = plan.banks.map(bank => model.Bank {
-    start: bank.floors[0].number - 1,
-    end: bank.floors[bank.floors.size - 1].number,
-    cars: bank.cars.map(car => Int(car)),
-  })
-
+  banks = model_banks(plan)
   expect ranked_times(banks, populations, capacities, seconds).map(time => time.lowest_terms())
     == expected
   expect equal_cars_go_in_order(plan, seats[..car_count].map(count => Capacity(count)))
 }
 
-fn equal_cars_go_in_order(plan: Plan, capacities: [Capacity]) -> Bool {
+test "a plan around some signs keeps them, and is as quick as the model's best that does" (
+  sample: [People; 5],
+  seats: [Seats; 4],
+  car_count: division.CarCount,
+  delays: [Delay; 3],
+  seed: u64,
+) {
+  populations = sample.map(people => Int(people))
+  capacities = seats[..car_count].map(count => Int(count))
+  [travel, doors, boarding] = delays
+  if populations.sum() == 0 or travel + doors + boarding == 0 { return }
+
+  building = Building {
+    floors: occupied_floors(populations.map(people => Size(people))),
+    capacities: capacities.map(count => Capacity(count)),
+    timing: Timing { travel, doors, boarding },
+  }
+
+  promises = random_promises(seed, populations, car_count)
+  fixed =
+    promises.map(promise => Sign { lowest: promise.low, highest: promise.high, cars: promise.cars })
+  Comparison { kept, free } = plan_around(building, fixed)
+  banks = model_banks(kept)
+  for promise in promises { expect banks.any(bank => bank.keeps(promise, populations)) }
+
+  seconds = Seconds { travel, doors, boarding }
+  expected = best_times(populations, capacities, seconds, promises).map(time => time.lowest_terms())
+  expect kept.seconds.exact_text() == expected[0]
+  expect ranked_times(banks, populations, capacities, seconds).map(time => time.lowest_terms())
+    == expected
+  expect equal_cars_go_in_order(kept, building.capacities, fixed)
+  expect free == best_plan(building)
+}
+
+fn model_banks(plan: Plan) -> List<model.Bank> {
+  plan.banks.map(bank => model.Bank {
+    start: bank.floors[0].number - 1,
+    end: bank.floors[bank.floors.size - 1].number,
+    cars: bank.cars.map(car => Int(car)),
+  })
+}
+
+// Cars that a sign names are left out.
+fn equal_cars_go_in_order(plan: Plan, capacities: [Capacity], fixed: [Sign] = []) -> Bool {
   capacities.all(capacity => {
-    from_the_lowest_zone = plan.banks.flat_map(bank => bank.cars.sorted())
+    from_the_lowest_zone = plan.banks
+      .flat_map(bank => bank.cars.sorted())
+      .filter(car => not fixed.any(sign => sign.cars.has(car + 1)))
     from_the_lowest_zone.filter(car => capacities[car] == capacity).is_sorted()
   })
 }
@@ -99,5 +139,20 @@ test "of two equal cars, the first gets the lower zone" {
   for code in 0..3.pow(4) {
     capacities = List.filled_by(4, car => Capacity(1 + code / 3.pow(car) % 3))
     expect equal_cars_go_in_order(best_plan(Building { floors, capacities, timing }), capacities)
+  }
+}
+
+test "of two equal cars that no sign names, the first gets the lower zone" {
+  timing = Timing { travel: each(0, 2), doors: 8, boarding: 1 }
+  floors = occupied_floors([6, 6, 6, 6])
+  floor = each(1..=4)
+  named: List<Int> = each([], [1], [3], [4, 2])
+  fixed: List<Sign> = [Sign { lowest: floor, highest: floor, cars: named }]
+
+  // Each of four cars takes each of two sizes.
+  for code in 0..16 {
+    capacities = List.filled_by(4, car => Capacity(1 + (code >> car) % 2))
+    plan = plan_around(Building { floors, capacities, timing }, fixed).kept
+    expect equal_cars_go_in_order(plan, capacities, fixed)
   }
 }
