@@ -1,22 +1,28 @@
 // Reads the building from the command line, and prints the best signs and each car's odds.
 import cli
 import io
+import system
 import ./building { Capacity, Timing, occupied_floors }
 import ./division { max_cars }
-import ./plan { Building, best_plan }
-import ./report
+import ./plan { Building, best_plan, plan_around }
+import ./report { OddsStyle }
+import ./signs { Sign, refusal }
 
 const tool: Literal = "elevator-stops"
 
 // Divides a building's floors among its elevators, to clear the morning crowd soonest. POPULATION
 // is how many people work on floor 1, on floor 2 and so on. The lobby is floor 0.
+// Each --sign fixes one zone, and the other floors and cars are planned around it. 2-4:1,3 gives
+// floors 2 to 4 to cars 1 and 3, and 7:2 gives floor 7 to car 2. With 7-9 or 7, the cars are chosen
+// for you. Cars are numbered from 1, in the order of --cars.
 data Options {
   populations: Populations,
-  cars: Cars,      // how many riders each car holds, up to 500, as in 12,12,16,16
-  travel: Size,    // time to travel one floor
-  doors: Size,     // time to open and close the doors
-  boarding: Size,  // time for one rider to get in or out
-  exact: Bool,     // print the odds as exact fractions
+  cars: Cars,         // how many riders each car holds, up to 500, as in 12,12,16,16
+  travel: Size,       // time to travel one floor
+  doors: Size,        // time to open and close the doors
+  boarding: Size,     // time for one rider to get in or out
+  signs: List<Sign>,  // keep these floors as one zone, with just these cars
+  exact: Bool,        // print the odds as exact fractions
 } where travel > 0 or doors > 0 or boarding > 0, "--travel, --doors and --boarding can't all be 0"
 
 Options is cli.Cli {
@@ -24,7 +30,8 @@ Options is cli.Cli {
   cars as "--cars CAPACITIES",
   travel as "--travel SECONDS",
   doors as "--doors SECONDS",
-  boarding as "--boarding SECONDS"
+  boarding as "--boarding SECONDS",
+  signs as "--sign FLOORS[:CARS]"
 }
 
 type Populations = List<Size>
@@ -63,6 +70,7 @@ type Argument =
   | travel(Text)
   | doors(Text)
   | boarding(Text)
+  | sign(Text)
   | exact
   | end_of_options
 
@@ -86,6 +94,10 @@ fn read_options() -> Options {
     )
   }
 
+  if refusal(options.signs, options.populations, options.cars.capacities.size) is some(reason) {
+    fail cli.invalid(tool, system.unquoted_line(reason.message()))
+  }
+
   options
 }
 
@@ -97,7 +109,13 @@ fn main() -> u8 {
     timing: Timing { travel: options.travel, doors: options.doors, boarding: options.boarding },
   }
 
-  output = report.text(building, best_plan(building), if options.exact { :exact } else { :percent })
+  style: OddsStyle = if options.exact { :exact } else { :percent }
+  output = if options.signs.is_empty() {
+    report.text(building, best_plan(building), style)
+  } else {
+    report.comparison_text(building, plan_around(building, options.signs), style)
+  }
+
   io.write_stdout(output) catch e { return io.report(1, "{tool}: the output is incomplete: {e}") }
 
   0

@@ -4,13 +4,22 @@ import ./building { Capacity, population }
 import ./fraction { Fraction, nat }
 import ./odds { joint_odds }
 import ./odds_report
-import ./plan { Bank, Building, Plan, undivided_seconds }
+import ./plan { Bank, Building, Comparison, Plan, undivided_seconds }
 import ./trip { expected_trip }
 
 pub type OddsStyle = percent | exact
 
 pub fn text(building: Building, plan: Plan, style: OddsStyle) -> Text {
-  var sections: List<Text> = [sign_table(plan), verdict(building, plan), car_table(building, plan)]
+  with_tables(building, plan, verdict(building, plan), style)
+}
+
+// Words the plan that keeps the manager's signs, and says what they cost.
+pub fn comparison_text(building: Building, plans: Comparison, style: OddsStyle) -> Text {
+  with_tables(building, plans.kept, comparison_verdict(building, plans), style)
+}
+
+fn with_tables(building: Building, plan: Plan, summary: Text, style: OddsStyle) -> Text {
+  var sections: List<Text> = [sign_table(plan), summary, car_table(building, plan)]
   for bank in plan.banks {
     for capacity, cars in bank.cars.group_by(car => building.capacities[car]) {
       sections.push(odds_section(bank, cars, capacity, style))
@@ -31,11 +40,25 @@ fn sign_table(plan: Plan) -> Text {
 }
 
 fn verdict(building: Building, plan: Plan) -> Text {
-  all_back = "The last car is back in {clock(plan.seconds)}."
   undivided = undivided_seconds(building)
-  if undivided.is_at_most(plan.seconds) { return "{all_back} No split of the floors is quicker.\n" }
-  "{all_back} With no signs it would take {clock(undivided)}.\n"
+  if undivided.is_at_most(plan.seconds) {
+    return "{all_back(plan)} No split of the floors is quicker.\n"
+  }
+
+  "{all_back(plan)} {with_no_signs(undivided)}\n"
 }
+
+// The manager's signs may be worse than none, so this always gives the time with none.
+fn comparison_verdict(building: Building, plans: Comparison) -> Text {
+  Comparison { kept, free } = plans
+  first_line = "{all_back(kept)} {with_no_signs(undivided_seconds(building))}"
+  if kept.seconds.is_at_most(free.seconds) { return "{first_line}\nNo other signs are quicker.\n" }
+  "{first_line}\nThe best signs would take {clock(free.seconds)}.\n"
+}
+
+fn all_back(plan: Plan) -> Text { "The last car is back in {clock(plan.seconds)}." }
+
+fn with_no_signs(seconds: Fraction) -> Text { "With no signs it would take {clock(seconds)}." }
 
 fn car_table(building: Building, plan: Plan) -> Text {
   var rows: List<List<Text>> = [
