@@ -1,7 +1,7 @@
 // These tests run the real main on a simulated machine.
 import random
 import server/scenarios { CommandResult, run_command }
-import ./model { Seconds }
+import ./model { Promise, Seconds, random_promises }
 import ./report_model { Morning, expected_lines, last_return, listed }
 
 const timing = "--travel 2 --doors 8 --boarding 1"
@@ -135,16 +135,23 @@ test "cars of one size under one sign share their odds" with scenarios {
   })
 }
 
-fn expect_true_report(morning: Morning, style: report.OddsStyle) {
-  Morning { populations, capacities, seconds } = morning
-  run = run_command(
-    [
-      "{if style == :exact { "--exact " } else { "" }}--cars {listed(capacities, ",")}",
-      "--travel {seconds.travel} --doors {seconds.doors} --boarding {seconds.boarding}",
-      listed(populations, " "),
-    ].join(" ")
-  )
+fn sign_option(promise: Promise) -> Text {
+  floors = "--sign {promise.low}-{promise.high}"
+  if promise.cars.is_empty() { floors } else { "{floors}:{listed(promise.cars, ",")}" }
+}
 
+fn arguments_for(morning: Morning, style: report.OddsStyle) -> Text {
+  Morning { populations, capacities, seconds, promises } = morning
+  [
+    "{if style == :exact { "--exact " } else { "" }}--cars {listed(capacities, ",")}",
+    "--travel {seconds.travel} --doors {seconds.doors} --boarding {seconds.boarding}",
+    promises.map(sign_option).join(" "),
+    listed(populations, " "),
+  ].join(" ")
+}
+
+fn expect_true_report(morning: Morning, style: report.OddsStyle) {
+  run = run_command(arguments_for(morning, style))
   expect (run.exit_code, run.stderr) == (0, "")
 
   // The verdict's time is that of the moment that it names.
@@ -294,13 +301,17 @@ table Spelling | word: Str {
 }
 
 // Returns the options in a random order, each with its value after either a space or an `=`.
-fn shuffled_options(seed: u64, is_exact: Bool) -> List<Text> {
+fn shuffled_options(seed: u64, is_exact: Bool, has_sign: Bool) -> List<Text> {
   var rng = random.new(seed), options = List<Text>()
   for (name, value) in [("--cars", 2), ("--travel", 2), ("--doors", 8), ("--boarding", 1)] {
     options.push(if rng.below(2) == 0 { "{name} {value}" } else { "{name}={value}" })
   }
 
   if is_exact { options.push("--exact") }
+  if has_sign {
+    options.push(if rng.below(2) == 0 { "--sign 1-4" } else { "--sign=1-4" })
+  }
+
   rng.shuffle(edit options)
   options
 }
@@ -309,15 +320,17 @@ test "populations get the same plan wherever they stand, unless anything parts t
   spellings: [Spelling; 3],
   seed: u64,
   is_exact: Bool,
+  has_sign: Bool,
   ends_options: Bool,
 ) with scenarios {
   populations = spellings.map(spelling => "{spelling.word}") + ["5"]
-  var options = shuffled_options(seed, is_exact)
+  var options = shuffled_options(seed, is_exact, has_sign)
   if ends_options { options.push("--") }
 
   with_tool(() => {
     style = if is_exact { "--exact" } else { "" }
-    usual = run_command("{style} --cars 2 {timing} {populations.join(" ")}")
+    sign = if has_sign { "--sign 1-4" } else { "" }
+    usual = run_command("{style} {sign} --cars 2 {timing} {populations.join(" ")}")
     expect (usual.exit_code, usual.stderr) == (0, "")
 
     for cut in 1..populations.size {
@@ -607,5 +620,105 @@ test "--help explains --sign" with scenarios {
   with_tool(() => {
     help = run_command("--help").stdout
     expect help.contains("--sign FLOORS[:CARS]") and help.contains("2-4:1,3")
+  })
+}
+
+test "the verdict gives the time with no signs, even if that's quicker" with scenarios {
+  with_tool(() => {
+    lines = run_command("--cars 12,12,16,16 {timing} --sign 2:2,3,4 {offices}").stdout.lines()
+    expect lines[4] == "The last car is back in 92m 24s. With no signs it would take 24m 07s."
+  })
+}
+
+test "the verdict compares exact times, and not rounded ones" with scenarios {
+  with_tool(() => {
+    expect run_command("--cars 2,3 {timing} --sign 1-3 3 3 1").stdout.lines()[3..5] == [
+      "The last car is back in 1m 06s. With no signs it would take 1m 06s.",
+      "The best signs would take 1m 06s.",
+    ]
+  })
+}
+
+test "every printed figure is the model's when signs are fixed" (
+  sample: [People; 5],
+  seats: [Seats; 4],
+  car_count: division.CarCount,
+  delays: [Delay; 3],
+  seed: u64,
+  style: report.OddsStyle,
+) with scenarios {
+  morning = morning_with_signs(sample, seats[..car_count], delays, seed) else return
+  with_tool(() => expect_true_report(morning, style))
+}
+
+// Returns none if there's nobody in the building, or no time to take.
+fn morning_with_signs(sample: [People], seats: [Seats], delays: [Delay; 3], seed: u64) -> Morning? {
+  [travel, doors, boarding] = delays
+  if sample.sum() == 0 or travel + doors + boarding == 0 { return none }
+
+  populations = sample.map(people => Int(people))
+  Morning {
+    populations,
+    capacities: seats.map(count => Int(count)),
+    seconds: Seconds { travel, doors, boarding },
+    promises: random_promises(seed, populations, seats.size),
+  }
+}
+
+// Turns each row such as "Floors 2-6   1, 2   315   21m 34s" into "--sign 2-6:1,2".
+fn printed_signs(sign_table: Str) -> Text {
+  options = sign_table.lines()[1..].map(row => {
+    words = row.words().list()
+    "--sign {words[1]}:{words[2..words.size - 3].join("")}"
+  })
+
+  options.join(" ")
+}
+
+test "the printed signs, given back, get the same tables" (
+  sample: [People; 5],
+  seats: [Seats; 4],
+  car_count: division.CarCount,
+  delays: [Delay; 3],
+  seed: u64,
+  style: report.OddsStyle,
+) with scenarios {
+  morning = morning_with_signs(sample, seats[..car_count], delays, seed) else return
+  unsigned = arguments_for(Morning { ..morning, promises: [] }, style)
+
+  with_tool(() => {
+    for arguments in [unsigned, arguments_for(morning, style)] {
+      first = run_command(arguments).stdout.split_text("\n\n").map(part => "{part}")
+      again = run_command("{printed_signs(first[0])} {unsigned}").stdout
+        .split_text("\n\n")
+        .map(part => "{part}")
+
+      // The second section is the verdict.
+      expect again[0] == first[0] and again[2..] == first[2..]
+      if arguments == unsigned { expect again[1].ends_with("\nNo other signs are quicker.") }
+    }
+  })
+}
+
+test "the order of the signs makes no difference, even where divisions tie" with scenarios {
+  rest = "--cars 2,2,2,2 --travel 0 --doors 8 --boarding 1 4 4 4 4"
+  with_tool(() => {
+    usual = run_command("--sign 1 --sign 2:3 --sign 4 {rest}")
+    expect usual.exit_code == 0
+    expect run_command("--sign 4 --sign 2:3 --sign 1 {rest}") == usual
+    expect run_command("--sign 2-2:3 --sign 4 {rest} --sign 1") == usual
+  })
+}
+
+test "a number of any length in a sign gets a plan or is refused" with scenarios {
+  number = "1{"0".repeat(each(0..=20))}"
+  sign = each("{number}", "1-{number}", "{number}-1", "1:{number}")
+  with_tool(() => {
+    run = run_command("--cars 2,2 {timing} --sign {sign} 4 4")
+    if number == "1" {
+      expect (run.exit_code, run.stderr) == (0, "")
+    } else {
+      expect (run.exit_code, run.stdout) == (2, "") and run.stderr.contains("--sign")
+    }
   })
 }

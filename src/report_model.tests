@@ -1,25 +1,36 @@
 // Works out what the command should print, a slow and obvious way. It calls none of the wording.
-import ./model { Load, Ratio, Seconds, average, best_times, trip_seconds }
+import ./model { Load, Promise, Ratio, Seconds, average, best_times, trip_seconds }
 import ./building { Capacity, Timing, occupied_floors }
 
-import ./plan { Building, Plan, best_plan }
+import ./plan { Building, Plan, best_plan, plan_around }
 import ./report { OddsStyle }
+import ./signs { Sign }
 
-pub data Morning { populations: List<Int>, capacities: List<Int>, seconds: Seconds }
+pub data Morning {
+  populations: List<Int>,
+  capacities: List<Int>,
+  seconds: Seconds,
+  promises: List<Promise> = [],
+}
 
 fn plan_for(morning: Morning) -> Plan {
-  Morning { populations, capacities, seconds } = morning
-  best_plan(Building {
+  Morning { populations, capacities, seconds, promises } = morning
+  planned = Building {
     floors: occupied_floors(populations.map(people => Size(people))),
     capacities: capacities.map(capacity => Capacity(capacity)),
     timing: Timing { travel: seconds.travel, doors: seconds.doors, boarding: seconds.boarding },
-  })
+  }
+
+  if promises.is_empty() { return best_plan(planned) }
+  fixed =
+    promises.map(promise => Sign { lowest: promise.low, highest: promise.high, cars: promise.cars })
+  plan_around(planned, fixed).kept
 }
 
 // Only the zones, their cars and their trips come from the plan. The rest comes from the model, and
 // the columns aren't padded.
 pub fn expected_lines(morning: Morning, style: OddsStyle) -> List<Text> {
-  Morning { populations, capacities, seconds } = morning
+  Morning { populations, capacities, seconds, .. } = morning
   var signs: List<Text> = ["Sign Cars People Clear in"]
   var cars: List<Text> = ["Car Sign Capacity Trips Avg stops Avg highest Avg round trip"]
   var odds = List<Text>()
@@ -51,12 +62,12 @@ pub fn expected_lines(morning: Morning, style: OddsStyle) -> List<Text> {
     }
   }
 
-  signs + ["", verdict_line(morning), ""] + cars + odds
+  signs + [""] + verdict_lines(morning) + [""] + cars + odds
 }
 
 // Rides each car's planned trips with a stopwatch, and returns when the last one is back.
 pub fn last_return(morning: Morning) -> Text {
-  Morning { populations, capacities, seconds } = morning
+  Morning { populations, capacities, seconds, .. } = morning
   var latest = Ratio { above: 0, below: 1 }
   for planned in plan_for(morning).banks {
     var served = List.filled(populations.size, 0)
@@ -74,19 +85,33 @@ pub fn last_return(morning: Morning) -> Text {
   minutes(latest)
 }
 
-fn verdict_line(morning: Morning) -> Text {
-  Morning { populations, capacities, seconds } = morning
+fn verdict_lines(morning: Morning) -> List<Text> {
+  Morning { populations, capacities, seconds, promises } = morning
   best = best_times(populations, capacities, seconds)[0]
   all_cars = List.filled_by(capacities.size, car => Int(car))
   undivided = model.Bank { start: 0, end: populations.size, cars: all_cars }.time(
     populations, capacities, seconds,
   )
-  "The last car is back in {minutes(best)}. "
-    + if best.is_below(undivided) {
-      "With no signs it would take {minutes(undivided)}."
+  no_signs = "With no signs it would take {minutes(undivided)}."
+  if promises.is_empty() {
+    ending: Text = if best.is_below(undivided) {
+      no_signs
     } else {
       "No split of the floors is quicker."
     }
+
+    return ["The last car is back in {minutes(best)}. {ending}"]
+  }
+
+  kept = best_times(populations, capacities, seconds, promises)[0]
+  [
+    "The last car is back in {minutes(kept)}. {no_signs}",
+    if best.is_below(kept) {
+      "The best signs would take {minutes(best)}."
+    } else {
+      "No other signs are quicker."
+    },
+  ]
 }
 
 // Here none stands for any floor, or any number of stops.

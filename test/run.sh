@@ -17,6 +17,26 @@ head -n 5 out | diff expected -
 # Each car's odds add up to exactly 1, which is the only chance that's printed as 100.
 [ "$(grep -c '^ *Any .* 100$' out)" = 4 ]
 
+# Those signs, given back, get the same tables. Only the verdict changes.
+tall="--cars 20,22,24,26 --travel 2 --doors 8 --boarding 1 $populations"
+"$PROGRAM" $tall --sign 1-55:1 --sign 56-95:2 --sign 96-130:3 --sign 131-163:4 > again
+grep -qx 'No other signs are quicker.' again
+grep -vx 'No other signs are quicker.' again | diff out -
+
+# Other signs are kept, and are compared with those.
+"$PROGRAM" $tall --sign 60-90 --sign 150-163:1 > out
+cat > expected <<'END'
+Sign            Cars  People   Clear in
+Floors 1-59     3      5,787  1781m 22s
+Floors 60-90    2      3,078  1240m 23s
+Floors 91-149   4      5,817  3039m 46s
+Floors 150-163  1      1,429   938m 46s
+
+The last car is back in 3039m 46s. With no signs it would take 2498m 49s.
+The best signs would take 1750m 03s.
+END
+head -n 8 out | diff expected -
+
 # The largest cars that are accepted get their odds too.
 "$PROGRAM" --cars 500,500,500,500 --travel 2 --doors 8 --boarding 1 $(seq 500 100 1600) > out
 grep -q 'odds for 500 riders' out
