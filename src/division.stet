@@ -135,6 +135,14 @@ pub fn best_division(times: Times, car_count: CarCount, fixed: [FixedZone]) -> D
   }
 
   everyone = all_cars(car_count)
+  prove every zones: List<Zone> {
+    if divides(zones, times.floor_count, everyone) {
+      are_allowed(zones, fixed) == keeps(zones, fixed)
+    }
+  } by {
+    allowed_zones_keep_the_fixed(zones, times.floor_count, everyone, fixed)
+  }
+
   nothing_to_divide = Division { zones: [], slowest: whole(0) }
 
   // best[end][cars] divides the floors below `end` among exactly those cars, if that can be done.

@@ -1,7 +1,7 @@
 // Puts trips, clearing times and the search together, to say which cars go where.
 part proofs/plan
 
-import ./building { Capacity, Floor, Timing, is_ascending, population }
+import ./building { Capacity, Floor, Timing, is_ascending, population, rises }
 import ./clearing { Car, Clearing, clear_zone, is_back_by, is_busy_until, seats, busy_before_back }
 import ./division {
   FixedZone, Group, Times, Zone, all_cars, best_division, divides, division_covers_all, has_car,
@@ -90,6 +90,7 @@ fn choose_plan(building: Building, signs: [Sign], times: Times) -> Plan {
     all_cars(building.capacities.size),
   )
   proof banks_have_their_cars(banks, best.zones)
+  proof same_signs_kept(building, signs, fixed, banks, best.zones)
   prove every rival: List<Zone> {
     if divides(rival, building.floors.size, all_cars(building.capacities.size)) {
       every zone in rival {
@@ -101,15 +102,18 @@ fn choose_plan(building: Building, signs: [Sign], times: Times) -> Plan {
   }
 
   prove every zones: List<Zone> {
-    if divides(zones, building.floors.size, all_cars(building.capacities.size)) {
+    if divides(zones, building.floors.size, all_cars(building.capacities.size))
+        and keeps(zones, fixed) {
       any zone in zones { zone_takes_at_least(building, zone, best.slowest) }
     }
   }
 
   prove every rival: Plan {
-    if is_workable(building, rival) { at_most(best.slowest, rival.seconds) }
+    if is_workable(building, rival) and keeps_signs(building, signs, rival.banks) {
+      at_most(best.slowest, rival.seconds)
+    }
   } by {
-    plans_are_divisions(building, rival, best.slowest)
+    plans_are_divisions(building, signs, fixed, rival, best.slowest)
   }
 
   Plan { banks, seconds: best.slowest }
@@ -133,10 +137,14 @@ pub spec fn keeps_signs(building: Building, signs: [Sign], banks: [Bank]) -> Boo
 // The bank has exactly the sign's occupied floors, and exactly its cars if it names any.
 pub spec fn keeps_sign(building: Building, sign: Sign, bank: Bank) -> Bool {
   bank.floors == building.floors.filter(floor => sign.lowest <= floor.number <= sign.highest)
-    and (sign.cars.is_empty()
-      or (every car in sign.cars {
-        any at in bank.cars { car == at + 1 }
-      }) and every at in bank.cars { sign.cars.has(at + 1) })
+    and (sign.cars.is_empty() or has_named_cars(sign, bank.cars))
+}
+
+// A sign numbers its cars from 1, and a bank from 0.
+pub spec fn has_named_cars(sign: Sign, cars: [Size]) -> Bool {
+  (every number in sign.cars {
+    any car in cars { number == car + 1 }
+  }) and every car in cars { sign.cars.has(car + 1) }
 }
 
 // The banks share out all the floors, in runs of neighbors, and all the cars. Each one clears its
@@ -214,12 +222,15 @@ pub fn undivided_seconds(building: Building) -> Fraction {
 pub spec fn every_car(building: Building) -> [Size] { [0, 1, 2, 3][..building.capacities.size] }
 
 fn fixed_zones(building: Building, signs: [Sign]) -> List<FixedZone> {
+  claim are_fixed_for(result, signs, building.floors)
+
   signs.map(sign => fixed_zone(building.floors, sign))
 }
 
 // The search knows floors and cars by their positions, and not by their numbers.
 fn fixed_zone(floors: [Floor], sign: Sign) -> FixedZone {
   require is_ascending(floors), sign.cars.all(car => 1 <= car <= max_cars)
+  claim is_fixed_for(result, sign, floors)
 
   var cars: Group = 0
   for car in 0..max_cars {

@@ -12,6 +12,26 @@ spec fn are_allowed(zones: [Zone], fixed: [FixedZone]) -> Bool {
   every zone in zones { is_allowed(zone, fixed) }
 }
 
+// The search looks at one zone at a time. That's enough, since some zone has each fixed zone's
+// first floor, and no two zones overlap.
+proof fn allowed_zones_keep_the_fixed(
+  zones: [Zone],
+  floor_count: Int,
+  cars: Group,
+  fixed: [FixedZone],
+) {
+  require divides(zones, floor_count, cars), every wanted in fixed { wanted.end <= floor_count }
+  claim are_allowed(zones, fixed) == keeps(zones, fixed)
+
+  division_covers_all(zones, floor_count, cars)
+  prove every wanted in fixed {
+    any zone in zones { zone.start <= wanted.start < zone.end }
+  }
+
+  prove if are_allowed(zones, fixed) { keeps(zones, fixed) }
+  prove if keeps(zones, fixed) { are_allowed(zones, fixed) }
+}
+
 // The entry, if there is one, divides these floors and cars into zones that are allowed, and is
 // done by the time that it gives.
 spec fn is_sound(

@@ -164,10 +164,18 @@ proof fn taking_cars_out(cars: Group, group: Group) {
   }
 }
 
-proof fn plans_are_divisions(building: Building, plan: Plan, seconds: Fraction) {
-  require is_workable(building, plan)
+proof fn plans_are_divisions(
+  building: Building,
+  signs: [Sign],
+  fixed: [FixedZone],
+  plan: Plan,
+  seconds: Fraction,
+) {
+  require is_workable(building, plan), keeps_signs(building, signs, plan.banks)
+  require are_fixed_for(fixed, signs, building.floors)
   require every zones: List<Zone> {
-    if divides(zones, building.floors.size, all_cars(building.capacities.size)) {
+    if divides(zones, building.floors.size, all_cars(building.capacities.size))
+        and keeps(zones, fixed) {
       any zone in zones { zone_takes_at_least(building, zone, seconds) }
     }
   }
@@ -177,6 +185,7 @@ proof fn plans_are_divisions(building: Building, plan: Plan, seconds: Fraction) 
   cars = all_cars(building.capacities.size)
 
   banks_make_a_division(plan.banks, building.floors, building.floors.size, cars)
+  same_signs_kept(building, signs, fixed, plan.banks, zones_of(plan.banks, building.floors.size))
   prove every at, zone in zones_of(plan.banks, building.floors.size) {
     if zone_takes_at_least(building, zone, seconds) {
       at_most(seconds, plan.banks[at].clearing.seconds)
@@ -192,5 +201,103 @@ proof fn banks_have_their_cars(banks: [Bank], zones: [Zone]) {
 
   if zones.last() is some(top) {
     banks_have_their_cars(banks[..banks.size - 1], zones[..zones.size - 1])
+  }
+}
+
+// The fixed zone has the positions of the sign's floors and cars.
+spec fn is_fixed_for(wanted: FixedZone, sign: Sign, floors: [Floor]) -> Bool {
+  rises(floors)
+    and wanted.end <= floors.size
+    and (every at, floor in floors {
+      (wanted.start <= at < wanted.end) == (sign.lowest <= floor.number <= sign.highest)
+    })
+    and are_named(wanted.cars, sign)
+}
+
+spec fn are_named(cars: Group?, sign: Sign) -> Bool {
+  group = cars else return sign.cars.is_empty()
+  not sign.cars.is_empty()
+    and (every car in sign.cars { 1 <= car <= max_cars })
+    and every car in 0..max_cars { has_car(group, car) == sign.cars.has(car + 1) }
+}
+
+spec fn are_fixed_for(fixed: [FixedZone], signs: [Sign], floors: [Floor]) -> Bool {
+  fixed.size == signs.size and every at, sign in signs { is_fixed_for(fixed[at], sign, floors) }
+}
+
+proof fn sign_has_a_run(floors: [Floor], sign: Sign, start: Int, end: Int) {
+  require 0 <= start <= end <= floors.size
+  require every at, floor in floors {
+    (start <= at < end) == (sign.lowest <= floor.number <= sign.highest)
+  }
+
+  claim floors.filter(floor => sign.lowest <= floor.number <= sign.highest) == floors[start..end]
+
+  if floors.size > 0 {
+    last = floors.size - 1
+    sign_has_a_run(floors[..last], sign, min(start, last), min(end, last))
+  }
+}
+
+proof fn same_floors_same_run(floors: [Floor], zone: Zone, wanted: FixedZone) {
+  require rises(floors), zone.end <= floors.size, wanted.end <= floors.size
+  claim (floors[zone.start..zone.end] == floors[wanted.start..wanted.end])
+    == (zone.start == wanted.start and zone.end == wanted.end)
+
+  // No two floors have the same number.
+  if floors[zone.start..zone.end] == floors[wanted.start..wanted.end] {
+    prove floors[zone.start..zone.end][0] == floors[wanted.start..wanted.end][0]
+    prove floors[zone.start].number == floors[wanted.start].number
+  }
+}
+
+proof fn same_cars_same_group(cars: [Size], group: Group, named: Group, sign: Sign) {
+  require cars == cars_in(group), are_named(named, sign)
+  claim has_named_cars(sign, cars) == (group == named)
+
+  prove every car in cars { car < max_cars and has_car(group, car) }
+  prove every car in 0..max_cars { cars.has(car) == has_car(group, car) }
+  prove if has_named_cars(sign, cars) {
+    every car in 0..max_cars { has_car(group, car) == has_car(named, car) }
+  }
+
+  groups_differ_by_a_car(group, named)
+}
+
+proof fn groups_differ_by_a_car(one: Group, other: Group) {
+  claim (one == other)
+    == (has_car(one, 0) == has_car(other, 0)
+      and has_car(one, 1) == has_car(other, 1)
+      and has_car(one, 2) == has_car(other, 2)
+      and has_car(one, 3) == has_car(other, 3))
+}
+
+proof fn same_sign_kept(building: Building, sign: Sign, wanted: FixedZone, bank: Bank, zone: Zone) {
+  require is_fixed_for(wanted, sign, building.floors), is_bank_for(bank, zone, building.floors)
+  claim keeps_sign(building, sign, bank) == wanted.is_kept_by(zone)
+
+  sign_has_a_run(building.floors, sign, wanted.start, wanted.end)
+  same_floors_same_run(building.floors, zone, wanted)
+  if wanted.cars is some(named) { same_cars_same_group(bank.cars, zone.cars, named, sign) }
+}
+
+// Banks keep the signs just when their zones keep the fixed zones.
+proof fn same_signs_kept(
+  building: Building,
+  signs: [Sign],
+  fixed: [FixedZone],
+  banks: [Bank],
+  zones: [Zone],
+) {
+  require are_fixed_for(fixed, signs, building.floors), banks.size == zones.size
+  require every at, zone in zones { is_bank_for(banks[at], zone, building.floors) }
+  claim keeps_signs(building, signs, banks) == keeps(zones, fixed)
+
+  prove every index, sign in signs {
+    every at, zone in zones {
+      keeps_sign(building, sign, banks[at]) == fixed[index].is_kept_by(zone)
+    }
+  } by {
+    same_sign_kept(building, sign, fixed[index], banks[at], zone)
   }
 }
