@@ -1,7 +1,7 @@
 // Puts trips, clearing times and the search together, to say which cars go where.
 part proofs/plan
 
-import ./building { Capacity, Floor, Timing, is_ascending, population, rises }
+import ./building { Capacity, Floor, Timing, is_ascending, population }
 import ./clearing { Car, Clearing, clear_zone, is_back_by, is_busy_until, seats, busy_before_back }
 import ./division {
   FixedZone, Group, Times, Zone, all_cars, best_division, divides, division_covers_all, has_car,

@@ -206,8 +206,7 @@ proof fn banks_have_their_cars(banks: [Bank], zones: [Zone]) {
 
 // The fixed zone has the positions of the sign's floors and cars.
 spec fn is_fixed_for(wanted: FixedZone, sign: Sign, floors: [Floor]) -> Bool {
-  rises(floors)
-    and wanted.end <= floors.size
+  wanted.end <= floors.size
     and (every at, floor in floors {
       (wanted.start <= at < wanted.end) == (sign.lowest <= floor.number <= sign.highest)
     })
@@ -239,27 +238,11 @@ proof fn sign_has_a_run(floors: [Floor], sign: Sign, start: Int, end: Int) {
   }
 }
 
-proof fn same_floors_same_run(floors: [Floor], zone: Zone, wanted: FixedZone) {
-  require rises(floors), zone.end <= floors.size, wanted.end <= floors.size
-  claim (floors[zone.start..zone.end] == floors[wanted.start..wanted.end])
-    == (zone.start == wanted.start and zone.end == wanted.end)
-
-  // No two floors have the same number.
-  if floors[zone.start..zone.end] == floors[wanted.start..wanted.end] {
-    prove floors[zone.start..zone.end][0] == floors[wanted.start..wanted.end][0]
-    prove floors[zone.start].number == floors[wanted.start].number
-  }
-}
-
 proof fn same_cars_same_group(cars: [Size], group: Group, named: Group, sign: Sign) {
   require cars == cars_in(group), are_named(named, sign)
   claim has_named_cars(sign, cars) == (group == named)
 
-  prove every car in cars { car < max_cars and has_car(group, car) }
   prove every car in 0..max_cars { cars.has(car) == has_car(group, car) }
-  prove if has_named_cars(sign, cars) {
-    every car in 0..max_cars { has_car(group, car) == has_car(named, car) }
-  }
 
   groups_differ_by_a_car(group, named)
 }
@@ -277,7 +260,6 @@ proof fn same_sign_kept(building: Building, sign: Sign, wanted: FixedZone, bank:
   claim keeps_sign(building, sign, bank) == wanted.is_kept_by(zone)
 
   sign_has_a_run(building.floors, sign, wanted.start, wanted.end)
-  same_floors_same_run(building.floors, zone, wanted)
   if wanted.cars is some(named) { same_cars_same_group(bank.cars, zone.cars, named, sign) }
 }
 
