@@ -36,6 +36,9 @@ pub fn plan_around(building: Building, signs: [Sign]) -> Comparison {
   claim is_best_plan(building, signs, result.kept)
   claim is_best_plan(building, [], result.free)
 
+  // The manager is never told of "best" signs that are slower than the fixed ones.
+  claim at_most(result.free.seconds, result.kept.seconds)
+
   // Most of the work is in these times, so both searches use them.
   times = zone_times(building)
   Comparison { kept: choose_plan(building, signs, times), free: choose_plan(building, [], times) }
@@ -119,13 +122,19 @@ fn choose_plan(building: Building, signs: [Sign], times: Times) -> Plan {
   Plan { banks, seconds: best.slowest }
 }
 
-// The plan works and keeps the signs, and no other that does is clear sooner.
+// The plan works and keeps the signs, and no other that does is clear sooner. Nor can any one of
+// its banks be.
 pub spec fn is_best_plan(building: Building, signs: [Sign], plan: Plan) -> Bool {
-  is_workable(building, plan) and keeps_signs(building, signs, plan.banks) and every rival: Plan {
-    if is_workable(building, rival) and keeps_signs(building, signs, rival.banks) {
-      at_most(plan.seconds, rival.seconds)
+  is_workable(building, plan)
+    and keeps_signs(building, signs, plan.banks)
+    and (every bank in plan.banks {
+      takes_at_least(building, bank.floors, bank.cars, bank.clearing.seconds)
+    })
+    and every rival: Plan {
+      if is_workable(building, rival) and keeps_signs(building, signs, rival.banks) {
+        at_most(plan.seconds, rival.seconds)
+      }
     }
-  }
 }
 
 pub spec fn keeps_signs(building: Building, signs: [Sign], banks: [Bank]) -> Bool {
