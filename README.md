@@ -52,6 +52,38 @@ It exits with 2 for a mistake in the arguments. With cars of about 25, 163 floor
 two, and 600 take about a minute and 400 MB. A car may hold up to 500, but the time grows steeply
 with capacity: cars of 500 take a few seconds for 20 floors, and minutes for 163.
 
+## Fixing some signs
+`--sign` fixes one zone, and the other floors and cars are planned around it. Give it once for each
+sign, in any order. Cars are numbered from 1, in the order of `--cars`.
+
+| Option | What it fixes |
+|-|-|
+| `--sign 2-4:1,3` | Floors 2 to 4 are one zone, served by cars 1 and 3 and no others. |
+| `--sign 7:2` | Floor 7 is a zone by itself, served by car 2. |
+| `--sign 7-9` or `--sign 7` | Those floors are one zone, and the program chooses its cars. |
+
+Here a tenant on floors 11 and 12 has been promised car 1:
+
+    $ tmp/main --cars 12,12,16,16 --travel 2 --doors 8 --boarding 1 --sign 11-12:1 \
+        0 40 55 60 80 80 45 0 70 65 30 25
+    Sign          Cars  People  Clear in
+    Floors 2-4    2        155   15m 32s
+    Floors 5-7    3        205   19m 53s
+    Floors 9-10   4        135   14m 24s
+    Floors 11-12  1         55    8m 00s
+
+    The last car is back in 19m 53s. With no signs it would take 24m 07s.
+    The best signs would take 15m 32s.
+    ...
+
+The last line gives the time that you'd get without any `--sign`. If that's no quicker, it reads "No
+other signs are quicker." To see what today's signs cost, give them all, and they're simply timed.
+
+A fixed sign is never split or widened, and no other zone reaches across it. It may take in empty
+floors, and is printed from its lowest occupied floor to its highest. Signs that make no sense are
+refused, and so are those that leave too few cars for the rest, or leave a car with no floors.
+Planning around signs takes about as long as planning without them.
+
 ## How it decides
 - Riders pick among their sign's floors independently, in proportion to population.
 - A round trip takes `2 × highest floor × travel + (stops + 1) × doors + 2 × capacity × boarding`.
@@ -59,7 +91,8 @@ with capacity: cars of 500 take a few seconds for 20 floors, and minutes for 163
 - A zone's cars make whole, full trips, each of its expected length, until everyone has had a seat
   and the last car is back. That's the zone's clearing time.
 - It compares every way to cut the floors into zones of neighbors and to give each zone one or more
-  of the cars. The one whose slowest zone clears soonest wins.
+  of the cars. Of those that keep your fixed signs, the one whose slowest zone clears soonest
+  wins.
 
 ## What's proved and what's tested
 The claims take their meaning from src/loads.stet, which goes through every load that a car could
@@ -73,8 +106,12 @@ Proved, for every plan that's returned:
 - Each zone's trips have a seat for everyone who works there, and are over by its clearing time, with
   each car taking its own expected round trip to those floors. No other way to share the trips among
   those cars is done sooner.
-- Every zone is clear by the plan's time, and no other choice of zones, cars and trips is clear
-  sooner. The time with no signs is the least in which all the cars can clear all the floors.
+- Every sign that you fix is one of the zones, with exactly its occupied floors, and exactly its
+  cars if you named them.
+- Every zone is clear by the plan's time, and no other choice of zones, cars and trips that keeps
+  your signs is clear sooner.
+- The time for the best signs is the least of any such choice, whether it keeps your signs or not.
+  The time with no signs is the least in which all the cars can clear all the floors.
 
 Proved, for any floors and any capacity that's accepted:
 - Each joint chance is exactly the share of all loads that have that highest floor and that many
@@ -83,21 +120,28 @@ Proved, for any floors and any capacity that's accepted:
 - The expected stops, highest floor and round trip are exactly the averages over all loads.
 - Rounding to a whole number goes to the nearest, and a half goes up.
 
-The proofs start at the populations, capacities and times, and stop at exact numbers, before they're
-put into words. They don't show that the program finishes, or that it has enough memory. The proof
-that a plan is the quickest supposes that each zone's clearing time can be worked out.
+The proofs start at the populations, capacities, times and signs, once they've been read, and stop
+at exact numbers, before they're put into words. They don't show that the program finishes, or that
+it has enough memory. The proofs about a plan suppose that each zone's clearing time can be worked
+out.
 
 Checked on every call, so that a slip would stop the program and not give a wrong answer: that
-nothing overflows, that floors come from the lowest up, and that the shortcut in a clearing time
-doesn't overshoot.
+nothing overflows, that floors come from the lowest up, that the shortcut in a clearing time doesn't
+overshoot, and that some plan keeps the signs that were accepted.
 
 Only tested:
 - How ties between divisions are broken, against a model that lists every load and every division of
   small buildings. That the first of two equal cars gets the lower zone is tested on those buildings
-  too, and on every mix of four cars in three sizes.
+  too, and on every mix of four cars in three sizes. Both are tested around fixed signs as well.
+- That signs are refused just when they share a floor or can't be kept, against that model, for
+  every one or two signs on some buildings of three floors. The other refusals, and the reasons that
+  are given, are tested by examples.
+- That the printed signs and their cars, given back, get the same tables, on generated small
+  buildings and one of 163 floors.
 - That the printed tables say what the plan holds. The real command's whole output is compared with
   a model's, on generated small buildings and some lopsided ones. That covers which floors and car
-  each table is for, the grid's totals, lowest terms, tenths and minutes.
+  each table is for, the grid's totals, lowest terms, tenths and minutes. With fixed signs, it
+  covers both lines of the verdict too.
 - That populations with anything among them are refused, and that an unbroken run gives the same
   output wherever it stands, on generated orders and spellings of the options.
 - By examples: the rest of reading the arguments, lining up the columns, which car makes a trip when
