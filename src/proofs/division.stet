@@ -22,10 +22,6 @@ proof fn allowed_zones_keep_the_fixed(
 ) {
   require divides(zones, floor_count, cars), every wanted in fixed { wanted.end <= floor_count }
   claim are_allowed(zones, fixed) == keeps(zones, fixed)
-
-  prove every wanted in fixed {
-    any zone in zones { zone.start <= wanted.start < zone.end }
-  }
 }
 
 // The entry, if there is one, divides these floors and cars into zones that are allowed, and is

@@ -242,8 +242,6 @@ proof fn same_cars_same_group(cars: [Size], group: Group, named: Group, sign: Si
   require cars == cars_in(group), are_named(named, sign)
   claim has_named_cars(sign, cars) == (group == named)
 
-  prove every car in 0..max_cars { cars.has(car) == has_car(group, car) }
-
   groups_differ_by_a_car(group, named)
 }
 
