@@ -1,21 +1,28 @@
 # Notes
 
 ## Open questions
-None.
+- What should happen when every car that a `--sign` names is out, as in `--sign 11-12:1 --out 1`? A
+  car that's out "isn't replaced", which would leave those floors with no car, against rule 1. For
+  now it's refused, and the manager can write `--sign 11-12` to have cars chosen.
 
 ## Rules that must always hold
 1. Every occupied floor is served by at least one car.
-2. Every car gets exactly one sign, for a run of neighboring floors.
+2. Every running car gets exactly one sign, for a run of neighboring floors.
 3. Several riders going to one floor cause exactly one stop.
 4. The odds are exact, and add up to exactly 1. Nothing is rounded until it's printed.
-5. No other division that keeps the manager's fixed signs, if there are any, clears its slowest zone
-   sooner than the recommended one does.
+5. No other division among the running cars that keeps the manager's fixed signs, if there are any,
+   clears its slowest zone sooner than the recommended one does.
 6. Nobody is left in the lobby: a zone's trips have a seat for everyone who works there.
 7. Populations with anything else among them never get a plan.
 8. Wherever an unbroken run of populations stands among the options, the output is the same.
-9. Every fixed sign is in the plan, with exactly its occupied floors, and exactly its cars if it
-   names them.
-10. Giving the printed signs and their cars back with `--sign` gives the same tables.
+9. Every fixed sign is in the plan, with exactly its occupied floors, and exactly its running cars
+   if it names any cars.
+10. Giving the printed signs and their cars back with `--sign`, and the same `--out`, gives the same
+    tables.
+11. A car that's out carries nobody.
+12. Every car number that's printed, in a plan or a refusal, is that car's place in `--cars`.
+13. With no `--sign`, `--out` gives the zones, times and odds that leaving those cars out of `--cars`
+    would.
 
 ## Other rules
 The examples here use README.md's times.
@@ -36,7 +43,7 @@ The examples here use README.md's times.
 - A quick car isn't held back because a slower one could do it all. With 20 people on one floor and
   cars of 1 and 20, the small car makes two trips while the large one makes its one, though nobody
   is left for the second.
-- One to four cars are accepted, since a car is sometimes out of service.
+- `--cars` has one to four cars, counting any that are out.
 - A car holds at most 500 riders.
 - If divisions tie, the quicker second-slowest zone wins, and so on, and then the fewer zones. A
   fixed sign counts like any other zone, so the rest is still divided well when it's the slowest.
@@ -50,14 +57,17 @@ The examples here use README.md's times.
   round to nothing or to a certainty shows as `<0.1` or `>99.9`.
 - A building with nobody in it is refused, and so are three times that are all 0. No time or
   population, nor the total population, may be above 2^56.
-- `--cars` or a time that's given twice is refused.
+- `--cars`, `--out` or a time that's given twice is refused.
+- `--out` has only digits and commas. It's refused if it names a car that doesn't exist, or names one
+  twice. It's refused with "too few cars" if it names every car, or every car of some `--sign`.
 - A `--sign` has only digits, `-`, `:` and commas. So cars that are printed as `1, 2` are given back
   as `1,2`.
 - A `--sign` is refused if its floors run backwards, include floor 0 or one above the last
   population, or are all empty. So are two that share a floor, even an empty one, and a car that
-  doesn't exist or is named twice.
-- Sound signs are refused with "too few cars" unless there's an unnamed car for each sign without
-  cars, and for each stretch of other occupied floors below, between or above the signs. They're
-  refused with "no floors", and the number of each such car, if they leave a car nothing to serve.
+  doesn't exist or is named twice, even one that's out. A refusal quotes a sign with all its cars.
+- Sound signs are refused with "too few cars" unless there's an unnamed running car for each sign
+  without cars, and for each stretch of other occupied floors below, between or above the signs.
+  They're refused with "no floors", and the number of each such car, if they leave a running car
+  nothing to serve.
 - With a `--sign`, the verdict always gives the time with no signs. Its second line compares exact
   times, so the best signs can be called quicker and still round to the same second.
