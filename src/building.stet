@@ -7,6 +7,9 @@ pub type Capacity = Size where 1 <= it <= 500
 // A floor where somebody works. The lobby is floor 0.
 pub data Floor { number: Size, people: Size } where number >= 1, people >= 1
 
+// A car that's in service this morning. Its number is the one over its door.
+pub data RunningCar { number: Size, capacity: Capacity } where number >= 1
+
 // Whole seconds to travel one floor, to open and close the doors, and for one rider to get in or
 // out.
 pub data Timing { travel: Size, doors: Size, boarding: Size }
@@ -32,6 +35,17 @@ pub fn occupied_floors(populations: [Size]) -> List<Floor> {
   floors
 }
 
+// Takes the capacities of cars 1, 2, 3 and so on, and the numbers of those that are out of service.
+// The rest of the program only sees the others.
+pub fn running_cars(capacities: [Capacity], out: [Int] = []) -> List<RunningCar> {
+  var cars = List<RunningCar>()
+  for index, capacity in capacities {
+    if not out.has(index + 1) { cars.push(RunningCar { number: index + 1, capacity }) }
+  }
+
+  cars
+}
+
 pub fn is_ascending(floors: [Floor]) -> Bool {
   claim result == rises(floors)
 
@@ -48,3 +62,6 @@ pub fn population(floors: [Floor]) -> Size { floors.sum(floor => floor.people) }
 
 expect occupied_floors([0, 7, 0, 2, 0])
   == [Floor { number: 2, people: 7 }, Floor { number: 4, people: 2 }]
+
+expect running_cars([5, 6, 7, 8], out: [3, 1])
+  == [RunningCar { number: 2, capacity: 6 }, RunningCar { number: 4, capacity: 8 }]

@@ -2,7 +2,7 @@
 import cli
 import io
 import system
-import ./building { Capacity, Timing, occupied_floors }
+import ./building { Capacity, Timing, occupied_floors, running_cars }
 import ./division { max_cars }
 import ./plan { Building, best_plan, plan_around }
 import ./report { OddsStyle }
@@ -105,7 +105,7 @@ fn main() -> u8 {
   options = read_options() catch e { return cli.report(e) }
   building = Building {
     floors: occupied_floors(options.populations),
-    capacities: options.cars.capacities,
+    cars: running_cars(options.cars.capacities),
     timing: Timing { travel: options.travel, doors: options.doors, boarding: options.boarding },
   }
 

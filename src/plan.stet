@@ -1,7 +1,7 @@
 // Puts trips, clearing times and the search together, to say which cars go where.
 part proofs/plan
 
-import ./building { Capacity, Floor, Timing, is_ascending, population }
+import ./building { Floor, RunningCar, Timing, is_ascending, population }
 import ./clearing { Car, Clearing, clear_zone, is_back_by, is_busy_until, seats, busy_before_back }
 import ./division {
   FixedZone, Group, Times, Zone, all_cars, best_division, divides, division_covers_all, has_car,
@@ -12,11 +12,11 @@ import ./loads { headcount, is_average, load_count, over_loads }
 import ./signs { Sign }
 import ./trip { expected_trip }
 
-pub data Building { floors: List<Floor>, capacities: List<Capacity>, timing: Timing }
-  where floors.size > 0, 1 <= capacities.size <= max_cars
+pub data Building { floors: List<Floor>, cars: List<RunningCar>, timing: Timing }
+  where floors.size > 0, 1 <= cars.size <= max_cars
 
-// The cars that share a sign, as positions in the building's capacities, and the occupied floors
-// that they serve.
+// The cars that share a sign, as positions among the building's running cars, and the occupied
+// floors that they serve.
 pub data Bank { floors: List<Floor>, cars: List<Size>, clearing: Clearing }
 
 // Banks from the lowest up, and the clearing time of the slowest.
@@ -55,10 +55,8 @@ fn choose_plan(building: Building, signs: [Sign], times: Times) -> Plan {
   // The banks are runs of neighboring floors, and don't overlap.
   claim result.banks.flat_map(bank => bank.floors) == building.floors
 
-  // Every car gets exactly one sign.
-  claim every car in 0..building.capacities.size {
-    result.banks.count(bank => bank.cars.has(car)) == 1
-  }
+  // Every running car gets exactly one sign.
+  claim every car in 0..building.cars.size { result.banks.count(bank => bank.cars.has(car)) == 1 }
 
   // Nobody is left in the lobby, and each bank's time is the least for its own floors and cars.
   claim every bank in result.banks { clears(building, bank.floors, bank.cars, bank.clearing) }
@@ -70,7 +68,7 @@ fn choose_plan(building: Building, signs: [Sign], times: Times) -> Plan {
   // be clear sooner.
   claim every bank in result.banks { at_most(bank.clearing.seconds, result.seconds) }
   claim every rival: List<Zone> {
-    if divides(rival, building.floors.size, all_cars(building.capacities.size))
+    if divides(rival, building.floors.size, all_cars(building.cars.size))
         and keeps(rival, fixed_zones(building, signs)) {
       any zone in rival { at_most(result.seconds, clearing_of(building, zone).seconds) }
     }
@@ -81,32 +79,31 @@ fn choose_plan(building: Building, signs: [Sign], times: Times) -> Plan {
   claim is_best_plan(building, signs, result)
 
   fixed = fixed_zones(building, signs)
-  best = best_division(times, building.capacities.size, fixed)
+  best = best_division(times, building.cars.size, fixed)
   banks = best.zones.map(zone => bank_for(building, zone))
 
-  proof division_covers_all(best.zones, building.floors.size, all_cars(building.capacities.size))
+  proof division_covers_all(best.zones, building.floors.size, all_cars(building.cars.size))
   proof banks_are_stacked(
     banks,
     best.zones,
     building.floors,
     building.floors.size,
-    all_cars(building.capacities.size),
+    all_cars(building.cars.size),
   )
   proof banks_have_their_cars(banks, best.zones)
   proof same_signs_kept(building, signs, fixed, banks, best.zones)
   prove every rival: List<Zone> {
-    if divides(rival, building.floors.size, all_cars(building.capacities.size)) {
+    if divides(rival, building.floors.size, all_cars(building.cars.size)) {
       every zone in rival {
-        zone.end <= building.floors.size and zone.cars <= all_cars(building.capacities.size)
+        zone.end <= building.floors.size and zone.cars <= all_cars(building.cars.size)
       }
     }
   } by {
-    division_covers_all(rival, building.floors.size, all_cars(building.capacities.size))
+    division_covers_all(rival, building.floors.size, all_cars(building.cars.size))
   }
 
   prove every zones: List<Zone> {
-    if divides(zones, building.floors.size, all_cars(building.capacities.size))
-        and keeps(zones, fixed) {
+    if divides(zones, building.floors.size, all_cars(building.cars.size)) and keeps(zones, fixed) {
       any zone in zones { zone_takes_at_least(building, zone, best.slowest) }
     }
   }
@@ -143,29 +140,26 @@ pub spec fn keeps_signs(building: Building, signs: [Sign], banks: [Bank]) -> Boo
   }
 }
 
-// The bank has exactly the sign's occupied floors, and exactly its cars if it names any.
+// The bank has exactly the sign's occupied floors, and exactly its running cars if it names any.
 pub spec fn keeps_sign(building: Building, sign: Sign, bank: Bank) -> Bool {
   bank.floors == building.floors.filter(floor => sign.lowest <= floor.number <= sign.highest)
-    and (sign.cars.is_empty() or has_named_cars(sign, bank.cars))
+    and (sign.cars.is_empty() or has_named_cars(building, sign, bank.cars))
 }
 
-// A sign numbers its cars from 1, and a bank from 0.
-pub spec fn has_named_cars(sign: Sign, cars: [Size]) -> Bool {
-  (every number in sign.cars {
-    any car in cars { number == car + 1 }
-  }) and every car in cars { sign.cars.has(car + 1) }
+// A sign knows cars by their numbers, and a bank by their positions.
+pub spec fn has_named_cars(building: Building, sign: Sign, cars: [Size]) -> Bool {
+  (every at in cars { at < building.cars.size })
+    and every at, car in building.cars { cars.has(at) == sign.cars.has(car.number) }
 }
 
 // The banks share out all the floors, in runs of neighbors, and all the cars. Each one clears its
 // floors by the plan's time.
 pub spec fn is_workable(building: Building, plan: Plan) -> Bool {
   plan.banks.flat_map(bank => bank.floors) == building.floors
-    and (every car in 0..building.capacities.size {
-      plan.banks.count(bank => bank.cars.has(car)) == 1
-    })
+    and (every car in 0..building.cars.size { plan.banks.count(bank => bank.cars.has(car)) == 1 })
     and every bank in plan.banks {
       bank.floors.size > 0
-        and lists_cars(bank.cars, building.capacities.size)
+        and lists_cars(bank.cars, building.cars.size)
         and clears(building, bank.floors, bank.cars, bank.clearing)
         and at_most(bank.clearing.seconds, plan.seconds)
     }
@@ -215,7 +209,9 @@ pub spec fn takes_at_least(
   }
 }
 
-pub spec fn capacity_of(building: Building, car: Int) -> Int { building.capacities.get(car) else 0 }
+pub spec fn capacity_of(building: Building, car: Int) -> Int {
+  building.cars.get(car)?.capacity else 0
+}
 
 // Returns the clearing time with no signs, when every car serves every floor.
 pub fn undivided_seconds(building: Building) -> Fraction {
@@ -224,45 +220,45 @@ pub fn undivided_seconds(building: Building) -> Fraction {
     clearing.seconds == result and clears(building, building.floors, every_car(building), clearing)
   }
 
-  zone = Zone { start: 0, end: building.floors.size, cars: all_cars(building.capacities.size) }
+  zone = Zone { start: 0, end: building.floors.size, cars: all_cars(building.cars.size) }
   clearing_of(building, zone).seconds
 }
 
-pub spec fn every_car(building: Building) -> [Size] { [0, 1, 2, 3][..building.capacities.size] }
+pub spec fn every_car(building: Building) -> [Size] { [0, 1, 2, 3][..building.cars.size] }
 
 fn fixed_zones(building: Building, signs: [Sign]) -> List<FixedZone> {
-  claim are_fixed_for(result, signs, building.floors)
+  claim are_fixed_for(result, signs, building)
 
-  signs.map(sign => fixed_zone(building.floors, sign))
+  signs.map(sign => fixed_zone(building, sign))
 }
 
-// The search knows floors and cars by their positions, and not by their numbers.
-fn fixed_zone(floors: [Floor], sign: Sign) -> FixedZone {
-  require is_ascending(floors), sign.cars.all(car => 1 <= car <= max_cars)
-  claim is_fixed_for(result, sign, floors)
+// The search knows floors and cars by their positions, and not by their numbers. A car that's out
+// has no position, which strikes it from the sign.
+fn fixed_zone(building: Building, sign: Sign) -> FixedZone {
+  require is_ascending(building.floors), sign.cars.all(car => 1 <= car <= max_cars)
+  claim is_fixed_for(result, sign, building)
 
   var cars: Group = 0
-  for car in 0..max_cars {
-    if sign.cars.has(car + 1) { cars += 1 << car }
+  for at, car in building.cars {
+    if sign.cars.has(car.number) { cars += 1 << at }
   }
 
   FixedZone {
-    start: floors.partition_point(floor => floor.number < sign.lowest),
-    end: floors.partition_point(floor => floor.number <= sign.highest),
+    start: building.floors.partition_point(floor => floor.number < sign.lowest),
+    end: building.floors.partition_point(floor => floor.number <= sign.highest),
     cars: if sign.cars.is_empty() { none } else { cars },
   }
 }
 
 fn bank_for(building: Building, zone: Zone) -> Bank {
-  claim lists_cars(result.cars, building.capacities.size)
+  claim lists_cars(result.cars, building.cars.size)
 
   floors = building.floors[zone.start..zone.end]
   Bank { floors, cars: members(zone.cars), clearing: clearing_of(building, zone) }
 }
 
 fn clearing_of(building: Building, zone: Zone) -> Clearing {
-  claim zone.end <= building.floors.size
-    and lists_cars(cars_in(zone.cars), building.capacities.size)
+  claim zone.end <= building.floors.size and lists_cars(cars_in(zone.cars), building.cars.size)
   claim clears(building, building.floors[zone.start..zone.end], cars_in(zone.cars), result)
   claim takes_at_least(
     building,
@@ -293,7 +289,7 @@ fn zone_times(building: Building) -> Times {
 
 spec fn are_zone_times(building: Building, times: Times) -> Bool {
   times.floor_count == building.floors.size and every zone: Zone {
-    if zone.end <= building.floors.size and zone.cars <= all_cars(building.capacities.size) {
+    if zone.end <= building.floors.size and zone.cars <= all_cars(building.cars.size) {
       times.listed(zone) == clearing_of(building, zone).seconds
         and times.listed(zone) is some(time)
         and zone_takes_at_least(building, zone, time)
@@ -304,7 +300,7 @@ spec fn are_zone_times(building: Building, times: Times) -> Bool {
 fn times_by_group(building: Building, start: Size, end: Size) -> List<Fraction> {
   floors = building.floors[start..end]
   cars = cars_on(building, floors)
-  groups = all_cars(building.capacities.size)
+  groups = all_cars(building.cars.size)
   List.filled_by(groups, index => clear_with(index + 1, floors, cars).seconds)
 }
 
@@ -318,11 +314,13 @@ fn clear_with(group: Group, floors: [Floor], cars: [Car]) -> Clearing {
 // Returns how each of the building's cars would do on these floors.
 fn cars_on(building: Building, floors: [Floor]) -> List<Car> {
   // Each car has its own capacity, and the average round trip for that many riders.
-  claim result.size == building.capacities.size
+  claim result.size == building.cars.size
   claim every index, car in result { stands_for(car, building, floors, index) }
 
   var cars = List<Car>()
-  for capacity in building.capacities {
+  for running in building.cars {
+    capacity = running.capacity
+
     // Most of the program's time goes on trips, and cars of one size make the same trip.
     round_trip = cars.first_where(car => car.capacity == capacity)?.round_trip
       else expected_trip(floors, capacity, building.timing).seconds

@@ -1,9 +1,9 @@
-import ./building { occupied_floors }
+import ./building { Capacity, occupied_floors, running_cars }
 import ./model { Seconds, best_times, random_promises, ranked_times }
 
-fn building_of(populations: [Size], capacities: [Capacity]) -> Building {
+fn building_of(populations: [Size], capacities: [Capacity], out: [Int] = []) -> Building {
   timing = Timing { travel: 2, doors: 8, boarding: 1 }
-  Building { floors: occupied_floors(populations), capacities, timing }
+  Building { floors: occupied_floors(populations), cars: running_cars(capacities, out), timing }
 }
 
 fn signs(plan: Plan) -> List<Text> {
@@ -34,6 +34,14 @@ test "with one occupied floor, all four cars go there" {
   expect signs(best_plan(building_of([0, 1, 0], [8, 8, 8, 8]))) == ["[0, 1, 2, 3] to [2]"]
 }
 
+test "a sign names cars by their numbers, and one that's out is struck from it" {
+  building = building_of([200, 20], [4, 4, 4, 4], out: [1])
+  fixed: List<Sign> = [Sign { lowest: 1, highest: 1, cars: each([3], [1, 3]) }]
+
+  // Cars 2, 3 and 4 are at positions 0, 1 and 2.
+  expect signs(plan_around(building, fixed).kept) == ["[1] to [1]", "[0, 2] to [2]"]
+}
+
 test "a zone of one person takes a whole trip" {
   plan = best_plan(building_of(List.filled(39, Size(0)) + [1], [10, 10]))
   expect plan.seconds.exact_text() == "196"  // 160 + 16 + 20 seconds
@@ -62,7 +70,7 @@ test "the plan is as quick as the model's best" (
 
   plan = best_plan(Building {
     floors: occupied_floors(populations.map(people => Size(people))),
-    capacities: capacities.map(count => Capacity(count)),
+    cars: running_cars(capacities.map(count => Capacity(count))),
     timing: Timing { travel, doors, boarding },
   })
 
@@ -91,7 +99,7 @@ test "a plan around some signs keeps them, and is as quick as the model's best t
 
   building = Building {
     floors: occupied_floors(populations.map(people => Size(people))),
-    capacities: capacities.map(count => Capacity(count)),
+    cars: running_cars(capacities.map(count => Capacity(count))),
     timing: Timing { travel, doors, boarding },
   }
 
@@ -107,7 +115,7 @@ test "a plan around some signs keeps them, and is as quick as the model's best t
   expect kept.seconds.exact_text() == expected[0]
   expect ranked_times(banks, populations, capacities, seconds).map(time => time.lowest_terms())
     == expected
-  expect equal_cars_go_in_order(kept, building.capacities, fixed)
+  expect equal_cars_go_in_order(kept, building.cars.map(car => car.capacity), fixed)
   expect free == best_plan(building)
 }
 
@@ -138,7 +146,8 @@ test "of two equal cars, the first gets the lower zone" {
   // Each of four cars takes each of three sizes.
   for code in 0..3.pow(4) {
     capacities = List.filled_by(4, car => Capacity(1 + code / 3.pow(car) % 3))
-    expect equal_cars_go_in_order(best_plan(Building { floors, capacities, timing }), capacities)
+    plan = best_plan(Building { floors, cars: running_cars(capacities), timing })
+    expect equal_cars_go_in_order(plan, capacities)
   }
 }
 
@@ -152,7 +161,7 @@ test "of two equal cars that no sign names, the first gets the lower zone" {
   // Each of four cars takes each of two sizes.
   for code in 0..16 {
     capacities = List.filled_by(4, car => Capacity(1 + (code >> car) % 2))
-    plan = plan_around(Building { floors, capacities, timing }, fixed).kept
+    plan = plan_around(Building { floors, cars: running_cars(capacities), timing }, fixed).kept
     expect equal_cars_go_in_order(plan, capacities, fixed)
   }
 }

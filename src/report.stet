@@ -19,21 +19,22 @@ pub fn comparison_text(building: Building, plans: Comparison, style: OddsStyle) 
 }
 
 fn with_tables(building: Building, plan: Plan, summary: Text, style: OddsStyle) -> Text {
-  var sections: List<Text> = [sign_table(plan), summary, car_table(building, plan)]
+  var sections: List<Text> = [sign_table(building, plan), summary, car_table(building, plan)]
   for bank in plan.banks {
-    for capacity, cars in bank.cars.group_by(car => building.capacities[car]) {
-      sections.push(odds_section(bank, cars, capacity, style))
+    for capacity, cars in bank.cars.group_by(car => building.cars[car].capacity) {
+      sections.push(odds_section(building, bank, cars, capacity, style))
     }
   }
 
   sections.join("\n")
 }
 
-fn sign_table(plan: Plan) -> Text {
+fn sign_table(building: Building, plan: Plan) -> Text {
   var rows: List<List<Text>> = [["Sign", "Cars", "People", "Clear in"]]
   for bank in plan.banks {
     people = population(bank.floors).with_commas()
-    rows.push([sign(bank), car_numbers(bank.cars), people, clock(bank.clearing.seconds)])
+    cars = car_numbers(building, bank.cars)
+    rows.push([sign(bank), cars, people, clock(bank.clearing.seconds)])
   }
 
   unicode.format_table(rows, [:left, :left, :right, :right])
@@ -66,10 +67,10 @@ fn car_table(building: Building, plan: Plan) -> Text {
   ]
   for bank in plan.banks {
     for index, car in bank.cars {
-      capacity = building.capacities[car]
+      capacity = building.cars[car].capacity
       trip = expected_trip(bank.floors, capacity, building.timing)
       rows.push([
-        car_numbers([car]),
+        car_numbers(building, [car]),
         sign(bank),
         capacity.with_commas(),
         bank.clearing.trips[index].with_commas(),
@@ -84,9 +85,16 @@ fn car_table(building: Building, plan: Plan) -> Text {
 }
 
 // Cars of one size under one sign have the same odds, so they share a section.
-fn odds_section(bank: Bank, cars: [Size], capacity: Capacity, style: OddsStyle) -> Text {
+fn odds_section(
+  building: Building,
+  bank: Bank,
+  cars: [Size],
+  capacity: Capacity,
+  style: OddsStyle,
+) -> Text {
   noun = if cars.size == 1 { "car" } else { "cars" }
-  title = "{sign(bank)}, {noun} {car_numbers(cars)}: odds for {capacity.with_noun("rider")}"
+  numbers = car_numbers(building, cars)
+  title = "{sign(bank)}, {noun} {numbers}: odds for {capacity.with_noun("rider")}"
   outcomes = joint_odds(bank.floors, capacity)
   match style {
     :percent => "{title}, in percent\n{odds_report.grid(outcomes)}"
@@ -100,7 +108,9 @@ fn sign(bank: Bank) -> Text {
   if lowest == highest { "Floor {lowest}" } else { "Floors {lowest}-{highest}" }
 }
 
-fn car_numbers(cars: [Size]) -> Text { cars.map(car => "{car + 1}").join(", ") }
+fn car_numbers(building: Building, cars: [Size]) -> Text {
+  cars.map(car => "{building.cars[car].number}").join(", ")
+}
 
 // Writes a time to the nearest second, as in "12m 05s".
 fn clock(seconds: Fraction) -> Text {

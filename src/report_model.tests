@@ -1,6 +1,6 @@
 // Works out what the command should print, a slow and obvious way. It calls none of the wording.
 import ./model { Load, Promise, Ratio, Seconds, average, best_times, trip_seconds }
-import ./building { Capacity, Timing, occupied_floors }
+import ./building { Capacity, Timing, occupied_floors, running_cars }
 
 import ./plan { Building, Plan, best_plan, plan_around }
 import ./report { OddsStyle }
@@ -17,7 +17,7 @@ fn plan_for(morning: Morning) -> Plan {
   Morning { populations, capacities, seconds, promises } = morning
   planned = Building {
     floors: occupied_floors(populations.map(people => Size(people))),
-    capacities: capacities.map(capacity => Capacity(capacity)),
+    cars: running_cars(capacities.map(capacity => Capacity(capacity))),
     timing: Timing { travel: seconds.travel, doors: seconds.doors, boarding: seconds.boarding },
   }
 

@@ -172,17 +172,16 @@ proof fn plans_are_divisions(
   seconds: Fraction,
 ) {
   require is_workable(building, plan), keeps_signs(building, signs, plan.banks)
-  require are_fixed_for(fixed, signs, building.floors)
+  require are_fixed_for(fixed, signs, building)
   require every zones: List<Zone> {
-    if divides(zones, building.floors.size, all_cars(building.capacities.size))
-        and keeps(zones, fixed) {
+    if divides(zones, building.floors.size, all_cars(building.cars.size)) and keeps(zones, fixed) {
       any zone in zones { zone_takes_at_least(building, zone, seconds) }
     }
   }
 
   claim at_most(seconds, plan.seconds)
 
-  cars = all_cars(building.capacities.size)
+  cars = all_cars(building.cars.size)
 
   banks_make_a_division(plan.banks, building.floors, building.floors.size, cars)
   same_signs_kept(building, signs, fixed, plan.banks, zones_of(plan.banks, building.floors.size))
@@ -205,23 +204,23 @@ proof fn banks_have_their_cars(banks: [Bank], zones: [Zone]) {
 }
 
 // The fixed zone has the positions of the sign's floors and cars.
-spec fn is_fixed_for(wanted: FixedZone, sign: Sign, floors: [Floor]) -> Bool {
-  wanted.end <= floors.size
-    and (every at, floor in floors {
+spec fn is_fixed_for(wanted: FixedZone, sign: Sign, building: Building) -> Bool {
+  wanted.end <= building.floors.size
+    and (every at, floor in building.floors {
       (wanted.start <= at < wanted.end) == (sign.lowest <= floor.number <= sign.highest)
     })
-    and are_named(wanted.cars, sign)
+    and are_named(wanted.cars, sign, building)
 }
 
-spec fn are_named(cars: Group?, sign: Sign) -> Bool {
+spec fn are_named(cars: Group?, sign: Sign, building: Building) -> Bool {
   group = cars else return sign.cars.is_empty()
-  not sign.cars.is_empty()
-    and (every car in sign.cars { 1 <= car <= max_cars })
-    and every car in 0..max_cars { has_car(group, car) == sign.cars.has(car + 1) }
+  not sign.cars.is_empty() and every at in 0..max_cars {
+    has_car(group, at) == (at < building.cars.size and sign.cars.has(building.cars[at].number))
+  }
 }
 
-spec fn are_fixed_for(fixed: [FixedZone], signs: [Sign], floors: [Floor]) -> Bool {
-  fixed.size == signs.size and every at, sign in signs { is_fixed_for(fixed[at], sign, floors) }
+spec fn are_fixed_for(fixed: [FixedZone], signs: [Sign], building: Building) -> Bool {
+  fixed.size == signs.size and every at, sign in signs { is_fixed_for(fixed[at], sign, building) }
 }
 
 proof fn sign_has_a_run(floors: [Floor], sign: Sign, start: Int, end: Int) {
@@ -238,9 +237,15 @@ proof fn sign_has_a_run(floors: [Floor], sign: Sign, start: Int, end: Int) {
   }
 }
 
-proof fn same_cars_same_group(cars: [Size], group: Group, named: Group, sign: Sign) {
-  require cars == cars_in(group), are_named(named, sign)
-  claim has_named_cars(sign, cars) == (group == named)
+proof fn same_cars_same_group(
+  building: Building,
+  cars: [Size],
+  group: Group,
+  named: Group,
+  sign: Sign,
+) {
+  require cars == cars_in(group), are_named(named, sign, building)
+  claim has_named_cars(building, sign, cars) == (group == named)
 
   groups_differ_by_a_car(group, named)
 }
@@ -254,11 +259,13 @@ proof fn groups_differ_by_a_car(one: Group, other: Group) {
 }
 
 proof fn same_sign_kept(building: Building, sign: Sign, wanted: FixedZone, bank: Bank, zone: Zone) {
-  require is_fixed_for(wanted, sign, building.floors), is_bank_for(bank, zone, building.floors)
+  require is_fixed_for(wanted, sign, building), is_bank_for(bank, zone, building.floors)
   claim keeps_sign(building, sign, bank) == wanted.is_kept_by(zone)
 
   sign_has_a_run(building.floors, sign, wanted.start, wanted.end)
-  if wanted.cars is some(named) { same_cars_same_group(bank.cars, zone.cars, named, sign) }
+  if wanted.cars is some(named) {
+    same_cars_same_group(building, bank.cars, zone.cars, named, sign)
+  }
 }
 
 // Banks keep the signs just when their zones keep the fixed zones.
@@ -269,7 +276,7 @@ proof fn same_signs_kept(
   banks: [Bank],
   zones: [Zone],
 ) {
-  require are_fixed_for(fixed, signs, building.floors), banks.size == zones.size
+  require are_fixed_for(fixed, signs, building), banks.size == zones.size
   require every at, zone in zones { is_bank_for(banks[at], zone, building.floors) }
   claim keeps_signs(building, signs, banks) == keeps(zones, fixed)
 
