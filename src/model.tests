@@ -82,8 +82,14 @@ pub fn clearing_time(people: Int, shuttles: [Shuttle]) -> Ratio {
 // The floors at positions `start..end`, and the positions of the cars that go there.
 pub data Bank { start: Int, end: Int, cars: List<Int> }
 
-// Cuts the floors in every way, and sends each car to each part.
-pub fn every_division(floor_count: Int, car_count: Int) -> List<List<Bank>> {
+// Returns the positions of the cars that run. Those that are out are numbered from 1.
+pub fn in_service(car_count: Int, out: [Int]) -> List<Int> {
+  List.filled_by(car_count, car => Int(car)).filter(car => not out.has(car + 1))
+}
+
+// Cuts the floors in every way, and sends each running car to each part.
+pub fn every_division(floor_count: Int, car_count: Int, out: [Int] = []) -> List<List<Bank>> {
+  running = in_service(car_count, out)
   var divisions = List<List<Bank>>()
   for cuts in 0..1 << (floor_count - 1) {
     var parts = List<Bank>(), start = 0
@@ -94,11 +100,11 @@ pub fn every_division(floor_count: Int, car_count: Int) -> List<List<Bank>> {
       }
     }
 
-    if parts.size > car_count { continue }
-    for code in 0..parts.size.pow(car_count) {
+    if parts.size > running.size { continue }
+    for code in 0..parts.size.pow(running.size) {
       var banks = copy parts
-      for car in 0..car_count {
-        banks[code / parts.size.pow(car) % parts.size].cars.push(car)
+      for digit, car in running {
+        banks[code / parts.size.pow(digit) % parts.size].cars.push(car)
       }
 
       if banks.all(bank => bank.cars.size > 0) { divisions.push(banks) }
@@ -151,14 +157,15 @@ fn ranks_before(ours: [Ratio], theirs: [Ratio]) -> Bool {
 // A sign that the manager fixes, with floors and cars numbered from 1. It may leave the cars open.
 pub data Promise { low: Int, high: Int, cars: List<Int> }
 
-// The bank has exactly the sign's occupied floors, and exactly its cars if it names any.
-pub fn Bank.keeps(self, promise: Promise, populations: [Int]) -> Bool {
+// The bank has exactly the sign's occupied floors, and exactly its running cars if it names any.
+pub fn Bank.keeps(self, promise: Promise, populations: [Int], out: [Int] = []) -> Bool {
   for index, people in populations {
     is_on_sign = promise.low <= index + 1 <= promise.high
     if people > 0 and is_on_sign != (@start <= index < @end) { return false }
   }
 
-  promise.cars.is_empty() or promise.cars.sorted() == @cars.map(car => car + 1)
+  running = promise.cars.filter(car => not out.has(car))
+  promise.cars.is_empty() or running.sorted() == @cars.map(car => car + 1)
 }
 
 // Lists the divisions that keep every promise, and send no car to an empty zone.
@@ -166,10 +173,13 @@ pub fn divisions_keeping(
   promises: [Promise],
   populations: [Int],
   car_count: Int,
+  out: [Int] = [],
 ) -> List<List<Bank>> {
-  every_division(populations.size, car_count)
+  every_division(populations.size, car_count, out)
     .filter(banks => banks.all(bank => bank.people(populations) > 0))
-    .filter(banks => promises.all(promise => banks.any(bank => bank.keeps(promise, populations))))
+    .filter(
+      banks => promises.all(promise => banks.any(bank => bank.keeps(promise, populations, out)))
+    )
 }
 
 // Picks a division, and promises one or more of its zones, with or without their cars.

@@ -41,6 +41,7 @@ pub type Refusal =
   | shared_floor(Sign, Sign)
   | unknown_car(Sign, car: Int)
   | repeated_car(Int)
+  | all_cars_out(Sign)
   | too_few_cars(needed: Int, unnamed: Int)
   | spare_cars(List<Int>)
 
@@ -54,6 +55,7 @@ pub fn Refusal.message(self) -> Text {
       "--sign {one} and --sign {other} share floor {max(one.lowest, other.lowest)}"
     :unknown_car(sign, car) => "--sign {sign} names car {car}, which doesn't exist"
     :repeated_car(car) => "--sign names car {car} twice"
+    :all_cars_out(sign) => "too few cars: --out leaves none for --sign {sign}"
     :too_few_cars(needed, unnamed) =>
       "too few cars: what's left needs {needed.with_noun("car")}, and --sign leaves {unnamed}"
     :spare_cars(cars) => "--sign leaves no floors for {cars.map(car => "car {car}").join(" or ")}"
@@ -61,12 +63,13 @@ pub fn Refusal.message(self) -> Text {
 }
 
 // Returns a reason why no plan can keep these signs, or none if one can. `populations` are those of
-// floors 1, 2, 3 and so on.
-pub fn refusal(signs: [Sign], populations: [Size], car_count: Size) -> Refusal? {
+// floors 1, 2, 3 and so on. `car_count` includes the cars that are out.
+pub fn refusal(signs: [Sign], populations: [Size], car_count: Size, out: [Int] = []) -> Refusal? {
   floors = occupied_floors(populations)
   mistake_in_floors(signs, floors, populations.size)
     else mistake_in_cars(signs, car_count)
-    else mismatch_in_the_rest(signs, floors, car_count)
+    else sign_with_all_cars_out(signs, out)
+    else mismatch_in_the_rest(signs, floors, car_count, out)
 }
 
 fn mistake_in_floors(signs: [Sign], floors: [Floor], top: Size) -> Refusal? {
@@ -98,14 +101,25 @@ fn mistake_in_cars(signs: [Sign], car_count: Size) -> Refusal? {
   none
 }
 
-// Each sign without cars needs an unnamed car, and so does each stretch of the other floors. Any
-// more can join those, so a car is only spare if there are none to join.
-fn mismatch_in_the_rest(signs: [Sign], floors: [Floor], car_count: Size) -> Refusal? {
+// A car that's out isn't replaced, so nothing would serve such a sign's floors.
+fn sign_with_all_cars_out(signs: [Sign], out: [Int]) -> Refusal? {
+  for sign in signs {
+    if not sign.cars.is_empty() and sign.cars.all(car => out.has(car)) {
+      return :all_cars_out(sign)
+    }
+  }
+
+  none
+}
+
+// Each sign without cars needs an unnamed running car, and so does each stretch of the other
+// floors. Any more can join those, so a car is only spare if there are none to join.
+fn mismatch_in_the_rest(signs: [Sign], floors: [Floor], car_count: Size, out: [Int]) -> Refusal? {
   stretches = floors.split_where(floor => signs.any(sign => sign.covers(floor)))
   needed = signs.count(sign => sign.cars.is_empty()) + stretches.count(run => not run.is_empty())
   unnamed = List
     .filled_by(car_count, index => Int(index + 1))
-    .filter(car => not signs.any(sign => sign.cars.has(car)))
+    .filter(car => not out.has(car) and not signs.any(sign => sign.cars.has(car)))
 
   if unnamed.size < needed { return :too_few_cars(needed, unnamed.size) }
   if needed == 0 and not unnamed.is_empty() { return :spare_cars(unnamed) }

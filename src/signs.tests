@@ -14,9 +14,9 @@ test "nothing else is a sign" {
 }
 
 // Four cars serve six floors, of which the third and the sixth are empty.
-fn message_for(words: Str) -> Text? {
+fn message_for(words: Str, out: [Int] = []) -> Text? {
   signs = words.words().map(word => Sign.read(word) else panic("the test's signs are well formed"))
-  refusal(signs, [5, 5, 0, 5, 5, 0], 4).map(reason => reason.message())
+  refusal(signs, [5, 5, 0, 5, 5, 0], 4, out).map(reason => reason.message())
 }
 
 test "floors that make no sense are refused" {
@@ -46,6 +46,23 @@ test "empty floors need no car, and a sign may take them in" {
   expect message_for(each("", "1-2:1,2 4-5:3,4", "3-6:1,2,3", "1-6", "1 2 4 5")) is none
 }
 
+test "only running cars are too few, or have no floors" {
+  expect message_for("2:1,2", out: [4])
+    == "too few cars: what's left needs 2 cars, and --sign leaves 1"
+  expect message_for("1-5:2", out: [1]) == "--sign leaves no floors for car 3 or car 4"
+  expect message_for(each("1-5:1,3,4", "1-5:1,2,3,4", "1-2:1,2 4-5"), out: [2]) is none
+}
+
+test "a sign whose cars are all out isn't given others" {
+  expect message_for("1-2:2", out: [2]) == "too few cars: --out leaves none for --sign 1-2:2"
+  expect message_for("1:4 2:3,1", out: [1, 3]) == "too few cars: --out leaves none for --sign 2:3,1"
+}
+
+test "a car that's out doesn't excuse a mistake in a sign, which is quoted as it was given" {
+  expect message_for("1:2,5", out: [2]) == "--sign 1:2,5 names car 5, which doesn't exist"
+  expect message_for("1:1,2 2:2,3", out: [2]) == "--sign names car 2 twice"
+}
+
 // Lists every run of three floors, with every set of three cars.
 fn every_sign() -> List<Sign> {
   var signs = List<Sign>()
@@ -64,12 +81,19 @@ fn every_sign() -> List<Sign> {
   signs
 }
 
-fn expect_refused_unless_keepable(signs: [Sign], populations: [Size], car_count: Size) {
+fn expect_refused_unless_keepable(
+  signs: [Sign],
+  populations: [Size],
+  car_count: Size,
+  out: [Int] = [],
+) {
   are_apart = [1, 2, 3].all(floor => signs.count(sign => sign.lowest <= floor <= sign.highest) <= 1)
   promises = signs.map(sign => Promise { low: sign.lowest, high: sign.highest, cars: sign.cars })
+  is_out_car_repeated = out.any(car => signs.count(sign => sign.cars.has(car)) > 1)
   can_be_kept = are_apart
-    and divisions_keeping(promises, populations.map(people => Int(people)), car_count).size > 0
-  expect (refusal(signs, populations, car_count) is none) == can_be_kept
+    and not is_out_car_repeated
+    and divisions_keeping(promises, populations.map(people => Int(people)), car_count, out).size > 0
+  expect (refusal(signs, populations, car_count, out) is none) == can_be_kept
 }
 
 test "one or two signs are accepted just when they're apart and some division keeps them" {
@@ -80,6 +104,18 @@ test "one or two signs are accepted just when they're apart and some division ke
     expect_refused_unless_keepable([first], populations, car_count)
     for second in all_signs {
       expect_refused_unless_keepable([first, second], populations, car_count)
+    }
+  }
+}
+
+test "with cars out, signs are accepted just when some division of the others keeps them" {
+  populations: List<Size> = each([1, 1, 1], [1, 0, 1], [0, 1, 0])
+  out: List<Int> = each([1], [2], [3], [1, 2], [3, 1], [2, 3])
+  all_signs = every_sign()
+  for first in all_signs {
+    expect_refused_unless_keepable([first], populations, 3, out)
+    for second in all_signs {
+      expect_refused_unless_keepable([first, second], populations, 3, out)
     }
   }
 }
