@@ -4,9 +4,10 @@ import io
 import system
 import ./building { Capacity, Timing, occupied_floors, running_cars }
 import ./division { max_cars }
+import ./outage { Outage }
 import ./plan { Building, best_plan, plan_around }
 import ./report { OddsStyle }
-import ./signs { Sign, refusal }
+import ./signs { Sign }
 
 const tool: Literal = "elevator-stops"
 
@@ -15,6 +16,8 @@ const tool: Literal = "elevator-stops"
 // Each --sign fixes one zone, and the other floors and cars are planned around it. 2-4:1,3 gives
 // floors 2 to 4 to cars 1 and 3, and 7:2 gives floor 7 to car 2. With 7-9 or 7, the cars are chosen
 // for you. Cars are numbered from 1, in the order of --cars.
+// --out 2 or --out 3,1 says which cars aren't running. The others keep their numbers. A car that's
+// out is struck from any --sign and isn't replaced, so a sign that names cars needs one that runs.
 data Options {
   populations: Populations,
   cars: Cars,         // how many riders each car holds, up to 500, as in 12,12,16,16
@@ -22,6 +25,7 @@ data Options {
   doors: Size,        // time to open and close the doors
   boarding: Size,     // time for one rider to get in or out
   signs: List<Sign>,  // keep these floors as one zone, with just these cars
+  out: Outage?,       // plan without these cars, which are out of service
   exact: Bool,        // print the odds as exact fractions
 } where travel > 0 or doors > 0 or boarding > 0, "--travel, --doors and --boarding can't all be 0"
 
@@ -31,8 +35,11 @@ Options is cli.Cli {
   travel as "--travel SECONDS",
   doors as "--doors SECONDS",
   boarding as "--boarding SECONDS",
-  signs as "--sign FLOORS[:CARS]"
+  signs as "--sign FLOORS[:CARS]",
+  out as "--out CARS"
 }
+
+fn Options.cars_out(self) -> List<Int> { @out?.cars else [] }
 
 type Populations = List<Size>
   where it.any(people => people > 0), "has to be above 0 for at least one floor",
@@ -71,6 +78,7 @@ type Argument =
   | doors(Text)
   | boarding(Text)
   | sign(Text)
+  | out(Text)
   | exact
   | end_of_options
 
@@ -94,7 +102,13 @@ fn read_options() -> Options {
     )
   }
 
-  if refusal(options.signs, options.populations, options.cars.capacities.size) is some(reason) {
+  car_count = options.cars.capacities.size
+  out = options.cars_out()
+  if outage.refusal(out, car_count) is some(reason) {
+    fail cli.invalid(tool, system.unquoted_line(reason.message()))
+  }
+
+  if signs.refusal(options.signs, options.populations, car_count, out) is some(reason) {
     fail cli.invalid(tool, system.unquoted_line(reason.message()))
   }
 
@@ -105,7 +119,7 @@ fn main() -> u8 {
   options = read_options() catch e { return cli.report(e) }
   building = Building {
     floors: occupied_floors(options.populations),
-    cars: running_cars(options.cars.capacities),
+    cars: running_cars(options.cars.capacities, options.cars_out()),
     timing: Timing { travel: options.travel, doors: options.doors, boarding: options.boarding },
   }
 
