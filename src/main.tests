@@ -1,7 +1,7 @@
 // These tests run the real main on a simulated machine.
 import random
 import server/scenarios { CommandResult, run_command }
-import ./model { Promise, Seconds, random_promises }
+import ./model { Promise, Seconds, random_outage, random_promises }
 import ./report_model { Morning, expected_lines, last_return, listed }
 
 const timing = "--travel 2 --doors 8 --boarding 1"
@@ -141,11 +141,12 @@ fn sign_option(promise: Promise) -> Text {
 }
 
 fn arguments_for(morning: Morning, style: report.OddsStyle) -> Text {
-  Morning { populations, capacities, seconds, promises } = morning
+  Morning { populations, capacities, seconds, promises, out } = morning
   [
     "{if style == :exact { "--exact " } else { "" }}--cars {listed(capacities, ",")}",
     "--travel {seconds.travel} --doors {seconds.doors} --boarding {seconds.boarding}",
     promises.map(sign_option).join(" "),
+    if out.is_empty() { "" } else { "--out {listed(out, ",")}" },
     listed(populations, " "),
   ].join(" ")
 }
@@ -652,7 +653,13 @@ test "every printed figure is the model's when signs are fixed" (
 }
 
 // Returns none if there's nobody in the building, or no time to take.
-fn morning_with_signs(sample: [People], seats: [Seats], delays: [Delay; 3], seed: u64) -> Morning? {
+fn morning_with_signs(
+  sample: [People],
+  seats: [Seats],
+  delays: [Delay; 3],
+  seed: u64,
+  out: [Int] = [],
+) -> Morning? {
   [travel, doors, boarding] = delays
   if sample.sum() == 0 or travel + doors + boarding == 0 { return none }
 
@@ -661,7 +668,8 @@ fn morning_with_signs(sample: [People], seats: [Seats], delays: [Delay; 3], seed
     populations,
     capacities: seats.map(count => Int(count)),
     seconds: Seconds { travel, doors, boarding },
-    promises: random_promises(seed, populations, seats.size),
+    promises: random_promises(seed, populations, seats.size, out),
+    out,
   }
 }
 
@@ -684,6 +692,10 @@ test "the printed signs, given back, get the same tables" (
   style: report.OddsStyle,
 ) with scenarios {
   morning = morning_with_signs(sample, seats[..car_count], delays, seed) else return
+  expect_same_tables_from_printed_signs(morning, style)
+}
+
+fn expect_same_tables_from_printed_signs(morning: Morning, style: report.OddsStyle) {
   unsigned = arguments_for(Morning { ..morning, promises: [] }, style)
 
   with_tool(() => {
@@ -950,5 +962,38 @@ test "--help explains --out" with scenarios {
   with_tool(() => {
     help = run_command("--help").stdout
     expect help.contains("--out CARS") and help.contains("3,1")
+  })
+}
+
+type SeveralCars = Int where 2 <= it <= 4
+
+test "with cars out, every printed figure is the model's, and the signs can be given back" (
+  sample: [People; 5],
+  seats: [Seats; 4],
+  car_count: SeveralCars,
+  delays: [Delay; 3],
+  seeds: [u64; 2],
+  style: report.OddsStyle,
+) with scenarios {
+  out = random_outage(seeds[0], car_count)
+  morning = morning_with_signs(sample, seats[..car_count], delays, seeds[1], out) else return
+  with_tool(() => {
+    expect_true_report(morning, style)
+    expect_true_report(Morning { ..morning, promises: [] }, style)
+  })
+
+  expect_same_tables_from_printed_signs(morning, style)
+}
+
+test "--out may stand anywhere but among the populations" with scenarios {
+  var words: List<Text> = ["--cars 2,3,4", "--sign 1:1,2", "4", "0", "5", timing, "--exact"]
+  without_out = words.join(" ")
+  at = each(0..=words.size)
+  words.insert(at, each("--out 2", "--out=2"))
+
+  with_tool(() => {
+    usual = run_command("{without_out} --out 2")
+    expect (usual.exit_code, usual.stderr) == (0, "")
+    expect run_command(words.join(" ")) == if at is 3 | 4 { refused(apart) } else { usual }
   })
 }

@@ -182,14 +182,33 @@ pub fn divisions_keeping(
     )
 }
 
-// Picks a division, and promises one or more of its zones, with or without their cars.
-pub fn random_promises(seed: u64, populations: [Int], car_count: Int) -> List<Promise> {
+// Picks some of two or more cars, but not all, and returns their numbers in any order.
+pub fn random_outage(seed: u64, car_count: Int) -> List<Int> {
+  var rng = random.new(seed), cars = List.filled_by(car_count, car => Int(car + 1))
+  rng.shuffle(edit cars)
+  cars.truncate(1 + rng.below(car_count - 1))
+  cars
+}
+
+// Picks a division, and promises one or more of its zones, with or without their cars. A car
+// that's out may be named too, beside one that runs.
+pub fn random_promises(
+  seed: u64,
+  populations: [Int],
+  car_count: Int,
+  out: [Int] = [],
+) -> List<Promise> {
   var rng = random.new(seed), promises = List<Promise>()
-  divisions = divisions_keeping([], populations, car_count)
+  divisions = divisions_keeping([], populations, car_count, out)
   for bank in divisions[rng.below(divisions.size)] {
     var cars: List<Int> = if rng.below(2) == 0 { [] } else { bank.cars.map(car => car + 1) }
     rng.shuffle(edit cars)
     promises.push(Promise { low: bank.start + 1, high: bank.end, cars })
+  }
+
+  for car in out {
+    edit promise = promises[rng.below(promises.size)]
+    if promise.cars.size > 0 { promise.cars.insert(rng.below(promise.cars.size + 1), car) }
   }
 
   rng.shuffle(edit promises)
@@ -203,8 +222,9 @@ pub fn best_times(
   capacities: [Int],
   seconds: Seconds,
   promises: [Promise] = [],
+  out: [Int] = [],
 ) -> List<Ratio> {
-  var rankings = divisions_keeping(promises, populations, capacities.size)
+  var rankings = divisions_keeping(promises, populations, capacities.size, out)
     .map(banks => ranked_times(banks, populations, capacities, seconds))
   rankings.sort_with((a, b) => ranks_before(a, b))
   rankings[0]

@@ -165,3 +165,21 @@ test "of two equal cars that no sign names, the first gets the lower zone" {
     expect equal_cars_go_in_order(plan, capacities, fixed)
   }
 }
+
+// With no time for travel, many divisions tie.
+test "cars that are out change a plan just as leaving them out does, ties included" {
+  timing = Timing { travel: each(0, 2), doors: 8, boarding: 1 }
+  populations: List<Size> = each([6], [6, 6, 6, 6], [18, 0, 6, 12], [1, 9, 2, 30, 4])
+  floors = occupied_floors(populations)
+  capacities: List<Capacity> = each([2, 2, 2, 2], [1, 3, 1, 3], [4, 3, 2, 1])
+
+  // Any set of the cars is out, apart from all four.
+  for code in 0..15 {
+    out = [1, 2, 3, 4].filter(car => (code >> (car - 1)) % 2 == 1)
+    others = model.in_service(4, out).map(car => capacities[car])
+    with_out = Building { floors, cars: running_cars(capacities, out), timing }
+    left_out = Building { floors, cars: running_cars(others), timing }
+    expect best_plan(with_out) == best_plan(left_out)
+    expect undivided_seconds(with_out) == undivided_seconds(left_out)
+  }
+}

@@ -1,5 +1,5 @@
 // Works out what the command should print, a slow and obvious way. It calls none of the wording.
-import ./model { Load, Promise, Ratio, Seconds, average, best_times, trip_seconds }
+import ./model { Load, Promise, Ratio, Seconds, average, best_times, in_service, trip_seconds }
 import ./building { Capacity, Timing, occupied_floors, running_cars }
 
 import ./plan { Building, Plan, best_plan, plan_around }
@@ -11,13 +11,20 @@ pub data Morning {
   capacities: List<Int>,
   seconds: Seconds,
   promises: List<Promise> = [],
+  out: List<Int> = [],
+}
+
+// A plan's positions only count running cars, and the model's count them all.
+fn Morning.cars_of(self, planned: plan.Bank) -> List<Int> {
+  running = in_service(@capacities.size, @out)
+  planned.cars.map(at => running[at])
 }
 
 fn plan_for(morning: Morning) -> Plan {
-  Morning { populations, capacities, seconds, promises } = morning
+  Morning { populations, capacities, seconds, promises, out } = morning
   planned = Building {
     floors: occupied_floors(populations.map(people => Size(people))),
-    cars: running_cars(capacities.map(capacity => Capacity(capacity))),
+    cars: running_cars(capacities.map(capacity => Capacity(capacity)), out),
     timing: Timing { travel: seconds.travel, doors: seconds.doors, boarding: seconds.boarding },
   }
 
@@ -37,7 +44,7 @@ pub fn expected_lines(morning: Morning, style: OddsStyle) -> List<Text> {
   for planned in plan_for(morning).banks {
     numbers = planned.floors.map(floor => Int(floor.number))
     (low, high) = (numbers.sorted()[0], numbers.sorted()[numbers.size - 1])
-    bank = model.Bank { start: low - 1, end: high, cars: planned.cars.map(car => Int(car)) }
+    bank = model.Bank { start: low - 1, end: high, cars: morning.cars_of(planned) }
     name = if low == high { "Floor {low}" } else { "Floors {low}-{high}" }
     time = minutes(bank.time(populations, capacities, seconds))
     signs.push("{name} {from_one(bank.cars)} {bank.people(populations).with_commas()} {time}")
@@ -73,7 +80,7 @@ pub fn last_return(morning: Morning) -> Text {
     var served = List.filled(populations.size, 0)
     for floor in planned.floors { served[floor.number - 1] = populations[floor.number - 1] }
 
-    for index, car in planned.cars {
+    for index, car in morning.cars_of(planned) {
       capacity = capacities[car]
       trips = planned.clearing.trips[index]
       loads = model.every_load(served, capacity)
@@ -86,10 +93,10 @@ pub fn last_return(morning: Morning) -> Text {
 }
 
 fn verdict_lines(morning: Morning) -> List<Text> {
-  Morning { populations, capacities, seconds, promises } = morning
-  best = best_times(populations, capacities, seconds)[0]
-  all_cars = List.filled_by(capacities.size, car => Int(car))
-  undivided = model.Bank { start: 0, end: populations.size, cars: all_cars }.time(
+  Morning { populations, capacities, seconds, promises, out } = morning
+  best = best_times(populations, capacities, seconds, out: out)[0]
+  running = in_service(capacities.size, out)
+  undivided = model.Bank { start: 0, end: populations.size, cars: running }.time(
     populations, capacities, seconds,
   )
   no_signs = "With no signs it would take {minutes(undivided)}."
@@ -103,7 +110,7 @@ fn verdict_lines(morning: Morning) -> List<Text> {
     return ["The last car is back in {minutes(best)}. {ending}"]
   }
 
-  kept = best_times(populations, capacities, seconds, promises)[0]
+  kept = best_times(populations, capacities, seconds, promises, out)[0]
   [
     "The last car is back in {minutes(kept)}. {no_signs}",
     if best.is_below(kept) {

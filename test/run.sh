@@ -37,6 +37,18 @@ The best signs would take 1750m 03s.
 END
 head -n 8 out | diff expected -
 
+# A car that's out changes just the others' numbers, from those that leaving it out would give.
+rest="--travel 2 --doors 8 --boarding 1 $populations"
+"$PROGRAM" --cars 500,22,24,26 --out 1 $rest > out
+"$PROGRAM" --cars 22,24,26 $rest > fewer
+awk '
+  /^Floors [0-9-]+ / { $3 += 1 }
+  /^[0-9] +Floors/ { $1 += 1 }
+  /: odds for/ { $4 = ($4 + 1) ":" }
+  { $1 = $1; print }
+' fewer > expected
+awk '{ $1 = $1; print }' out | diff expected -
+
 # The largest cars that are accepted get their odds too.
 "$PROGRAM" --cars 500,500,500,500 --travel 2 --doors 8 --boarding 1 $(seq 500 100 1600) > out
 grep -q 'odds for 500 riders' out
