@@ -38,6 +38,15 @@ pub fn occupied_floors(populations: [Size]) -> List<Floor> {
 // Takes the capacities of cars 1, 2, 3 and so on, and the numbers of those that are out of service.
 // The rest of the program only sees the others.
 pub fn running_cars(capacities: [Capacity], out: [Int] = []) -> List<RunningCar> {
+  // Each car keeps its own number and capacity, and is listed unless it's out.
+  claim every car in result { capacities.get(car.number - 1) == car.capacity }
+  claim every number in 1..capacities.size + 1 {
+    out.has(number) != any car in result { car.number == number }
+  }
+
+  // They stay in order, and none is listed twice.
+  claim every at in 1..result.size { result[at - 1].number < result[at].number }
+
   var cars = List<RunningCar>()
   for index, capacity in capacities {
     if not out.has(index + 1) { cars.push(RunningCar { number: index + 1, capacity }) }

@@ -1,7 +1,7 @@
 // Puts trips, clearing times and the search together, to say which cars go where.
 part proofs/plan
 
-import ./building { Floor, RunningCar, Timing, is_ascending, population }
+import ./building { Capacity, Floor, RunningCar, Timing, is_ascending, population, running_cars }
 import ./clearing { Car, Clearing, clear_zone, is_back_by, is_busy_until, seats, busy_before_back }
 import ./division {
   FixedZone, Group, Times, Zone, all_cars, best_division, divides, division_covers_all, has_car,
@@ -163,6 +163,21 @@ pub spec fn is_workable(building: Building, plan: Plan) -> Bool {
         and clears(building, bank.floors, bank.cars, bank.clearing)
         and at_most(bank.clearing.seconds, plan.seconds)
     }
+}
+
+// No plan that works gives a sign, or a trip, to a car that's out.
+pub proof fn cars_out_carry_nobody(
+  building: Building,
+  capacities: [Capacity],
+  out: [Int],
+  plan: Plan,
+) {
+  require building.cars == running_cars(capacities, out), is_workable(building, plan)
+  claim every bank in plan.banks {
+    bank.clearing.trips.size == bank.cars.size and every at in bank.cars {
+      at < building.cars.size and not out.has(building.cars[at].number)
+    }
+  }
 }
 
 // The list has one or more of the first `count` cars, in order, and none of them twice.
