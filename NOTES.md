@@ -21,8 +21,8 @@
     tables.
 11. A car that's out carries nobody.
 12. Every car number that's printed, in a plan or a refusal, is that car's place in `--cars`.
-13. With no `--sign`, `--out` gives the zones, times and odds that leaving those cars out of `--cars`
-    would.
+13. With no `--sign`, `--out` gives the zones, times and odds that leaving those cars out of
+    `--cars` would.
 
 ## Other rules
 The examples here use README.md's times.
@@ -58,8 +58,8 @@ The examples here use README.md's times.
 - A building with nobody in it is refused, and so are three times that are all 0. No time or
   population, nor the total population, may be above 2^56.
 - `--cars`, `--out` or a time that's given twice is refused.
-- `--out` has only digits and commas. It's refused if it names a car that doesn't exist, or names one
-  twice. It's refused with "too few cars" if it names every car, or every car of some `--sign`.
+- `--out` has only digits and commas. It's refused if it names a car that doesn't exist, or names
+  one twice. It's refused with "too few cars" if it names every car, or every car of some `--sign`.
 - A `--sign` has only digits, `-`, `:` and commas. So cars that are printed as `1, 2` are given back
   as `1,2`.
 - A `--sign` is refused if its floors run backwards, include floor 0 or one above the last

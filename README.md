@@ -84,6 +84,29 @@ floors, and is printed from its lowest occupied floor to its highest. Signs that
 refused, and so are those that leave too few cars for the rest, or leave a car with no floors.
 Planning around signs takes about as long as planning without them.
 
+## When a car is out of service
+Keep your usual command, and add `--out 2` if car 2 isn't running, or `--out 3,1` for two cars, in
+any order. Everything is then planned and timed with the running cars alone, including the times
+with no signs and with the best signs. They keep their numbers from `--cars`.
+
+    $ tmp/main --cars 12,12,16,16 --travel 2 --doors 8 --boarding 1 --out 2 \
+        0 40 55 60 80 80 45 0 70 65 30 25
+    Sign          Cars  People  Clear in
+    Floors 2-5    3        235   22m 51s
+    Floors 6-9    4        195   21m 38s
+    Floors 10-12  1        120   17m 10s
+
+    The last car is back in 22m 51s. With no signs it would take 30m 42s.
+    ...
+
+A car that's out is struck from any `--sign` that names it, and isn't replaced. So
+`--sign 2-6:1,2 --out 2` leaves floors 2 to 6 to car 1. If all of a sign's cars are out, as in
+`--sign 11-12:1 --out 1`, nothing would serve its floors, so it's refused. Name another car, or
+write `--sign 11-12` to have them chosen.
+
+Give `--out` once, with a comma between the cars. In `--out 3 1 40 55`, the 1 is read as a
+population. It's refused if it names a car that doesn't exist, names one twice, or names them all.
+
 ## How it decides
 - Riders pick among their sign's floors independently, in proportion to population.
 - A round trip takes `2 × highest floor × travel + (stops + 1) × doors + 2 × capacity × boarding`.
@@ -91,8 +114,8 @@ Planning around signs takes about as long as planning without them.
 - A zone's cars make whole, full trips, each of its expected length, until everyone has had a seat
   and the last car is back. That's the zone's clearing time.
 - It compares every way to cut the floors into zones of neighbors and to give each zone one or more
-  of the cars. Of those that keep your fixed signs, the one whose slowest zone clears soonest
-  wins.
+  of the running cars. Of those that keep your fixed signs, the one whose slowest zone clears
+  soonest wins.
 
 ## What's proved and what's tested
 The claims take their meaning from src/loads.stet, which goes through every load that a car could
@@ -102,16 +125,18 @@ luck and a lighter last load can make other signs a few percent quicker (see NOT
 
 Proved, for every plan that's returned:
 - Every occupied floor is in a zone with at least one car. Zones are runs of neighboring floors and
-  don't overlap, and each car is in exactly one.
+  don't overlap, and each running car is in exactly one.
+- A car that's out is in no zone, and makes no trips. Every other car is planned with its own number
+  and capacity from `--cars`. Printing those numbers is only tested.
 - Each zone's trips have a seat for everyone who works there, and are over by its clearing time, with
   each car taking its own expected round trip to those floors. No other way to share the trips among
   those cars is done sooner.
 - Every sign that you fix is one of the zones, with exactly its occupied floors, and exactly its
-  cars if you named them.
-- Every zone is clear by the plan's time, and no other choice of zones, cars and trips that keeps
-  your signs is clear sooner.
+  running cars if you named any cars.
+- Every zone is clear by the plan's time, and no other choice of zones, running cars and trips that
+  keeps your signs is clear sooner.
 - The time for the best signs is the least of any such choice, whether it keeps your signs or not.
-  The time with no signs is the least in which all the cars can clear all the floors.
+  The time with no signs is the least in which all the running cars can clear all the floors.
 
 Proved, for any floors and any capacity that's accepted:
 - Each joint chance is exactly the share of all loads that have that highest floor and that many
@@ -120,28 +145,30 @@ Proved, for any floors and any capacity that's accepted:
 - The expected stops, highest floor and round trip are exactly the averages over all loads.
 - Rounding to a whole number goes to the nearest, and a half goes up.
 
-The proofs start at the populations, capacities, times and signs, once they've been read, and stop
-at exact numbers, before they're put into words. They don't show that the program finishes, or that
-it has enough memory. The proofs about a plan suppose that each zone's clearing time can be worked
-out.
+The proofs start at the populations, capacities, times, signs and cars that are out, once they've
+been read and accepted, and stop at exact numbers, before they're put into words. They don't show
+that the program finishes, or that it has enough memory. The proofs about a plan suppose that each
+zone's clearing time can be worked out.
 
 Checked on every call, so that a slip would stop the program and not give a wrong answer: that
 nothing overflows, that floors come from the lowest up, that the shortcut in a clearing time doesn't
-overshoot, and that some plan keeps the signs that were accepted.
+overshoot, that some car is running, and that some plan keeps the signs that were accepted.
 
 Only tested:
 - How ties between divisions are broken, against a model that lists every load and every division of
   small buildings. That the first of two equal cars gets the lower zone is tested on those buildings
   too, and on every mix of four cars in three sizes. Both are tested around fixed signs as well.
 - That signs are refused just when they share a floor or can't be kept, against that model, for
-  every one or two signs on some buildings of three floors. The other refusals, and the reasons that
-  are given, are tested by examples.
+  every one or two signs on some buildings of three floors, with and without cars out. The other
+  refusals, and the reasons that are given, are tested by examples.
+- That `--out` gives the same plan as leaving those cars out of `--cars`, ties included, for every
+  choice of cars on some small buildings, and the same printed tables on one of 163 floors.
 - That the printed signs and their cars, given back, get the same tables, on generated small
   buildings and one of 163 floors.
 - That the printed tables say what the plan holds. The real command's whole output is compared with
   a model's, on generated small buildings and some lopsided ones. That covers which floors and car
   each table is for, the grid's totals, lowest terms, tenths and minutes. With fixed signs, it
-  covers both lines of the verdict too.
+  covers both lines of the verdict too, and with cars out, the numbers of the others.
 - That populations with anything among them are refused, and that an unbroken run gives the same
   output wherever it stands, on generated orders and spellings of the options.
 - By examples: the rest of reading the arguments, lining up the columns, which car makes a trip when
