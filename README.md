@@ -118,41 +118,44 @@ population. It's refused if it names a car that doesn't exist, names one twice, 
   soonest wins.
 
 ## What's proved and what's tested
-The claims take their meaning from src/loads.stet, which goes through every load that a car could
-have, and times each one as above. It calls none of the code that it judges. "Clear" and "sooner"
-always mean the clearing time above, with every trip full and of average length. On a real morning,
-luck and a lighter last load can make other signs a few percent quicker (see NOTES.md).
+"Clear" and "sooner" mean the clearing time above, with every trip full and of average length.
+Nothing is proved about a real morning, with its luck and its lighter last load. It can be longer or
+shorter than the printed time, and other signs can be quicker, most of all when each car makes only
+a few trips. In simulations, the worst cases found were signs 7% quicker with 25 to 90 people on a
+floor, and 27% quicker with 15 or fewer (see REVIEWS.md).
 
-Proved, for every plan that's returned:
+Proved, for every plan:
 - Every occupied floor is in a zone with at least one car. Zones are runs of neighboring floors and
   don't overlap, and each running car is in exactly one.
 - A car that's out is in no zone, and makes no trips. Every other car is planned with its own number
-  and capacity from `--cars`. Printing those numbers is only tested.
-- Each zone's trips have a seat for everyone who works there, and are over by its clearing time, with
-  each car taking its own expected round trip to those floors. No other way to share the trips among
-  those cars is done sooner.
-- Every sign that you fix is one of the zones, with exactly its occupied floors, and exactly its
-  running cars if you named any cars.
-- Every zone is clear by the plan's time, and no other choice of zones, running cars and trips that
-  keeps your signs is clear sooner.
-- The time for the best signs is the least of any such choice, whether it keeps your signs or not.
-  The time with no signs is the least in which all the running cars can clear all the floors.
+  and capacity.
+- Each zone's trips have a seat for everyone who works there, and are over by its clearing time. No
+  other way to share the trips among its cars is done sooner.
+- Every sign that you fix is one of the zones, with exactly its occupied floors. If it names cars,
+  it gets exactly those of them that are running.
+- Every zone is clear by the plan's time. No other plan for the running cars that keeps your signs
+  is clear sooner.
+- The time for the best signs is the least of any plan, whether it keeps your signs or not. The time
+  with no signs is the least that the running cars need if they all serve every floor.
 
 Proved, for any floors and any capacity that's accepted:
-- Each joint chance is exactly the share of all loads that have that highest floor and that many
-  stops, with one stop for a floor however many riders pick it. Every outcome that can happen is
-  listed once, no other is listed, and the chances add up to exactly 1.
-- The expected stops, highest floor and round trip are exactly the averages over all loads.
+- The chance of each highest floor and number of stops is exact, with one stop for a floor however
+  many riders pick it. Every outcome that can happen is listed once, no other is listed, and the
+  chances add up to exactly 1.
+- The average stops, highest floor and round trip are exact.
 - Rounding to a whole number goes to the nearest, and a half goes up.
 
-The proofs start at the populations, capacities, times, signs and cars that are out, once they've
-been read and accepted, and stop at exact numbers, before they're put into words. They don't show
-that the program finishes, or that it has enough memory. The proofs about a plan suppose that each
-zone's clearing time can be worked out.
+"Exact" means what you'd get by going through every load that a car could have, and timing each one
+as above. src/loads.stet spells that out, and calls none of the code that it judges.
+
+The proofs cover the calculation alone. Reading your command, refusing a bad one, passing its cars,
+times, `--sign` and `--out` on to the calculation, and printing the answer with the right car
+numbers are only tested. The proofs also suppose that the calculation finishes, and doesn't run out
+of memory or stop at one of the checks below.
 
 Checked on every call, so that a slip would stop the program and not give a wrong answer: that
-nothing overflows, that floors come from the lowest up, that the shortcut in a clearing time doesn't
-overshoot, that some car is running, and that some plan keeps the signs that were accepted.
+nothing overflows, that floors come from the lowest up, that a shortcut in counting trips doesn't
+count too many, that some car is running, and that some plan keeps the signs that were accepted.
 
 Only tested:
 - How ties between divisions are broken, against a model that lists every load and every division of
