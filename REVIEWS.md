@@ -58,3 +58,42 @@ NOTES.md or README.md names each of these, so they aren't counted as bugs.
 4. **Should a sign whose cars are all out be refused?** This is the open question in NOTES.md.
    Adding `--out 1` to a usual command that has `--sign 11-12:1` gets no plan, though the ticket
    wants to "just add to it". The refusal is clear, and names the sign.
+
+## 2027-01-08, a second look, at f997f8a
+No new bug, and four more things for the owner to decide. The code hasn't changed, so the bug above
+is still open. The examples use the same times.
+
+### What was tried
+- 4,000 random commands of real size, with 9 to 18 floors and cars of 8 to 26, against a new exact
+  model that gets the odds by inclusion and exclusion. They had ties, empty floors, `--sign`,
+  `--out` and `--exact`. Every figure in the 2,390 plans agreed, and so did the wording and the
+  numbers of the 1,610 refusals.
+- About 80 odd arguments, such as `1,200`, `010`, a pasted dash, a carriage return, bytes that
+  aren't UTF-8, car numbers past 2^32 and 2^64, `--out=2` and a misplaced `--`. None caused a panic.
+- Output that's closed, cut off by a size limit, or sent to a slow non-blocking pipe. The first two
+  are reported, and the third arrives whole.
+- Other kinds of large input. With 163 floors, it took under 3 seconds for equal floors, cars of 80,
+  `--exact` or populations of 10^14. 100,000 floors with 20 occupied took 0.1 seconds.
+- Simulated mornings as above, but with cars of unequal sizes, in 16,000 buildings. These were
+  compared with the printed time and with having no signs.
+
+### For the owner to decide
+These are numbered on from the list above. Each keeps to NOTES.md and README.md, apart from the 5%
+that's reported above.
+
+5. **Should the verdict promise a gain from signs that are slower than none?** For
+   `--cars 16,26,16,16` and `90 79 28`, it says "The last car is back in 4m 12s. With no signs it
+   would take 4m 47s." In 20,000 simulated mornings, its signs always took 4m 02s. Without signs it
+   took at most 3m 48s, whichever car loaded first. So the bug above can reverse the verdict too.
+   That's rare: it happened in 6 of 3,948 buildings of 3 to 12 floors where a gain was promised.
+6. **Should the desk be told to hold a car that has 0 trips?** `--cars 26,8,8,8` and `19 1` gives
+   all four cars one sign, and says 0m 40s. That needs the crowd to be kept out of car 1, and the
+   only hint is a 0 in the second table. If car 1 loads first, the morning takes 1m 12s. Without it,
+   the average is 46 seconds. This was seen only with 25 or fewer people on a floor.
+7. **Should a missed comma in `--cars` be caught?** This is question 1 again, in the form that
+   README.md names. `--cars 12,12,16 16 0 40 55 60 80 80 45 0 70 65 30 25` exits with 0, drops
+   car 4, and prints "Floors 10-13" in a building of 12.
+8. **Should "too few cars" say that `--out` is the cause?** README.md's building gets a plan with
+   `--sign 2-6:1,2 --sign 11-12:3`. Adding `--out 4` gives "too few cars: what's left needs 1 car,
+   and --sign leaves 0". Refusing is right, but the signs do leave car 4, and the message names
+   neither `--out` nor floors 7-10, which have no car.
