@@ -958,6 +958,15 @@ test "an --out that would leave some floors with no car is refused" with scenari
   })
 }
 
+test "too few cars names --out when it takes the car that the signs leave" with scenarios {
+  usual = "--cars 12,12,16,16 {timing} --sign 2-6:1,2 --sign 11-12:3"
+  with_tool(() => {
+    expect run_command("{usual} {offices}").exit_code == 0
+    expect run_command("{usual} --out 4 {offices}")
+      == refused("too few cars: what's left needs 1 car, and --sign and --out leave 0")
+  })
+}
+
 test "--help explains --out" with scenarios {
   with_tool(() => {
     help = run_command("--help").stdout
