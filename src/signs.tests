@@ -119,3 +119,25 @@ test "with cars out, signs are accepted just when some division of the others ke
     }
   }
 }
+
+fn expect_fair_blame(signs: [Sign], populations: [Size], out: [Int]) {
+  message = refusal(signs, populations, 3, out)?.message() else return
+
+  // If the signs get a plan on other mornings, the manager has to be told what's different.
+  if refusal(signs, populations, 3) is none { expect message.contains("--out") }
+
+  if not message.starts_with("too few cars") { return }
+  is_unnamed_car_out = out.any(car => signs.all(sign => not sign.cars.has(car)))
+  is_sign_emptied = signs.any(sign => sign.cars.size > 0 and sign.cars.all(car => out.has(car)))
+  expect message.contains("--out") == (is_unnamed_car_out or is_sign_emptied)
+}
+
+test "a refusal names --out when the cars that are out have a part in it" {
+  populations: List<Size> = each([1, 1, 1], [1, 0, 1], [0, 1, 0])
+  out: List<Int> = each([], [1], [2], [3], [1, 2], [3, 1], [2, 3])
+  all_signs = every_sign()
+  for first in all_signs {
+    expect_fair_blame([first], populations, out)
+    for second in all_signs { expect_fair_blame([first, second], populations, out) }
+  }
+}
