@@ -1,9 +1,7 @@
 # Notes
 
 ## Open questions
-- What should happen when every car that a `--sign` names is out, as in `--sign 11-12:1 --out 1`? A
-  car that's out "isn't replaced", which would leave those floors with no car, against rule 1. For
-  now it's refused, and the manager can write `--sign 11-12` to have cars chosen.
+None.
 
 ## Rules that must always hold
 1. Every occupied floor is served by at least one car.
@@ -67,7 +65,7 @@ The examples here use README.md's times.
   doesn't exist or is named twice, even one that's out. A refusal quotes a sign with all its cars.
 - Sound signs are refused with "too few cars" unless there's an unnamed running car for each sign
   without cars, and for each stretch of other occupied floors below, between or above the signs.
-  They're refused with "no floors", and the number of each such car, if they leave a running car
-  nothing to serve.
+  That refusal names `--out` too if a car that no sign names is out. They're refused with "no
+  floors", and the number of each such car, if they leave a running car nothing to serve.
 - With a `--sign`, the verdict always gives the time with no signs. Its second line compares exact
   times, so the best signs can be called quicker and still round to the same second.

@@ -954,7 +954,7 @@ test "an --out that would leave some floors with no car is refused" with scenari
     expect run_command("--cars 12,12,16,16 {timing} --sign 11-12:1 --out 1 {offices}")
       == refused("too few cars: --out leaves none for --sign 11-12:1")
     expect run_command("--cars 4,4,4 {timing} --sign 2:1 --out 3 20 30 10")
-      == refused("too few cars: what's left needs 2 cars, and --sign leaves 1")
+      == refused("too few cars: what's left needs 2 cars, and --sign and --out leave 1")
   })
 }
 

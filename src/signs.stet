@@ -42,7 +42,8 @@ pub type Refusal =
   | unknown_car(Sign, car: Int)
   | repeated_car(Int)
   | all_cars_out(Sign)
-  | too_few_cars(needed: Int, unnamed: Int)
+  | too_few_cars(needed: Int, left: Int)
+  | too_few_running(needed: Int, left: Int)
   | spare_cars(List<Int>)
 
 pub fn Refusal.message(self) -> Text {
@@ -56,11 +57,13 @@ pub fn Refusal.message(self) -> Text {
     :unknown_car(sign, car) => "--sign {sign} names car {car}, which doesn't exist"
     :repeated_car(car) => "--sign names car {car} twice"
     :all_cars_out(sign) => "too few cars: --out leaves none for --sign {sign}"
-    :too_few_cars(needed, unnamed) =>
-      "too few cars: what's left needs {needed.with_noun("car")}, and --sign leaves {unnamed}"
+    :too_few_cars(needed, left) => "{shortage(needed)}, and --sign leaves {left}"
+    :too_few_running(needed, left) => "{shortage(needed)}, and --sign and --out leave {left}"
     :spare_cars(cars) => "--sign leaves no floors for {cars.map(car => "car {car}").join(" or ")}"
   }
 }
+
+fn shortage(needed: Int) -> Text { "too few cars: what's left needs {needed.with_noun("car")}" }
 
 // Returns a reason why no plan can keep these signs, or none if one can. `populations` are those of
 // floors 1, 2, 3 and so on. `car_count` includes the cars that are out.
@@ -119,9 +122,14 @@ fn mismatch_in_the_rest(signs: [Sign], floors: [Floor], car_count: Size, out: [I
   needed = signs.count(sign => sign.cars.is_empty()) + stretches.count(run => not run.is_empty())
   unnamed = List
     .filled_by(car_count, index => Int(index + 1))
-    .filter(car => not out.has(car) and not signs.any(sign => sign.cars.has(car)))
+    .filter(car => not signs.any(sign => sign.cars.has(car)))
+  left = unnamed.filter(car => not out.has(car))
 
-  if unnamed.size < needed { return :too_few_cars(needed, unnamed.size) }
-  if needed == 0 and not unnamed.is_empty() { return :spare_cars(unnamed) }
+  if left.size < needed {
+    if left.size < unnamed.size { return :too_few_running(needed, left.size) }
+    return :too_few_cars(needed, left.size)
+  }
+
+  if needed == 0 and not left.is_empty() { return :spare_cars(left) }
   none
 }

@@ -48,7 +48,7 @@ test "empty floors need no car, and a sign may take them in" {
 
 test "only running cars are too few, or have no floors" {
   expect message_for("2:1,2", out: [4])
-    == "too few cars: what's left needs 2 cars, and --sign leaves 1"
+    == "too few cars: what's left needs 2 cars, and --sign and --out leave 1"
   expect message_for("1-5:2", out: [1]) == "--sign leaves no floors for car 3 or car 4"
   expect message_for(each("1-5:1,3,4", "1-5:1,2,3,4", "1-2:1,2 4-5"), out: [2]) is none
 }
