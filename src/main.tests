@@ -1006,3 +1006,21 @@ test "--out may stand anywhere but among the populations" with scenarios {
     expect run_command(words.join(" ")) == if at is 3 | 4 { refused(apart) } else { usual }
   })
 }
+
+fn missed_comma(list: Str, number: Int) -> CommandResult {
+  refused(
+    "is a comma missing between {list} and {number}? If not, put the populations last, "
+      + "with -- before them to have them read as floors"
+  )
+}
+
+test "a car whose comma was missed isn't taken for floor 1" with scenarios {
+  with_tool(() => {
+    expect run_command("--cars 12,12,16,16 {timing} --out 3 1 {offices}")
+      == missed_comma("--out 3", 1)
+    expect run_command("{timing} --cars 12,12,16 16 {offices}")
+      == missed_comma("--cars 12,12,16", 16)
+    expect run_command("--cars 12,12,16,16 {timing} --sign 2-6:1 2 {offices}")
+      == missed_comma("--sign 2-6:1", 2)
+  })
+}
