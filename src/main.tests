@@ -1024,3 +1024,60 @@ test "a car whose comma was missed isn't taken for floor 1" with scenarios {
       == missed_comma("--sign 2-6:1", 2)
   })
 }
+
+test "a command that loses any one of its commas never gets a plan" (
+  sample: [People; 5],
+  capacities: [Capacity; 4],
+  car_count: SeveralCars,
+  seeds: [u64; 3],
+) with scenarios {
+  populations = sample.map(people => Int(people))
+  if populations.sum() == 0 { return }
+
+  out = random_outage(seeds[0], car_count)
+  var lists: List<Text> = [
+    "--cars {listed(capacities[..car_count].map(capacity => Int(capacity)), ",")}",
+    "--out {listed(out, ",")}",
+  ]
+  lists.append(random_promises(seeds[1], populations, car_count, out).map(sign_option))
+  var rng = random.new(seeds[2])
+  rng.shuffle(edit lists)
+  options = lists.map(list => list.replace(" ", if rng.below(2) == 0 { " " } else { "=" }))
+
+  with_tool(() => {
+    for at in 0..=options.size {
+      command = (options[..at] + [listed(populations, " ")] + options[at..]).join(" ")
+      for index, byte in command.bytes {
+        if byte != ',' { continue }
+        run = run_command("{timing} {command[..index]} {command[index + 1..]}")
+        expect (run.exit_code, run.stdout) == (2, "")
+      }
+    }
+  })
+}
+
+test "a population is refused just when it could be one more of the list before it" with scenarios {
+  // The option before the populations, any others, and the most that one more of its list could be.
+  (last, others, most) = each(
+    ("--cars 2", "", 500),
+    ("--cars 2,2,2", "--out 1", 500),
+    ("--cars 2,2,2,2", "--out 1", 0),
+    ("--out 1", "--cars 2,2", 2),
+    ("--out 3,1", "--cars 2,2,2,2", 4),
+    ("--sign 2:1", "--cars 2,2,2", 3),
+    ("--sign 2:1,2", "--cars 2,2,2,2 --out 1", 4),
+    ("--sign 2", "--cars 2,2,2 --sign 1:1", 0),
+    ("--exact", "--cars 2,2 --out 1", 0),
+  )
+
+  with_tool(() => {
+    for first in [0, 1, 2, 3, 4, 5, 500, 501] {
+      usual = run_command("{first} 7 {timing} {others} {last}")
+      expected = if 1 <= first <= most { missed_comma(last, first) } else { usual }
+      expect not usual.stderr.contains("comma")
+      expect run_command("{timing} {others} {last} {first} 7") == expected
+      expect run_command("{others} {last.replace(" ", "=")} +0{first} 7 {timing}") == expected
+      expect run_command("{timing} {others} {last} -- {first} 7") == usual
+    }
+  })
+}
