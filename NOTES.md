@@ -12,7 +12,8 @@ None.
    clears its slowest zone sooner than the recommended one does.
 6. Nobody is left in the lobby: a zone's trips have a seat for everyone who works there.
 7. Populations with anything else among them never get a plan.
-8. Wherever an unbroken run of populations stands among the options, the output is the same.
+8. Wherever an unbroken run of populations stands among the options, the output is the same, apart
+   from the refusal in rule 14.
 9. Every fixed sign is in the plan, with exactly its occupied floors, and exactly its running cars
    if it names any cars.
 10. Giving the printed signs and their cars back with `--sign`, and the same `--out`, gives the same
@@ -21,6 +22,7 @@ None.
 12. Every car number that's printed, in a plan or a refusal, is that car's place in `--cars`.
 13. With no `--sign`, `--out` gives the zones, times and odds that leaving those cars out of
     `--cars` would.
+14. A number that could be one more car of the list just before it is never read as a floor.
 
 ## Other rules
 The examples here use README.md's times.
@@ -56,6 +58,9 @@ The examples here use README.md's times.
 - A building with nobody in it is refused, and so are three times that are all 0. No time or
   population, nor the total population, may be above 2^56.
 - `--cars`, `--out` or a time that's given twice is refused.
+- A missed comma is judged by the first population's value, so `+1` and `01` count as 1, and it's
+  caught after `--out=3` as after `--out 3`. It's refused before anything that `--out` or a `--sign`
+  names is checked.
 - `--out` has only digits and commas. It's refused if it names a car that doesn't exist, or names
   one twice. It's refused with "too few cars" if it names every car, or every car of some `--sign`.
 - A `--sign` has only digits, `-`, `:` and commas. So cars that are printed as `1, 2` are given back

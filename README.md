@@ -44,9 +44,26 @@ whole building:
           3      2  3/8
 
 The populations must stand together in one unbroken run, before, after or between the options. If
-anything comes between two of them, even `--exact` or `--`, they're refused. That catches most stray
-numbers, but one that's right next to the populations can't be told from a floor. So
-`--cars 12 16 40 55` is read, with no warning, as one car and floors of 16, 40 and 55 people.
+anything comes between two of them, even `--exact` or `--`, they're refused.
+
+They may stand anywhere, with one exception. If they come straight after a list of cars, and the
+first could be one more of that list, you're asked whether a comma is missing:
+
+| Straight after | A first population is refused if it's | As in |
+|-|-|-|
+| `--out`, or a `--sign` that names cars | from 1 to the number of cars in `--cars` | `--out 3 1 40 55` |
+| a `--cars` of fewer than four | from 1 to 500 | `--cars 12 16 40 55` |
+
+If it really is floor 1's population, put the populations last with `--` before them, as in
+`--out 3 -- 1 40 55`.
+
+Any other stray number that's right next to the populations can't be told from a floor, and is read
+as one with no warning:
+- one after a time, as in `--travel 2 8 40 55`, or after `--exact` or `--`
+- one after a `--sign` with no cars, as when the `-` or `:` is missed in `--sign 2 6 40 55`
+- a fifth capacity, a capacity above 500, or the number of a car that doesn't exist
+- one that starts the command, or is among the populations or just after them, as in
+  `40 55 12 --cars 12,16`
 
 It exits with 2 for a mistake in the arguments. With cars of about 25, 163 floors take a second or
 two, and 600 take about a minute and 400 MB. A car may hold up to 500, but the time grows steeply
@@ -104,8 +121,8 @@ A car that's out is struck from any `--sign` that names it, and isn't replaced. 
 `--sign 11-12:1 --out 1`, nothing would serve its floors, so it's refused. Name another car, or
 write `--sign 11-12` to have them chosen.
 
-Give `--out` once, with a comma between the cars. In `--out 3 1 40 55`, the 1 is read as a
-population. It's refused if it names a car that doesn't exist, names one twice, or names them all.
+Give `--out` once, with a comma between the cars. It's refused if it names a car that doesn't exist,
+names one twice, or names them all.
 
 ## How it decides
 - Riders pick among their sign's floors independently, in proportion to population.
@@ -162,8 +179,8 @@ Only tested:
   small buildings. That the first of two equal cars gets the lower zone is tested on those buildings
   too, and on every mix of four cars in three sizes. Both are tested around fixed signs as well.
 - That signs are refused just when they share a floor or can't be kept, against that model, for
-  every one or two signs on some buildings of three floors, with and without cars out. The other
-  refusals, and the reasons that are given, are tested by examples.
+  every one or two signs on some buildings of three floors, with and without cars out. So is when
+  their refusal names `--out`. The other refusals, and the other reasons, are tested by examples.
 - That `--out` gives the same plan as leaving those cars out of `--cars`, ties included, for every
   choice of cars on some small buildings, and the same printed tables on one of 163 floors.
 - That the printed signs and their cars, given back, get the same tables, on generated small
@@ -173,7 +190,9 @@ Only tested:
   each table is for, the grid's totals, lowest terms, tenths and minutes. With fixed signs, it
   covers both lines of the verdict too, and with cars out, the numbers of the others.
 - That populations with anything among them are refused, and that an unbroken run gives the same
-  output wherever it stands, on generated orders and spellings of the options.
+  output wherever it stands, on generated orders and spellings of the options. That a command which
+  loses any one comma gets no plan is tested on generated commands, and just which first populations
+  are refused by examples.
 - By examples: the rest of reading the arguments, lining up the columns, which car makes a trip when
   two tie for it, and that the largest populations and times don't overflow. A script runs the built
   program on 163 floors, and checks that it fails if its output is lost.

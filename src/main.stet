@@ -18,6 +18,7 @@ const tool: Literal = "elevator-stops"
 // for you. Cars are numbered from 1, in the order of --cars.
 // --out 2 or --out 3,1 says which cars aren't running. The others keep their numbers. A car that's
 // out is struck from any --sign and isn't replaced, so a sign that names cars needs one that runs.
+// If the populations come straight after a list of cars, put -- before them.
 data Options {
   populations: Populations,
   cars: Cars,         // how many riders each car holds, up to 500, as in 12,12,16,16
@@ -73,12 +74,12 @@ data Layout { arguments: List<Argument> }
 
 type Argument =
   | population(Text)
-  | cars(Text)
+  | cars(Cars)
   | travel(Text)
   | doors(Text)
   | boarding(Text)
-  | sign(Text)
-  | out(Text)
+  | sign(Sign)
+  | out(Outage)
   | exact
   | end_of_options
 
@@ -90,19 +91,43 @@ fn Layout.has_populations_together(self) -> Bool {
   runs.count(run => not run.is_empty()) <= 1
 }
 
+// Returns the option just before the populations, if it lists cars and the first population could
+// be one more of them.
+fn Layout.list_that_could_take(self, first: Size, car_count: Size) -> Text? {
+  at = try @arguments.find_where(argument => argument is :population(_))
+  could_be_car = 1 <= first <= car_count
+  match try @arguments.get(at - 1) {
+    :cars(cars) if car_count < max_cars and Capacity.of(first) is not none => "--cars {cars}"
+    :out(out) if could_be_car => "--out {out}"
+    :sign(sign) if could_be_car and not sign.cars.is_empty() => "--sign {sign}"
+    else => none
+  }
+}
+
 fn read_options() -> Options {
   options = cli.read<Options>(tool, reject_repeats: true)
 
   // A stray number, as in `--travel 2 8`, would otherwise be a floor, and move all those above it.
   words = Env.args()
-  if not cli.parse<Layout>(tool, words.map(word => word[..])).has_populations_together() {
+  layout = cli.parse<Layout>(tool, words.map(word => word[..]))
+  if not layout.has_populations_together() {
     fail cli.invalid(
       tool,
       "the populations must be given together, and capacities take commas, as in 12,12,16,16",
     )
   }
 
+  // This comes before the checks of --out and --sign, which would be misled by the missing car.
   car_count = options.cars.capacities.size
+  first = options.populations[0]
+  if layout.list_that_could_take(first, car_count) is some(list) {
+    advice = "If not, put the populations last, with -- before them to have them read as floors"
+    fail cli.invalid(
+      tool,
+      system.unquoted_line("is a comma missing between {list} and {first}? {advice}"),
+    )
+  }
+
   out = options.cars_out()
   if outage.refusal(out, car_count) is some(reason) {
     fail cli.invalid(tool, system.unquoted_line(reason.message()))

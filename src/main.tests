@@ -147,7 +147,7 @@ fn arguments_for(morning: Morning, style: report.OddsStyle) -> Text {
     "--travel {seconds.travel} --doors {seconds.doors} --boarding {seconds.boarding}",
     promises.map(sign_option).join(" "),
     if out.is_empty() { "" } else { "--out {listed(out, ",")}" },
-    listed(populations, " "),
+    "-- {listed(populations, " ")}",
   ].join(" ")
 }
 
@@ -336,12 +336,17 @@ test "populations get the same plan wherever they stand, unless anything parts t
 
     for cut in 1..populations.size {
       for start in 0..=options.size {
+        // The one exception is a first population that could be a second car.
+        first = populations[0].to_int() else panic("each spelling is a number")
+        is_after_cars = start > 0 and options[start - 1].starts_with("--cars")
+        together = if is_after_cars and first > 0 { missed_comma("--cars 2", first) } else { usual }
+
         for end in start..=options.size {
           between = options[start..end]
           words =
             options[..start] + populations[..cut] + between + populations[cut..] + options[end..]
           expect run_command(words.join(" "))
-            == if between.is_empty() { usual } else { refused(apart) }
+            == if between.is_empty() { together } else { refused(apart) }
         }
       }
     }
@@ -1079,5 +1084,18 @@ test "a population is refused just when it could be one more of the list before 
       expect run_command("{others} {last.replace(" ", "=")} +0{first} 7 {timing}") == expected
       expect run_command("{timing} {others} {last} -- {first} 7") == usual
     }
+  })
+}
+
+test "populations that are apart are refused for that, before any missed comma" with scenarios {
+  with_tool(() => {
+    expect run_command("{timing} --cars 12 16 {each("--exact", "--")} 40") == refused(apart)
+  })
+}
+
+test "a missed comma is refused before the mistakes that it seems to cause" with scenarios {
+  with_tool(() => {
+    expect run_command("{timing} {each("--out 4", "--sign 2:4")} --cars 12,12,16 16 {offices}")
+      == missed_comma("--cars 12,12,16", 16)
   })
 }
