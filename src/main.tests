@@ -1099,3 +1099,164 @@ test "a missed comma is refused before the mistakes that it seems to cause" with
       == missed_comma("--cars 12,12,16", 16)
   })
 }
+
+test "signs aren't passed over for a last load that's nearly empty" with scenarios {
+  expected = """
+    Sign        Cars  People  Clear in
+    Floors 1-3  1         61    4m 38s
+    Floors 4-6  2, 3     109    4m 48s
+    Floors 7-8  4         48    4m 24s
+
+    The last car is back in 4m 48s. With no signs it would take 6m 53s.
+
+    Car  Sign        Capacity  Trips  Avg stops  Avg highest  Avg round trip
+    1    Floors 1-3        20      4        3.0          3.0           84.0s
+    2    Floors 4-6        20      3        3.0          6.0           96.0s
+    3    Floors 4-6        20      3        3.0          6.0           96.0s
+    4    Floors 7-8        20      3        2.0          8.0           96.0s
+
+    Floors 1-3, car 1: odds for 20 riders, in percent
+    Highest \\ stops     1     2     3    Any
+                  1  <0.1     -     -   <0.1
+                  2  <0.1  <0.1     -   <0.1
+                  3  <0.1   0.4  99.6  >99.9
+                Any  <0.1   0.4  99.6    100
+
+    Floors 4-6, cars 2, 3: odds for 20 riders, in percent
+    Highest \\ stops     1     2     3    Any
+                  4  <0.1     -     -   <0.1
+                  5  <0.1  <0.1     -   <0.1
+                  6  <0.1   0.1  99.9  >99.9
+                Any  <0.1   0.1  99.9    100
+
+    Floors 7-8, car 4: odds for 20 riders, in percent
+    Highest \\ stops     1      2    Any
+                  7  <0.1      -   <0.1
+                  8  <0.1  >99.9  >99.9
+                Any  <0.1  >99.9    100
+
+    """
+  with_tool(() => {
+    expect run_command("--cars 20,20,20,20 {timing} 26 15 20 37 36 36 25 23")
+      == CommandResult { stdout: expected }
+  })
+}
+
+test "a last load of one is timed for one" with scenarios {
+  expected = """
+    Sign     Cars  People  Clear in
+    Floor 1  1         21    1m 22s
+
+    The last car is back in 1m 22s. No split of the floors is quicker.
+
+    Car  Sign     Capacity  Trips  Avg stops  Avg highest  Avg round trip
+    1    Floor 1        20      2        1.0          1.0           60.0s
+
+    Floor 1, car 1: odds for 20 riders, in percent
+    Highest \\ stops    1  Any
+                  1  100  100
+                Any  100  100
+
+    """
+  with_tool(() => {
+    expect run_command("--cars 20 {timing} 21") == CommandResult { stdout: expected }
+  })
+}
+
+test "signs aren't promised a gain that only full loads would give" with scenarios {
+  expected = """
+    Sign        Cars  People  Clear in
+    Floor 1     1, 3      90    2m 36s
+    Floors 2-3  2, 4     107    3m 45s
+
+    The last car is back in 3m 45s. With no signs it would take 3m 45s.
+
+    Car  Sign        Capacity  Trips  Avg stops  Avg highest  Avg round trip
+    1    Floor 1           16      3        1.0          1.0           52.0s
+    3    Floor 1           16      3        1.0          1.0           52.0s
+    2    Floors 2-3        26      3        2.0          3.0           88.0s
+    4    Floors 2-3        16      3        2.0          3.0           67.9s
+
+    Floor 1, cars 1, 3: odds for 16 riders, in percent
+    Highest \\ stops    1  Any
+                  1  100  100
+                Any  100  100
+
+    Floors 2-3, car 2: odds for 26 riders, in percent
+    Highest \\ stops     1      2    Any
+                  2  <0.1      -   <0.1
+                  3  <0.1  >99.9  >99.9
+                Any  <0.1  >99.9    100
+
+    Floors 2-3, car 4: odds for 16 riders, in percent
+    Highest \\ stops     1     2   Any
+                  2   0.8     -   0.8
+                  3  <0.1  99.2  99.2
+                Any   0.8  99.2   100
+
+    """
+  with_tool(() => {
+    expect run_command("--cars 16,26,16,16 {timing} 90 79 28") == CommandResult { stdout: expected }
+  })
+}
+
+test "the largest car loads first, and is timed for the riders that it gets" with scenarios {
+  expected = """
+    Sign        Cars        People  Clear in
+    Floors 1-2  1, 2, 3, 4      20    1m 08s
+
+    The last car is back in 1m 08s. With no signs it would take 1m 08s.
+    The best signs would take 0m 36s.
+
+    Car  Sign        Capacity  Trips  Avg stops  Avg highest  Avg round trip
+    1    Floors 1-2         8      0        1.3          1.3           40.0s
+    2    Floors 1-2         8      0        1.3          1.3           40.0s
+    3    Floors 1-2        26      1        1.7          1.7           80.8s
+    4    Floors 1-2         8      0        1.3          1.3           40.0s
+
+    Floors 1-2, cars 1, 2, 4: odds for 8 riders, in percent
+    Highest \\ stops     1     2   Any
+                  1  66.3     -  66.3
+                  2  <0.1  33.7  33.7
+                Any  66.3  33.7   100
+
+    Floors 1-2, car 3: odds for 26 riders, in percent
+    Highest \\ stops     1     2   Any
+                  1  26.4     -  26.4
+                  2  <0.1  73.6  73.6
+                Any  26.4  73.6   100
+
+    """
+  with_tool(() => {
+    expect run_command("--cars 8,8,26,8 {timing} --sign 1-2 19 1")
+      == CommandResult { stdout: expected }
+  })
+}
+
+test "after --, a small first population is a floor" with scenarios {
+  expected = """
+    Sign     Cars  People  Clear in
+    Floor 1  1          2    0m 24s
+    Floor 2  2          9    1m 30s
+
+    The last car is back in 1m 30s. With no signs it would take 1m 10s.
+    The best signs would take 1m 10s.
+
+    Car  Sign     Capacity  Trips  Avg stops  Avg highest  Avg round trip
+    1    Floor 1         4      1        1.0          1.0           28.0s
+    2    Floor 2         4      3        1.0          2.0           32.0s
+
+    Floor 1, car 1: odds for 4 riders
+    Highest  Stops  Chance
+          1      1  1
+
+    Floor 2, car 2: odds for 4 riders
+    Highest  Stops  Chance
+          2      1  1
+
+    """
+  with_tool(() => {
+    expect run_command("--cars 4,4 {timing} --exact --sign 1:1 -- 2 9")
+      == CommandResult { stdout: expected }
+  })
+}
