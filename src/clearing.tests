@@ -1,4 +1,4 @@
-import ./model { Ratio, Shuttle, SmallCapacity, clearing_time }
+import ./model { Ratio, Shuttle, SmallCapacity, rush }
 
 fn car(capacity: Capacity, seconds: Size) -> Car { Car { capacity, round_trip: whole(seconds) } }
 
@@ -32,7 +32,11 @@ test "a huge crowd isn't counted a trip at a time" {
 type Tick = Int where 1 <= it <= 12
 data SampleCar { capacity: SmallCapacity, above: Tick, below: Tick }
 
-test "clearing matches a list of every return" (others: u8, first: SampleCar, rest: [SampleCar]) {
+test "clearing matches the model's, load by load" (
+  others: u8,
+  first: SampleCar,
+  rest: [SampleCar],
+) {
   people = Size(others) + 1
   samples = [first] + rest.first_items(3)
   cars = samples.map(sample => Car {
@@ -41,10 +45,9 @@ test "clearing matches a list of every return" (others: u8, first: SampleCar, re
   })
 
   shuttles = samples.map(sample => Shuttle {
-    capacity: sample.capacity,
-    round_trip: Ratio { above: sample.above, below: sample.below },
+    round_trips: List.filled(sample.capacity, Ratio { above: sample.above, below: sample.below }),
   })
 
-  expect clear_zone(people, cars).seconds.exact_text()
-    == clearing_time(people, shuttles).lowest_terms()
+  expected = rush(people, shuttles)
+  expect summary(people, cars) == "{expected.trips} {expected.all_back.lowest_terms()}"
 }

@@ -4,7 +4,7 @@ import random
 pub type SmallPopulation = Int where 0 <= it <= 5
 pub type SmallCapacity = Int where 1 <= it <= 4
 
-// One way for a full car's riders to pick floors. Its chance is `weight` over all loads' weights.
+// One way for a car's riders to pick floors. Its chance is `weight` over all loads' weights.
 pub data Load { stops: Int, highest_floor: Int, weight: Int }
 
 // `populations` are those of floors 1, 2, 3 and so on, with 0 for a floor that isn't served.
@@ -57,26 +57,37 @@ pub fn Ratio.is_below(self, other: Ratio) -> Bool {
   i128(@above) * other.below < i128(other.above) * @below
 }
 
-pub data Shuttle { capacity: Int, round_trip: Ratio }
+fn Ratio.plus(self, other: Ratio) -> Ratio {
+  below = @below / @below.gcd(other.below) * other.below
+  Ratio { above: @above * (below / @below) + other.above * (below / other.below), below }
+}
 
-// Tries each moment at which a car gets back, and returns the first when everyone has had a seat.
-pub fn clearing_time(people: Int, shuttles: [Shuttle]) -> Ratio {
-  var returns = List<(Ratio, Int)>()
-  for shuttle in shuttles {
-    for trip in 1..=people.ceil_div(shuttle.capacity) {
-      moment = Ratio { above: trip * shuttle.round_trip.above, below: shuttle.round_trip.below }
-      returns.push((moment, shuttle.capacity))
-    }
+pub fn latest(times: [Ratio]) -> Ratio {
+  times.first_where(time => times.all(other => not time.is_below(other))) else panic("no times")
+}
+
+// A car, and its round trips with 1, 2, 3 and so on riders, up to its capacity.
+pub data Shuttle { round_trips: List<Ratio> }
+
+// How many loads each car took, and when the last one was back.
+pub data Rush { trips: List<Int>, all_back: Ratio }
+
+// Follows a crowd out of the lobby, one load at a time. The cars are in the order of their numbers.
+pub fn rush(people: Int, shuttles: [Shuttle]) -> Rush {
+  var in_lobby_at = shuttles.map(_ => Ratio { above: 0, below: 1 })
+  var trips = List.filled(shuttles.size, 0), waiting = people
+  while waiting > 0 {
+    there = List
+      .filled_by(shuttles.size, car => Int(car))
+      .filter(car => in_lobby_at.all(other => not other.is_below(in_lobby_at[car])))
+    car = there.sorted_by(each => (-shuttles[each].round_trips.size, each))[0]
+    riders = min(waiting, shuttles[car].round_trips.size)
+    waiting -= riders
+    trips[car] += 1
+    in_lobby_at[car] = in_lobby_at[car].plus(shuttles[car].round_trips[riders - 1])
   }
 
-  returns.sort_with((a, b) => a.0.is_below(b.0))
-  var carried = 0
-  for (moment, capacity) in returns {
-    carried += capacity
-    if carried >= people { return moment }
-  }
-
-  panic("any one car carries everyone in the end")
+  Rush { trips, all_back: latest(in_lobby_at) }
 }
 
 // The floors at positions `start..end`, and the positions of the cars that go there.
@@ -122,14 +133,18 @@ pub fn Bank.loads(self, populations: [Int], capacity: Int) -> List<Load> {
 
 pub fn Bank.people(self, populations: [Int]) -> Int { populations[@start..@end].sum() }
 
-pub fn Bank.time(self, populations: [Int], capacities: [Int], seconds: Seconds) -> Ratio {
-  shuttles = @cars.map(car => {
-    capacity = capacities[car]
-    loads = @loads(populations, capacity)
-    Shuttle { capacity, round_trip: average(loads, load => trip_seconds(load, capacity, seconds)) }
+pub fn Bank.rush(self, populations: [Int], capacities: [Int], seconds: Seconds) -> Rush {
+  largest = @cars.map(car => capacities[car]).max() else panic("a bank has a car")
+  round_trips = List.filled_by(largest, others => {
+    average(@loads(populations, others + 1), load => trip_seconds(load, others + 1, seconds))
   })
 
-  clearing_time(@people(populations), shuttles)
+  shuttles = @cars.map(car => Shuttle { round_trips: round_trips[..capacities[car]] })
+  rush(@people(populations), shuttles)
+}
+
+pub fn Bank.time(self, populations: [Int], capacities: [Int], seconds: Seconds) -> Ratio {
+  @rush(populations, capacities, seconds).all_back
 }
 
 // Returns the banks' clearing times, slowest first.

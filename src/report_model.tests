@@ -34,8 +34,8 @@ fn plan_for(morning: Morning) -> Plan {
   plan_around(planned, fixed).kept
 }
 
-// Only the zones, their cars and their trips come from the plan. The rest comes from the model, and
-// the columns aren't padded.
+// Only the zones and their cars come from the plan. The rest comes from the model, and the columns
+// aren't padded.
 pub fn expected_lines(morning: Morning, style: OddsStyle) -> List<Text> {
   Morning { populations, capacities, seconds, .. } = morning
   var signs: List<Text> = ["Sign Cars People Clear in"]
@@ -46,13 +46,14 @@ pub fn expected_lines(morning: Morning, style: OddsStyle) -> List<Text> {
     (low, high) = (numbers.sorted()[0], numbers.sorted()[numbers.size - 1])
     bank = model.Bank { start: low - 1, end: high, cars: morning.cars_of(planned) }
     name = if low == high { "Floor {low}" } else { "Floors {low}-{high}" }
-    time = minutes(bank.time(populations, capacities, seconds))
+    rush = bank.rush(populations, capacities, seconds)
+    time = minutes(rush.all_back)
     signs.push("{name} {from_one(bank.cars)} {bank.people(populations).with_commas()} {time}")
 
     for index, car in bank.cars {
       capacity = capacities[car]
       loads = bank.loads(populations, capacity)
-      trips = planned.clearing.trips[index].with_commas()
+      trips = rush.trips[index].with_commas()
       stops = tenths(average(loads, load => load.stops))
       highest = tenths(average(loads, load => load.highest_floor))
       round_trip = tenths(average(loads, load => trip_seconds(load, capacity, seconds)))
@@ -72,24 +73,18 @@ pub fn expected_lines(morning: Morning, style: OddsStyle) -> List<Text> {
   signs + [""] + verdict_lines(morning) + [""] + cars + odds
 }
 
-// Rides each car's planned trips with a stopwatch, and returns when the last one is back.
+// Follows the crowd to each of the plan's zones, and returns when the last car is back.
 pub fn last_return(morning: Morning) -> Text {
   Morning { populations, capacities, seconds, .. } = morning
-  var latest = Ratio { above: 0, below: 1 }
-  for planned in plan_for(morning).banks {
+  times = plan_for(morning).banks.map(planned => {
     var served = List.filled(populations.size, 0)
     for floor in planned.floors { served[floor.number - 1] = populations[floor.number - 1] }
 
-    for index, car in morning.cars_of(planned) {
-      capacity = capacities[car]
-      trips = planned.clearing.trips[index]
-      loads = model.every_load(served, capacity)
-      back = average(loads, load => trips * trip_seconds(load, capacity, seconds))
-      if latest.is_below(back) { latest = back }
-    }
-  }
+    bank = model.Bank { start: 0, end: served.size, cars: morning.cars_of(planned) }
+    bank.time(served, capacities, seconds)
+  })
 
-  minutes(latest)
+  minutes(model.latest(times))
 }
 
 fn verdict_lines(morning: Morning) -> List<Text> {
