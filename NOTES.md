@@ -9,8 +9,10 @@ None.
 3. Several riders going to one floor cause exactly one stop.
 4. The odds are exact, and add up to exactly 1. Nothing is rounded until it's printed.
 5. No other division among the running cars that keeps the manager's fixed signs, if there are any,
-   clears its slowest zone sooner than the recommended one does.
-6. Nobody is left in the lobby: a zone's trips have a seat for everyone who works there.
+   clears its slowest zone sooner than the recommended one does, by the times that README.md
+   defines.
+6. A zone's trips carry exactly the people who work there, and no car waits in the lobby while any
+   of them do.
 7. Populations with anything else among them never get a plan.
 8. Wherever an unbroken run of populations stands among the options, the output is the same, apart
    from the refusal in rule 14.
@@ -26,23 +28,12 @@ None.
 
 ## Other rules
 The examples here use README.md's times.
-- A zone's expected clearing time counts whole, full trips, back to back and each of its expected
-  length, until everyone has had a seat and the last car is back. The owner prefers that exact
-  figure to the few percent that counting luck and a lighter last load might gain.
-  - A last, partly filled trip is timed as a full one. One car of 20 is given 120 seconds for 21
-    people on floor 1, though it needs 82.
-  - Where cars share a zone, its time is the latest of their expected finishes, and not the
-    expectation of the latest.
-  - So other signs can be up to about 5% quicker on a real morning. Four cars of 20, with
-    populations `70 87 72 50 47 91 27 53 51 37`, are told to share floors 6-10 between two cars.
-    With luck and a lighter last load simulated, that averages 14m 37s, while splitting them into
-    6-7 and 8-10 averages 13m 57s.
+- Luck isn't counted. Each trip takes its expected time for the riders that it carries, so a zone's
+  time is the latest of its cars' expected finishes, and not the expectation of the latest. A real
+  morning can be longer or shorter, and other signs can be quicker on it, by no stated limit.
 - Riders pick independently, even in a zone of very few people. With ten people on floor 1 and one
-  on floor 40, two cars of ten are expected to clear both in 141 seconds, though a trip to floor 40
-  takes 196.
-- A quick car isn't held back because a slower one could do it all. With 20 people on one floor and
-  cars of 1 and 20, the small car makes two trips while the large one makes its one, though nobody
-  is left for the second.
+  on floor 40, two cars of ten are expected to clear both in 141 seconds, though taking that one
+  person up alone takes 178.
 - `--cars` has one to four cars, counting any that are out.
 - A car holds at most 500 riders.
 - If divisions tie, the quicker second-slowest zone wins, and so on, and then the fewer zones. A
@@ -51,8 +42,7 @@ The examples here use README.md's times.
   the lower one, unless a `--sign` names either of them.
 - A sign runs from its zone's lowest occupied floor to its highest, so an empty floor between two
   zones is on no sign.
-- A car isn't needed if everyone has a seat before its first trip would end. It still gets a sign,
-  and shows 0 trips.
+- A car that nobody is left for still gets a sign, and its averages and odds are still printed.
 - Printed times and percentages are rounded to the nearest, and a half goes up. A chance that would
   round to nothing or to a certainty shows as `<0.1` or `>99.9`.
 - A building with nobody in it is refused, and so are three times that are all 0. No time or

@@ -11,12 +11,12 @@ between the capacities.
 
     $ tmp/main --cars 12,12,16,16 --travel 2 --doors 8 --boarding 1  0 40 55 60 80 80 45 0 70 65 30 25
     Sign          Cars  People  Clear in
-    Floors 2-4    1        155   15m 32s
+    Floors 2-4    1        155   15m 30s
     Floors 5-6    3        160   13m 20s
-    Floors 7-9    2        115   14m 00s
-    Floors 10-12  4        120   14m 53s
+    Floors 7-9    2        115   13m 50s
+    Floors 10-12  4        120   14m 35s
 
-    The last car is back in 15m 32s. With no signs it would take 24m 07s.
+    The last car is back in 15m 30s. With no signs it would take 24m 07s.
 
     Car  Sign          Capacity  Trips  Avg stops  Avg highest  Avg round trip
     1    Floors 2-4          12     13        3.0          4.0           71.7s
@@ -31,7 +31,9 @@ between the capacities.
     ...
 
 "Clear in" is when a zone's last car is back in the lobby, and the sentence below it gives the
-latest of those. The last riders have left the lobby up to a round trip earlier.
+latest of those. The last riders have left the lobby up to a round trip earlier. "Trips" counts the
+loads that a car takes, and is 0 if nobody is left for it. The averages and odds are those of a full
+car, even if its last load is lighter.
 
 A `-` can't happen. `--exact` prints the odds as fractions, and a single car gives the odds for the
 whole building:
@@ -84,13 +86,13 @@ Here a tenant on floors 11 and 12 has been promised car 1:
     $ tmp/main --cars 12,12,16,16 --travel 2 --doors 8 --boarding 1 --sign 11-12:1 \
         0 40 55 60 80 80 45 0 70 65 30 25
     Sign          Cars  People  Clear in
-    Floors 2-4    2        155   15m 32s
-    Floors 5-7    3        205   19m 53s
-    Floors 9-10   4        135   14m 24s
-    Floors 11-12  1         55    8m 00s
+    Floors 2-4    2        155   15m 30s
+    Floors 5-7    3        205   19m 47s
+    Floors 9-10   4        135   14m 06s
+    Floors 11-12  1         55    7m 50s
 
-    The last car is back in 19m 53s. With no signs it would take 24m 07s.
-    The best signs would take 15m 32s.
+    The last car is back in 19m 47s. With no signs it would take 24m 07s.
+    The best signs would take 15m 30s.
     ...
 
 The last line gives the time that you'd get without any `--sign`. If that's no quicker, it reads "No
@@ -109,11 +111,11 @@ with no signs and with the best signs. They keep their numbers from `--cars`.
     $ tmp/main --cars 12,12,16,16 --travel 2 --doors 8 --boarding 1 --out 2 \
         0 40 55 60 80 80 45 0 70 65 30 25
     Sign          Cars  People  Clear in
-    Floors 2-5    3        235   22m 51s
-    Floors 6-9    4        195   21m 38s
+    Floors 2-5    3        235   22m 40s
+    Floors 6-9    4        195   21m 03s
     Floors 10-12  1        120   17m 10s
 
-    The last car is back in 22m 51s. With no signs it would take 30m 42s.
+    The last car is back in 22m 40s. With no signs it would take 30m 32s.
     ...
 
 A car that's out is struck from any `--sign` that names it, and isn't replaced. So
@@ -126,28 +128,27 @@ names one twice, or names them all.
 
 ## How it decides
 - Riders pick among their sign's floors independently, in proportion to population.
-- A round trip takes `2 × highest floor × travel + (stops + 1) × doors + 2 × capacity × boarding`.
+- A round trip takes `2 × highest floor × travel + (stops + 1) × doors + 2 × riders × boarding`.
   The car goes up and down, its doors open in the lobby too, and each rider gets in and out.
-- A zone's cars make whole, full trips, each of its expected length, until everyone has had a seat
-  and the last car is back. That's the zone's clearing time.
+- All of a zone's cars start in the lobby. A car that's there takes whoever is waiting, up to its
+  capacity, and leaves. None is ever held back. Of cars that are there at exactly the same time, the
+  larger loads first, and then the lower number.
+- Each trip takes its expected time for the riders that it really carries. Only the zone's last load
+  can be lighter. The zone is clear when every car is back.
 - It compares every way to cut the floors into zones of neighbors and to give each zone one or more
   of the running cars. Of those that keep your fixed signs, the one whose slowest zone clears
   soonest wins.
 
 ## What's proved and what's tested
-"Clear" and "sooner" mean the clearing time above, with every trip full and of average length.
-Nothing is proved about a real morning, with its luck and its lighter last load. It can be longer or
-shorter than the printed time, and other signs can be quicker, most of all when each car makes only
-a few trips. In simulations, the worst cases found were signs 7% quicker with 25 to 90 people on a
-floor, and 27% quicker with 15 or fewer (see REVIEWS.md).
+"Clear" and "sooner" mean the clearing time above, with every trip of the average length for its
+riders. Luck isn't counted. A real morning can be longer or shorter than the printed time, and other
+signs can be quicker on it. Nothing is proved or promised about how much.
 
 Proved, for every plan:
 - Every occupied floor is in a zone with at least one car. Zones are runs of neighboring floors and
   don't overlap, and each running car is in exactly one.
 - A car that's out is in no zone, and makes no trips. Every other car is planned with its own number
   and capacity.
-- Each zone's trips have a seat for everyone who works there, and are over by its clearing time. No
-  other way to share the trips among its cars is done sooner.
 - Every sign that you fix is one of the zones, with exactly its occupied floors. If it names cars,
   it gets exactly those of them that are running.
 - Every zone is clear by the plan's time. No other plan for the running cars that keeps your signs

@@ -1,54 +1,59 @@
-// How long the cars that share a zone take to carry everyone up.
+// How the cars that share a zone carry everyone up, and how long that takes.
 part proofs/clearing
 
 import ./building { Capacity }
 import ./fraction { Fraction, at_most, whole }
 
-// A car that's working one zone.
+// A car that's working one zone, and its round trip when it's full.
 pub data Car { capacity: Capacity, round_trip: Fraction } where not round_trip.numerator.is_zero()
 
-// How many trips each car makes, and when the last car is back in the lobby.
-pub data Clearing { trips: List<Size>, seconds: Fraction }
+// How many loads each car takes. They're all full, except perhaps the last one to leave the lobby.
+pub data Loading { trips: List<Size>, last_car: Size, last_riders: Capacity }
 
-data Return { car: Size, seconds: Fraction }
-
-// Returns the earliest time by which whole trips have had a seat for everyone.
-pub fn clear_zone(people: Size, cars: [Car]) -> Clearing {
+// Empties the lobby, with each car taking whoever is waiting as soon as it's there. The cars are in
+// the order of their numbers.
+pub fn load_cars(people: Size, cars: [Car]) -> Loading {
   require people > 0, cars.size > 0
+  claim is_loading(people, cars, result)
 
-  // Nobody is left in the lobby, and every car is back by the time that's given.
-  claim result.trips.size == cars.size and seats(cars, result.trips) >= people
-  claim every index, car in cars { is_back_by(car, result.trips[index], result.seconds) }
-
-  // No car stands idle when it could be back from another trip before then.
-  claim every index, car in cars { is_busy_until(car, result.trips[index] + 1, result.seconds) }
-
-  // No other way to share the trips is done sooner.
-  claim every trips: List<Size> {
-    if trips.size == cars.size and seats(cars, trips) >= people {
-      any index, car in cars { is_busy_until(car, trips[index], result.seconds) }
-    }
-  }
-
-  var so_far = head_start(people, cars)
-  var waiting = people - count_seats(cars, so_far.trips)
+  var trips = head_start(people, cars)
+  var waiting = people - count_seats(cars, trips)
   if waiting <= 0 { panic("a head start leaves somebody waiting") }
 
   loop {
-    // Somebody is still waiting at this moment, so no way of sharing the trips is done before the
-    // next car gets back.
-    invariant is_snapshot(cars, so_far) and waiting > 0
-    invariant waiting == people - seats(cars, so_far.trips)
+    invariant is_in_turn(cars, trips)
+    invariant waiting > 0 and waiting == people - seats(cars, trips)
 
-    next = next_back(cars, so_far.trips)
-    spec before = so_far
-    spec arrival = next
-    so_far.trips[next.car] += 1
-    so_far.seconds = next.seconds
-    waiting -= cars[next.car].capacity
-    proof one_more_trip(cars, before, arrival, so_far, people)
-    if waiting <= 0 { return so_far }
+    next = next_to_load(cars, trips)
+    spec before = trips
+    trips[next] += 1
+    proof one_more_trip(cars, before, next, trips)
+    if waiting <= cars[next].capacity {
+      return Loading { trips, last_car: next, last_riders: waiting }
+    }
+
+    waiting -= cars[next].capacity
   }
+}
+
+// Returns when every car is back, if the last load's round trip takes `last_trip`. A car that left
+// before that load may well be back after it.
+pub fn all_back(cars: [Car], loading: Loading, last_trip: Fraction) -> Fraction {
+  require loading.trips.size == cars.size, loading.last_car < cars.size
+  claim are_back_by(cars, loading, last_trip, result)
+  claim every seconds: Fraction {
+    if are_back_by(cars, loading, last_trip, seconds) { at_most(result, seconds) }
+  }
+
+  Loading { trips, last_car, .. } = loading
+  var latest = cars[last_car].round_trip.times(trips[last_car] - 1).plus(last_trip)
+  for index, car in cars {
+    if index == last_car { continue }
+    back = car.round_trip.times(trips[index])
+    if latest.is_at_most(back) { latest = back }
+  }
+
+  latest
 }
 
 fn count_seats(cars: [Car], trips: [Size]) -> Int {
@@ -61,42 +66,52 @@ fn count_seats(cars: [Car], trips: [Size]) -> Int {
   total
 }
 
-// Skips to the time when a steady flow would have carried all but one person. Whole trips can't
-// beat that flow, and fall short of it by less than a load for each car, so only a few are left to
-// count.
-fn head_start(people: Size, cars: [Car]) -> Clearing {
-  claim is_snapshot(cars, result)
+// Counts the loads that have left when the first of each car, and then a steady flow, would have
+// taken all but one person. Whole trips can't beat that flow, and fall short of it by less than a
+// load for each car, so only a few are left to count.
+fn head_start(people: Size, cars: [Car]) -> List<Size> {
+  claim is_in_turn(cars, result)
+
+  first_loads = cars.sum(car => Int(car.capacity))
+  if people <= first_loads { return List.filled(cars.size, Size(0)) }
 
   var flow = whole(0)
   for car in cars {
     flow = whole(car.capacity).divided_by(car.round_trip).plus(flow)
   }
 
-  seconds = whole(people - 1).divided_by(flow)
-  Clearing { trips: cars.map(car => trips_within(seconds, car)), seconds }
+  seconds = whole(people - first_loads - 1).divided_by(flow)
+  cars.map(car => Size(trips_within(seconds, car) + 1))
 }
 
 fn trips_within(seconds: Fraction, car: Car) -> Size {
-  claim is_back_by(car, result, seconds) and is_busy_until(car, result + 1, seconds)
+  claim is_back_by(car, result, seconds) and not is_back_by(car, result + 1, seconds)
 
   count = seconds.divided_by(car.round_trip).floor().to_u64()
   Size(count else panic("a head start has fewer trips than people"))
 }
 
-// Returns the car whose next trip ends first, or the earliest listed of those that tie, and when.
-fn next_back(cars: [Car], trips: [Size]) -> Return {
+// Returns the car that's back first from these full trips. Of those that tie, it's the largest, and
+// then the first that's listed.
+fn next_to_load(cars: [Car], trips: [Size]) -> Size {
   require cars.size > 0, trips.size == cars.size
-  claim is_next_return(cars, trips, result, cars.size)
+  claim is_next(cars, trips, result, cars.size)
 
-  var first = Return { car: 0, seconds: cars[0].round_trip.times(trips[0] + 1) }
+  var next: Size = 0, soonest = cars[0].round_trip.times(trips[0])
   for index in 1..cars.size {
-    invariant is_next_return(cars, trips, first, index)
+    invariant is_next(cars, trips, next, index)
+    invariant soonest == cars[next].round_trip.times(trips[next])
 
-    seconds = cars[index].round_trip.times(trips[index] + 1)
-    if not first.seconds.is_at_most(seconds) { first = Return { car: index, seconds } }
+    back = cars[index].round_trip.times(trips[index])
+    is_larger = cars[index].capacity > cars[next].capacity
+    goes_first = if is_larger { back.is_at_most(soonest) } else { not soonest.is_at_most(back) }
+    if goes_first {
+      next = index
+      soonest = back
+    }
   }
 
-  first
+  next
 }
 
 pub spec fn seats(cars: [Car], trips: [Size]) -> Int {
@@ -105,14 +120,63 @@ pub spec fn seats(cars: [Car], trips: [Size]) -> Int {
     + cars[cars.size - 1].capacity * trips[trips.size - 1]
 }
 
+// The trips carry exactly these people, and the last load has its proper turn: after every other
+// trip, and before any other car could have left again.
+pub spec fn is_loading(people: Int, cars: [Car], loading: Loading) -> Bool {
+  trips = loading.trips
+  last = loading.last_car
+  trips.size == cars.size
+    and last < cars.size
+    and trips[last] > 0
+    and loading.last_riders <= cars[last].capacity
+    and seats(cars, trips) - cars[last].capacity + loading.last_riders == people
+    and every other in 0..cars.size {
+      if other != last {
+        loads_before(cars, last, trips[last] - 1, other, trips[other])
+          and (trips[other] == 0
+            or loads_before(cars, other, trips[other] - 1, last, trips[last] - 1))
+      }
+    }
+}
+
+// Car `one`, after `done` full trips, loads before car `other` does after `other_done`.
+pub spec fn loads_before(cars: [Car], one: Int, done: Int, other: Int, other_done: Int) -> Bool {
+  ours = cars.get(one) else return false
+  theirs = cars.get(other) else return false
+  our_time = done * ours.round_trip.numerator.value() * theirs.round_trip.denominator.value()
+  their_time =
+    other_done * theirs.round_trip.numerator.value() * ours.round_trip.denominator.value()
+  if our_time != their_time { return our_time < their_time }
+  if ours.capacity != theirs.capacity { ours.capacity > theirs.capacity } else { one < other }
+}
+
+pub spec fn are_back_by(
+  cars: [Car],
+  loading: Loading,
+  last_trip: Fraction,
+  seconds: Fraction,
+) -> Bool {
+  loading.trips.size == cars.size and every index, car in cars {
+    if index == loading.last_car {
+      is_back_after(car, loading.trips[index] - 1, last_trip, seconds)
+    } else {
+      is_back_by(car, loading.trips[index], seconds)
+    }
+  }
+}
+
 // trips * round_trip <= seconds
 pub spec fn is_back_by(car: Car, trips: Int, seconds: Fraction) -> Bool {
   trips * car.round_trip.numerator.value() * seconds.denominator.value()
     <= seconds.numerator.value() * car.round_trip.denominator.value()
 }
 
-// trips * round_trip >= seconds
-pub spec fn is_busy_until(car: Car, trips: Int, seconds: Fraction) -> Bool {
-  trips * car.round_trip.numerator.value() * seconds.denominator.value()
-    >= seconds.numerator.value() * car.round_trip.denominator.value()
+// trips * round_trip + last_trip <= seconds
+pub spec fn is_back_after(car: Car, trips: Int, last_trip: Fraction, seconds: Fraction) -> Bool {
+  (
+    trips * car.round_trip.numerator.value() * last_trip.denominator.value()
+      + last_trip.numerator.value() * car.round_trip.denominator.value()
+  ) * seconds.denominator.value()
+    <= seconds.numerator.value() * car.round_trip.denominator.value()
+      * last_trip.denominator.value()
 }

@@ -15,12 +15,12 @@ fn refused(message: Str) -> CommandResult {
 test "four cars get their signs" with scenarios {
   expected = """
     Sign          Cars  People  Clear in
-    Floors 2-4    1        155   15m 32s
+    Floors 2-4    1        155   15m 30s
     Floors 5-6    3        160   13m 20s
-    Floors 7-9    2        115   14m 00s
-    Floors 10-12  4        120   14m 53s
+    Floors 7-9    2        115   13m 50s
+    Floors 10-12  4        120   14m 35s
 
-    The last car is back in 15m 32s. With no signs it would take 24m 07s.
+    The last car is back in 15m 30s. With no signs it would take 24m 07s.
 
     Car  Sign          Capacity  Trips  Avg stops  Avg highest  Avg round trip
     1    Floors 2-4          12     13        3.0          4.0           71.7s
@@ -64,9 +64,9 @@ test "four cars get their signs" with scenarios {
 test "cars share a sign when there's one floor" with scenarios {
   expected = """
     Sign     Cars  People  Clear in
-    Floor 2  1, 2      25    1m 28s
+    Floor 2  1, 2      25    1m 18s
 
-    The last car is back in 1m 28s. No split of the floors is quicker.
+    The last car is back in 1m 18s. No split of the floors is quicker.
 
     Car  Sign     Capacity  Trips  Avg stops  Avg highest  Avg round trip
     1    Floor 2        10      2        1.0          2.0           44.0s
@@ -409,11 +409,11 @@ const offices = "0 40 55 60 80 80 45 0 70 65 30 25"
 test "signs that settle everything are simply timed" with scenarios {
   expected = """
     Sign         Cars  People  Clear in
-    Floors 2-6   1, 2     315   21m 34s
-    Floors 7-12  3, 4     235   16m 38s
+    Floors 2-6   1, 2     315   20m 56s
+    Floors 7-12  3, 4     235   16m 24s
 
-    The last car is back in 21m 34s. With no signs it would take 24m 07s.
-    The best signs would take 15m 32s.
+    The last car is back in 20m 56s. With no signs it would take 24m 07s.
+    The best signs would take 15m 30s.
 
     Car  Sign         Capacity  Trips  Avg stops  Avg highest  Avg round trip
     1    Floors 2-6         12     14        4.6          6.0           92.4s
@@ -449,13 +449,13 @@ test "signs that settle everything are simply timed" with scenarios {
 test "a sign without cars has them chosen" with scenarios {
   expected = """
     Sign          Cars  People  Clear in
-    Floors 2-4    1        155   15m 32s
-    Floor 5       2         80    7m 00s
-    Floors 6-9    3        195   21m 38s
-    Floors 10-12  4        120   14m 53s
+    Floors 2-4    1        155   15m 30s
+    Floor 5       2         80    6m 52s
+    Floors 6-9    3        195   21m 03s
+    Floors 10-12  4        120   14m 35s
 
-    The last car is back in 21m 38s. With no signs it would take 24m 07s.
-    The best signs would take 15m 32s.
+    The last car is back in 21m 03s. With no signs it would take 24m 07s.
+    The best signs would take 15m 30s.
 
     Car  Sign          Capacity  Trips  Avg stops  Avg highest  Avg round trip
     1    Floors 2-4          12     13        3.0          4.0           71.7s
@@ -499,13 +499,13 @@ test "a sign without cars has them chosen" with scenarios {
 test "a tenant keeps its own car" with scenarios {
   expected = """
     Sign          Cars  People  Clear in
-    Floors 2-4    2        155   15m 32s
-    Floors 5-7    3        205   19m 53s
-    Floors 9-10   4        135   14m 24s
-    Floors 11-12  1         55    8m 00s
+    Floors 2-4    2        155   15m 30s
+    Floors 5-7    3        205   19m 47s
+    Floors 9-10   4        135   14m 06s
+    Floors 11-12  1         55    7m 50s
 
-    The last car is back in 19m 53s. With no signs it would take 24m 07s.
-    The best signs would take 15m 32s.
+    The last car is back in 19m 47s. With no signs it would take 24m 07s.
+    The best signs would take 15m 30s.
 
     Car  Sign          Capacity  Trips  Avg stops  Avg highest  Avg round trip
     2    Floors 2-4          12     13        3.0          4.0           71.7s
@@ -632,13 +632,13 @@ test "--help explains --sign" with scenarios {
 test "the verdict gives the time with no signs, even if that's quicker" with scenarios {
   with_tool(() => {
     lines = run_command("--cars 12,12,16,16 {timing} --sign 2:2,3,4 {offices}").stdout.lines()
-    expect lines[4] == "The last car is back in 92m 24s. With no signs it would take 24m 07s."
+    expect lines[4] == "The last car is back in 91m 52s. With no signs it would take 24m 07s."
   })
 }
 
 test "the verdict compares exact times, and not rounded ones" with scenarios {
   with_tool(() => {
-    expect run_command("--cars 2,3 {timing} --sign 1-3 3 3 1").stdout.lines()[3..5] == [
+    expect run_command("--cars 2,2 {timing} --sign 1-3 3 3 1").stdout.lines()[3..5] == [
       "The last car is back in 1m 06s. With no signs it would take 1m 06s.",
       "The best signs would take 1m 06s.",
     ]
@@ -743,11 +743,11 @@ test "a number of any length in a sign gets a plan or is refused" with scenarios
 test "the other cars keep their numbers when one is out" with scenarios {
   expected = """
     Sign          Cars  People  Clear in
-    Floors 2-5    3        235   22m 51s
-    Floors 6-9    4        195   21m 38s
+    Floors 2-5    3        235   22m 40s
+    Floors 6-9    4        195   21m 03s
     Floors 10-12  1        120   17m 10s
 
-    The last car is back in 22m 51s. With no signs it would take 30m 42s.
+    The last car is back in 22m 40s. With no signs it would take 30m 32s.
 
     Car  Sign          Capacity  Trips  Avg stops  Avg highest  Avg round trip
     3    Floors 2-5          16     15        3.9          5.0           91.4s
@@ -787,9 +787,9 @@ test "two cars may be out, named in any order" with scenarios {
   expected = """
     Sign     Cars  People  Clear in
     Floor 1  4         30    6m 00s
-    Floor 3  2         50    9m 38s
+    Floor 3  2         50    9m 36s
 
-    The last car is back in 9m 38s. With no signs it would take 10m 23s.
+    The last car is back in 9m 36s. With no signs it would take 10m 15s.
 
     Car  Sign     Capacity  Trips  Avg stops  Avg highest  Avg round trip
     4    Floor 1         2     15        1.0          1.0           24.0s
@@ -813,11 +813,11 @@ test "two cars may be out, named in any order" with scenarios {
 test "a car that's out is struck from its sign, and isn't replaced" with scenarios {
   expected = """
     Sign         Cars  People  Clear in
-    Floors 2-6   1        315   41m 35s
-    Floors 7-12  3, 4     235   16m 38s
+    Floors 2-6   1        315   40m 58s
+    Floors 7-12  3, 4     235   16m 24s
 
-    The last car is back in 41m 35s. With no signs it would take 30m 42s.
-    The best signs would take 22m 51s.
+    The last car is back in 40m 58s. With no signs it would take 30m 32s.
+    The best signs would take 22m 40s.
 
     Car  Sign         Capacity  Trips  Avg stops  Avg highest  Avg round trip
     1    Floors 2-6         12     27        4.6          6.0           92.4s
@@ -853,12 +853,12 @@ test "a car that's out is struck from its sign, and isn't replaced" with scenari
 test "a sign without cars has them chosen from those that run" with scenarios {
   expected = """
     Sign          Cars  People  Clear in
-    Floors 2-5    3        235   22m 51s
-    Floors 6-10   4        260   31m 34s
-    Floors 11-12  2         55    8m 00s
+    Floors 2-5    3        235   22m 40s
+    Floors 6-10   4        260   30m 59s
+    Floors 11-12  2         55    7m 50s
 
-    The last car is back in 31m 34s. With no signs it would take 30m 42s.
-    The best signs would take 22m 51s.
+    The last car is back in 30m 59s. With no signs it would take 30m 32s.
+    The best signs would take 22m 40s.
 
     Car  Sign          Capacity  Trips  Avg stops  Avg highest  Avg round trip
     3    Floors 2-5          16     15        3.9          5.0           91.4s
@@ -900,7 +900,7 @@ test "a car that's out needs no floors" with scenarios {
     Floors 1-3  1, 3, 4      60    3m 25s
 
     The last car is back in 3m 25s. With no signs it would take 3m 25s.
-    The best signs would take 3m 00s.
+    The best signs would take 2m 58s.
 
     Car  Sign        Capacity  Trips  Avg stops  Avg highest  Avg round trip
     1    Floors 1-3         4      4        2.3          2.5           44.1s

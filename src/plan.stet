@@ -2,18 +2,21 @@
 part proofs/plan
 
 import ./building { Capacity, Floor, RunningCar, Timing, is_ascending, population, running_cars }
-import ./clearing { Car, Clearing, clear_zone, is_back_by, is_busy_until, seats, busy_before_back }
+import ./clearing { Car, Loading, all_back, are_back_by, is_loading, load_cars, seats }
 import ./division {
   FixedZone, Group, Times, Zone, all_cars, best_division, divides, division_covers_all, has_car,
   keeps, max_cars,
 }
 import ./fraction { Fraction, at_most }
-import ./loads { headcount, is_average, load_count, over_loads }
+import ./loads { headcount, load_count, over_loads }
 import ./signs { Sign }
 import ./trip { expected_trip }
 
 pub data Building { floors: List<Floor>, cars: List<RunningCar>, timing: Timing }
   where floors.size > 0, 1 <= cars.size <= max_cars
+
+// The loads that a zone's cars take, and when the last car is back in the lobby.
+pub data Clearing { loading: Loading, seconds: Fraction }
 
 // The cars that share a sign, as positions among the building's running cars, and the occupied
 // floors that they serve.
@@ -58,7 +61,7 @@ fn choose_plan(building: Building, signs: [Sign], times: Times) -> Plan {
   // Every running car gets exactly one sign.
   claim every car in 0..building.cars.size { result.banks.count(bank => bank.cars.has(car)) == 1 }
 
-  // Nobody is left in the lobby, and each bank's time is the least for its own floors and cars.
+  // Each bank's cars carry exactly its people, and its time is just when the last of them is back.
   claim every bank in result.banks { clears(building, bank.floors, bank.cars, bank.clearing) }
   claim every bank in result.banks {
     takes_at_least(building, bank.floors, bank.cars, bank.clearing.seconds)
@@ -74,8 +77,8 @@ fn choose_plan(building: Building, signs: [Sign], times: Times) -> Plan {
     }
   }
 
-  // The same goes for any plan that works, however its zones and trips were chosen. Unlike the
-  // claim above, this calls none of the code that it judges.
+  // The same goes for any plan that works, however its zones were chosen. Unlike the claim above,
+  // this calls none of the code that it judges.
   claim is_best_plan(building, signs, result)
 
   fixed = fixed_zones(building, signs)
@@ -174,7 +177,7 @@ pub proof fn cars_out_carry_nobody(
 ) {
   require building.cars == running_cars(capacities, out), is_workable(building, plan)
   claim every bank in plan.banks {
-    bank.clearing.trips.size == bank.cars.size and every at in bank.cars {
+    bank.clearing.loading.trips.size == bank.cars.size and every at in bank.cars {
       at < building.cars.size and not out.has(building.cars[at].number)
     }
   }
@@ -187,32 +190,100 @@ pub spec fn lists_cars(cars: [Size], count: Int) -> Bool {
     and every at in 1..cars.size { cars[at - 1] < cars[at] }
 }
 
-// The cars' trips have a seat for everyone on these floors, and are over by the time that's given.
+// The cars take everyone on these floors out of the lobby, each in its turn, and are back by the
+// time that's given.
 pub spec fn clears(building: Building, floors: [Floor], cars: [Size], clearing: Clearing) -> Bool {
-  trips = clearing.trips
-  trips.size == cars.size
-    and range_list(0, cars.size).sum(at => capacity_of(building, cars[at]) * trips[at])
-      >= headcount(floors)
-    and every at, car in cars {
-      finishes_by(building, floors, car, trips[at], clearing.seconds)
+  loading = clearing.loading
+  carries_exactly(building, floors, cars, loading)
+    and (every at in 0..cars.size { keeps_its_turn(building, floors, cars, loading, at) })
+    and every at in 0..cars.size {
+      finishes_by(building, floors, cars, loading, at, clearing.seconds)
     }
 }
 
-// That many of the car's average round trips to these floors take no longer than `seconds`.
+// Every load is full apart from the last, which fits in its car, and they add up to everyone.
+pub spec fn carries_exactly(
+  building: Building,
+  floors: [Floor],
+  cars: [Size],
+  loading: Loading,
+) -> Bool {
+  trips = loading.trips
+  last = loading.last_car
+  if trips.size != cars.size or last >= cars.size or trips[last] == 0 { return false }
+
+  all_seats = range_list(0, cars.size).sum(at => capacity_of(building, cars[at]) * trips[at])
+  empty_seats = capacity_of(building, cars[last]) - loading.last_riders
+  empty_seats >= 0 and all_seats - empty_seats == headcount(floors)
+}
+
+// The car makes its trips back to back, from the start. It took each of them before the zone's last
+// load, and it isn't there to take that one too. So it never waits while anybody else does.
+pub spec fn keeps_its_turn(
+  building: Building,
+  floors: [Floor],
+  cars: [Size],
+  loading: Loading,
+  at: Int,
+) -> Bool {
+  last = turn_of(cars, loading, loading.last_car, -1) else return false
+  previous = turn_of(cars, loading, at, -1) else return false
+  next = turn_of(cars, loading, at, 0) else return false
+  if at == loading.last_car { return true }
+  (previous.trips_done < 0 or comes_before(building, floors, previous, last))
+    and comes_before(building, floors, last, next)
+}
+
+// A car's chance to load, when it's back from some full trips.
+pub spec data Turn { car: Int, trips_done: Int }
+
+pub spec fn turn_of(cars: [Size], loading: Loading, at: Int, offset: Int) -> Turn? {
+  Turn { car: try cars.get(at), trips_done: (try loading.trips.get(at)) + offset }
+}
+
+// Of cars that are there at exactly the same time, the larger loads first, and then the lower
+// number.
+pub spec fn comes_before(building: Building, floors: [Floor], one: Turn, other: Turn) -> Bool {
+  ours = capacity_of(building, one.car)
+  theirs = capacity_of(building, other.car)
+  our_time = one.trips_done * all_trips(building, floors, ours) * load_count(floors, theirs)
+  their_time = other.trips_done * all_trips(building, floors, theirs) * load_count(floors, ours)
+  if our_time != their_time { return our_time < their_time }
+  if ours != theirs { ours > theirs } else { one.car < other.car }
+}
+
+// The car's trips, each of the average length for its own riders, take no longer than `seconds`.
 pub spec fn finishes_by(
   building: Building,
   floors: [Floor],
-  car: Int,
-  trips: Int,
+  cars: [Size],
+  loading: Loading,
+  at: Int,
   seconds: Fraction,
 ) -> Bool {
-  riders = capacity_of(building, car)
-  all_round_trips = over_loads(:round_trip(building.timing), floors, [], riders)
-  trips * all_round_trips * seconds.denominator.value()
-    <= seconds.numerator.value() * load_count(floors, riders)
+  car = cars.get(at) else return false
+  full = capacity_of(building, car)
+  trips = loading.trips.get(at) else return false
+  if at != loading.last_car {
+    return trips * all_trips(building, floors, full) * seconds.denominator.value()
+      <= seconds.numerator.value() * load_count(floors, full)
+  }
+
+  light = loading.last_riders
+  (
+    (trips - 1) * all_trips(building, floors, full) * load_count(floors, light)
+      + all_trips(building, floors, light) * load_count(floors, full)
+  ) * seconds.denominator.value()
+    <= seconds.numerator.value() * load_count(floors, full) * load_count(floors, light)
 }
 
-// However the cars share the trips, they can't clear these floors any sooner.
+// The round trips of all loads of that many riders, added up. Over `load_count`, it's their
+// average.
+pub spec fn all_trips(building: Building, floors: [Floor], riders: Int) -> Int {
+  over_loads(:round_trip(building.timing), floors, [], riders)
+}
+
+// If the cars keep those rules, they aren't all back any sooner.
 pub spec fn takes_at_least(
   building: Building,
   floors: [Floor],
@@ -282,20 +353,10 @@ fn clearing_of(building: Building, zone: Zone) -> Clearing {
     result.seconds,
   )
 
-  floors = building.floors[zone.start..zone.end]
-  cars = cars_on(building, floors)
-  clearing = clear_with(zone.cars, floors, cars)
-  proof quickest_for_the_building(
-    building,
-    floors,
-    cars_in(zone.cars),
-    picked(cars, zone.cars),
-    clearing,
-  )
-  clearing
+  clearings_by_group(building, building.floors[zone.start..zone.end])[zone.cars - 1]
 }
 
-// Works out `clearing_of` for every zone, sharing the round trips among those with the same floors.
+// Works out `clearing_of` for every zone.
 fn zone_times(building: Building) -> Times {
   claim are_zone_times(building, result)
 
@@ -313,17 +374,26 @@ spec fn are_zone_times(building: Building, times: Times) -> Bool {
 }
 
 fn times_by_group(building: Building, start: Size, end: Size) -> List<Fraction> {
-  floors = building.floors[start..end]
-  cars = cars_on(building, floors)
-  groups = all_cars(building.cars.size)
-  List.filled_by(groups, index => clear_with(index + 1, floors, cars).seconds)
+  clearings_by_group(building, building.floors[start..end]).map(clearing => clearing.seconds)
 }
 
-fn clear_with(group: Group, floors: [Floor], cars: [Car]) -> Clearing {
-  claim every car in cars_in(group) { car < cars.size }
-  claim is_quickest(headcount(floors), picked(cars, group), result)
+// Clears these floors with each group of cars, from group 1 up, so that they can share round trips.
+fn clearings_by_group(building: Building, floors: [Floor]) -> List<Clearing> {
+  claim result.size == all_cars(building.cars.size)
+  claim every index in 0..all_cars(building.cars.size) {
+    clears(building, floors, cars_in(index + 1), result[index])
+      and takes_at_least(building, floors, cars_in(index + 1), result[index].seconds)
+  }
 
-  clear_zone(population(floors), members(group).map(index => cars[index]))
+  people = population(floors)
+  cars = cars_on(building, floors)
+  groups = List.filled_by(all_cars(cars.size), index => members(index + 1).map(car => cars[car]))
+  loadings = groups.map(group => load_cars(people, group))
+  last_trips = round_trips(building, floors, loadings.map(loading => loading.last_riders))
+  List.filled_by(groups.size, index => Clearing {
+    loading: loadings[index],
+    seconds: all_back(groups[index], loadings[index], last_trips[index]),
+  })
 }
 
 // Returns how each of the building's cars would do on these floors.
@@ -332,22 +402,42 @@ fn cars_on(building: Building, floors: [Floor]) -> List<Car> {
   claim result.size == building.cars.size
   claim every index, car in result { stands_for(car, building, floors, index) }
 
-  var cars = List<Car>()
-  for running in building.cars {
-    capacity = running.capacity
+  capacities = building.cars.map(car => car.capacity)
+  full_trips = round_trips(building, floors, capacities)
+  List.filled_by(capacities.size, at => Car {
+    capacity: capacities[at],
+    round_trip: full_trips[at],
+  })
+}
 
-    // Most of the program's time goes on trips, and cars of one size make the same trip.
-    round_trip = cars.first_where(car => car.capacity == capacity)?.round_trip
-      else expected_trip(floors, capacity, building.timing).seconds
-    cars.push(Car { capacity, round_trip })
+// Returns the average round trip to these floors for each number of riders.
+fn round_trips(building: Building, floors: [Floor], loads: [Capacity]) -> List<Fraction> {
+  claim result.size == loads.size
+  claim every at, seconds in result { is_round_trip(seconds, building, floors, loads[at]) }
+
+  var trips = List<Fraction>()
+  for at, riders in loads {
+    // Most of the program's time goes on trips, and loads of one size make the same trip.
+    seconds = if loads[..at].find(riders) is some(same) {
+      trips[same]
+    } else {
+      expected_trip(floors, riders, building.timing).seconds
+    }
+
+    trips.push(seconds)
   }
 
-  cars
+  trips
 }
 
 spec fn stands_for(car: Car, building: Building, floors: [Floor], index: Int) -> Bool {
   car.capacity == capacity_of(building, index)
-    and is_average(car.round_trip, :round_trip(building.timing), floors, car.capacity)
+    and is_round_trip(car.round_trip, building, floors, car.capacity)
+}
+
+spec fn is_round_trip(seconds: Fraction, building: Building, floors: [Floor], riders: Int) -> Bool {
+  seconds.numerator.value() == all_trips(building, floors, riders)
+    and seconds.denominator.value() == load_count(floors, riders)
 }
 
 fn members(group: Group) -> List<Size> {

@@ -26,7 +26,7 @@ test "the large car goes to the crowded floor, wherever it's listed" {
 }
 
 test "cars share a zone when a split would leave one idle" {
-  // A split takes 600 seconds, with the small car done after 180. Sharing takes about 589.
+  // A split takes 600 seconds, with the small car done after 180. Sharing takes about 580.
   expect signs(best_plan(building_of([200, 0, 20], [4, 20]))) == ["[0, 1] to [1, 3]"]
 }
 
@@ -42,9 +42,9 @@ test "a sign names cars by their numbers, and one that's out is struck from it" 
   expect signs(plan_around(building, fixed).kept) == ["[1] to [1]", "[0, 2] to [2]"]
 }
 
-test "a zone of one person takes a whole trip" {
+test "a zone of one person takes a trip with one rider" {
   plan = best_plan(building_of(List.filled(39, Size(0)) + [1], [10, 10]))
-  expect plan.seconds.exact_text() == "196"  // 160 + 16 + 20 seconds
+  expect plan.seconds.exact_text() == "178"  // 160 + 16 + 2 seconds
 }
 
 // The owner chose this, and NOTES.md has the rule.

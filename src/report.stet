@@ -73,7 +73,7 @@ fn car_table(building: Building, plan: Plan) -> Text {
         car_numbers(building, [car]),
         sign(bank),
         capacity.with_commas(),
-        bank.clearing.trips[index].with_commas(),
+        bank.clearing.loading.trips[index].with_commas(),
         trip.stops.tenths_text(),
         trip.highest_floor.tenths_text(),
         "{trip.seconds.tenths_text()}s",

@@ -1,5 +1,5 @@
-// What to expect of one round trip by a full car. The search asks for every possible zone, so these
-// are closed forms, which are much quicker than adding up the joint odds.
+// What to expect of one round trip with a given number of riders. The search asks for every
+// possible zone, so these are closed forms, which are much quicker than adding up the joint odds.
 part proofs/trip
 
 import big { Nat, power }
@@ -13,76 +13,76 @@ import ./loads {
 pub data Trip { stops: Fraction, highest_floor: Fraction, seconds: Fraction }
 
 // `floors` are the ones on the car's sign, from the lowest up.
-pub fn expected_trip(floors: [Floor], capacity: Capacity, timing: Timing) -> Trip {
+pub fn expected_trip(floors: [Floor], riders: Capacity, timing: Timing) -> Trip {
   require not floors.is_empty(), is_ascending(floors)
 
   // The expected stops are the average over all loads, with one stop for a floor however many pick
   // it.
-  claim result.stops.numerator.value() == over_loads(:stop_count, floors, [], capacity)
-  claim result.stops.denominator.value() == load_count(floors, capacity)
+  claim result.stops.numerator.value() == over_loads(:stop_count, floors, [], riders)
+  claim result.stops.denominator.value() == load_count(floors, riders)
 
   // The expected highest floor is the average over the same loads.
-  claim result.highest_floor.numerator.value() == over_loads(:highest_floor, floors, [], capacity)
-  claim result.highest_floor.denominator.value() == load_count(floors, capacity)
+  claim result.highest_floor.numerator.value() == over_loads(:highest_floor, floors, [], riders)
+  claim result.highest_floor.denominator.value() == load_count(floors, riders)
 
   // So is the expected round trip, with each load timed from the lobby and back.
-  claim is_average(result.seconds, :round_trip(timing), floors, capacity)
+  claim is_average(result.seconds, :round_trip(timing), floors, riders)
 
-  all_loads = nat(population(floors)).pow(capacity)
-  stops = Fraction { numerator: total_stops(floors, capacity), denominator: all_loads }
-  highest_floor = Fraction { numerator: total_height(floors, capacity), denominator: all_loads }
+  all_loads = nat(population(floors)).pow(riders)
+  stops = Fraction { numerator: total_stops(floors, riders), denominator: all_loads }
+  highest_floor = Fraction { numerator: total_height(floors, riders), denominator: all_loads }
 
   // The car goes up and comes down, its doors open in the lobby too, and riders get in and out.
   travel = highest_floor.times(2).times(timing.travel)
   doors = stops.plus(whole(1)).times(timing.doors)
-  boarding = whole(capacity).times(2).times(timing.boarding)
+  boarding = whole(riders).times(2).times(timing.boarding)
   seconds = travel.plus(doors).plus(boarding)
 
-  proof round_trips_add_up_by_part(floors, [], capacity, timing)
+  proof round_trips_add_up_by_part(floors, [], riders, timing)
 
   // Adding the parts keeps the count of loads as the denominator.
-  prove seconds.denominator.value() == load_count(floors, capacity)
+  prove seconds.denominator.value() == load_count(floors, riders)
   Trip { stops, highest_floor, seconds }
 }
 
-// Adds up the stops of all population^capacity loads. A floor is one stop in every load except
+// Adds up the stops of all population^riders loads. A floor is one stop in every load except
 // those whose riders all work elsewhere.
-fn total_stops(floors: [Floor], capacity: Size) -> Nat {
-  claim result.value() == over_loads(:stop_count, floors, [], capacity)
+fn total_stops(floors: [Floor], riders: Size) -> Nat {
+  claim result.value() == over_loads(:stop_count, floors, [], riders)
 
   everyone = population(floors)
-  all_loads = nat(everyone).pow(capacity)
+  all_loads = nat(everyone).pow(riders)
   var total = Nat.zero()
   for index, floor in floors {
     invariant total.value()
-      == range_list(0, index).sum(done => loads_stopping_at(done, floors, [], capacity))
+      == range_list(0, index).sum(done => loads_stopping_at(done, floors, [], riders))
 
-    total = total.add(difference(all_loads, nat(everyone - floor.people).pow(capacity)))
+    total = total.add(difference(all_loads, nat(everyone - floor.people).pow(riders)))
   }
 
-  proof stops_add_up_by_floor(floors, [], capacity)
+  proof stops_add_up_by_floor(floors, [], riders)
   total
 }
 
 // Adds up the highest floors of all those loads. A floor is the highest in the loads that go no
 // higher, except those that stay below it.
-fn total_height(floors: [Floor], capacity: Capacity) -> Nat {
+fn total_height(floors: [Floor], riders: Capacity) -> Nat {
   proved require rises(floors)
-  claim result.value() == over_loads(:highest_floor, floors, [], capacity)
+  claim result.value() == over_loads(:highest_floor, floors, [], riders)
 
   var total = Nat.zero(), people = 0, loads_below = Nat.zero()
   for index, floor in floors {
     invariant people == headcount(floors[..index])
-    invariant loads_below.value() == loads_under(index, floors, [], capacity)
-    invariant total.value() == height_under(index, floors, [], capacity)
+    invariant loads_below.value() == loads_under(index, floors, [], riders)
+    invariant total.value() == height_under(index, floors, [], riders)
 
     people += floor.people
-    no_higher = nat(people).pow(capacity)
+    no_higher = nat(people).pow(riders)
     total = total.add(difference(no_higher, loads_below).mul(nat(floor.number)))
     loads_below = no_higher
   }
 
-  proof heights_add_up_by_floor(floors, [], capacity)
+  proof heights_add_up_by_floor(floors, [], riders)
   total
 }
 

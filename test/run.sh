@@ -7,10 +7,10 @@ populations=$(seq 0 162 | awk '{ print 40 + $1 * 37 % 120 }')
 
 cat > expected <<'END'
 Sign            Cars  People   Clear in
-Floors 1-55     1      5,305  1736m 27s
-Floors 56-95    2      4,100  1750m 03s
-Floors 96-130   3      3,520  1737m 49s
-Floors 131-163  4      3,186  1743m 23s
+Floors 1-55     1      5,305  1733m 57s
+Floors 56-95    2      4,100  1748m 09s
+Floors 96-130   3      3,520  1736m 55s
+Floors 131-163  4      3,186  1742m 06s
 END
 head -n 5 out | diff expected -
 
@@ -27,13 +27,13 @@ grep -vx 'No other signs are quicker.' again | diff out -
 "$PROGRAM" $tall --sign 60-90 --sign 150-163:1 > out
 cat > expected <<'END'
 Sign            Cars  People   Clear in
-Floors 1-59     3      5,787  1781m 22s
-Floors 60-90    2      3,078  1240m 23s
-Floors 91-149   4      5,817  3039m 46s
-Floors 150-163  1      1,429   938m 46s
+Floors 1-59     3      5,787  1777m 40s
+Floors 60-90    2      3,078  1240m 11s
+Floors 91-149   4      5,817  3038m 51s
+Floors 150-163  1      1,429   937m 52s
 
-The last car is back in 3039m 46s. With no signs it would take 2498m 49s.
-The best signs would take 1750m 03s.
+The last car is back in 3038m 51s. With no signs it would take 2498m 28s.
+The best signs would take 1748m 09s.
 END
 head -n 8 out | diff expected -
 

@@ -24,26 +24,6 @@ spec fn if_in(group: Group, car: Size) -> List<Size> {
   if car < max_cars and has_car(group, car) { [car] } else { [] }
 }
 
-spec fn picked(cars: [Car], group: Group) -> List<Car> {
-  if every car in cars_in(group) { car < cars.size } {
-    cars_in(group).map(car => cars[car])
-  } else {
-    []
-  }
-}
-
-// This is what `clear_zone` claims.
-spec fn is_quickest(people: Int, cars: [Car], clearing: Clearing) -> Bool {
-  clearing.trips.size == cars.size
-    and seats(cars, clearing.trips) >= people
-    and (every index, car in cars { is_back_by(car, clearing.trips[index], clearing.seconds) })
-    and every trips: List<Size> {
-      if trips.size == cars.size and seats(cars, trips) >= people {
-        any index, car in cars { is_busy_until(car, trips[index], clearing.seconds) }
-      }
-    }
-}
-
 proof fn same_seats(building: Building, numbers: [Size], cars: [Car], trips: [Size], count: Int) {
   require numbers.size == cars.size, trips.size == cars.size, 0 <= count <= cars.size
   require every at, car in cars { car.capacity == capacity_of(building, numbers[at]) }
@@ -51,56 +31,6 @@ proof fn same_seats(building: Building, numbers: [Size], cars: [Car], trips: [Si
     == range_list(0, count).sum(at => capacity_of(building, numbers[at]) * trips[at])
 
   if count > 0 { same_seats(building, numbers, cars, trips, count - 1) }
-}
-
-proof fn same_clearing(
-  building: Building,
-  floors: [Floor],
-  numbers: [Size],
-  cars: [Car],
-  clearing: Clearing,
-) {
-  require numbers.size == cars.size
-  require every at, car in cars { stands_for(car, building, floors, numbers[at]) }
-  claim clears(building, floors, numbers, clearing)
-    == (clearing.trips.size == cars.size
-      and seats(cars, clearing.trips) >= headcount(floors)
-      and every at, car in cars { is_back_by(car, clearing.trips[at], clearing.seconds) })
-
-  if clearing.trips.size == cars.size {
-    same_seats(building, numbers, cars, clearing.trips, cars.size)
-    prove every at, car in cars {
-      is_back_by(car, clearing.trips[at], clearing.seconds)
-        == finishes_by(building, floors, numbers[at], clearing.trips[at], clearing.seconds)
-    }
-  }
-}
-
-proof fn quickest_for_the_building(
-  building: Building,
-  floors: [Floor],
-  numbers: [Size],
-  cars: [Car],
-  clearing: Clearing,
-) {
-  require numbers.size == cars.size, is_quickest(headcount(floors), cars, clearing)
-  require every at, car in cars { stands_for(car, building, floors, numbers[at]) }
-  claim clears(building, floors, numbers, clearing)
-  claim takes_at_least(building, floors, numbers, clearing.seconds)
-
-  same_clearing(building, floors, numbers, cars, clearing)
-  prove every other: Clearing {
-    if clears(building, floors, numbers, other) { at_most(clearing.seconds, other.seconds) }
-  } by {
-    same_clearing(building, floors, numbers, cars, other)
-    prove every at, car in cars {
-      if is_busy_until(car, other.trips[at], clearing.seconds) {
-        at_most(clearing.seconds, other.seconds)
-      }
-    } by {
-      busy_before_back(car, other.trips[at], clearing.seconds, other.seconds)
-    }
-  }
 }
 
 spec fn zone_takes_at_least(building: Building, zone: Zone, seconds: Fraction) -> Bool {
