@@ -149,12 +149,16 @@ Proved, for every plan:
   don't overlap, and each running car is in exactly one.
 - A car that's out is in no zone, and makes no trips. Every other car is planned with its own number
   and capacity.
+- Each zone's trips carry exactly the people who work there, and only its last load can be lighter
+  than full. Cars load in the order that's given above, so none waits in the lobby while any of its
+  zone's people do.
+- A zone's clearing time is exactly when its last car is back from those trips.
 - Every sign that you fix is one of the zones, with exactly its occupied floors. If it names cars,
   it gets exactly those of them that are running.
 - Every zone is clear by the plan's time. No other plan for the running cars that keeps your signs
   is clear sooner.
 - The time for the best signs is the least of any plan, whether it keeps your signs or not. The time
-  with no signs is the least that the running cars need if they all serve every floor.
+  with no signs is exactly the clearing time when the running cars all serve every floor.
 
 Proved, for any floors and any capacity that's accepted:
 - The chance of each highest floor and number of stops is exact, with one stop for a floor however
@@ -188,12 +192,13 @@ Only tested:
   buildings and one of 163 floors.
 - That the printed tables say what the plan holds. The real command's whole output is compared with
   a model's, on generated small buildings and some lopsided ones. That covers which floors and car
-  each table is for, the grid's totals, lowest terms, tenths and minutes. With fixed signs, it
-  covers both lines of the verdict too, and with cars out, the numbers of the others.
+  each table is for, each car's trips, the grid's totals, lowest terms, tenths and minutes. With
+  fixed signs, it covers both lines of the verdict too, and with cars out, the numbers of the
+  others.
 - That populations with anything among them are refused, and that an unbroken run gives the same
   output wherever it stands, on generated orders and spellings of the options. That a command which
   loses any one comma gets no plan is tested on generated commands, and just which first populations
   are refused by examples.
-- By examples: the rest of reading the arguments, lining up the columns, which car makes a trip when
-  two tie for it, and that the largest populations and times don't overflow. A script runs the built
-  program on 163 floors, and checks that it fails if its output is lost.
+- By examples: the rest of reading the arguments, lining up the columns, and that the largest
+  populations and times don't overflow. A script runs the built program on 163 floors, and checks
+  that it fails if its output is lost.

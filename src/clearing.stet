@@ -2,7 +2,7 @@
 part proofs/clearing
 
 import ./building { Capacity }
-import ./fraction { Fraction, at_most, whole }
+import ./fraction { Fraction, at_most, is_ratio, whole }
 
 // A car that's working one zone, and its round trip when it's full.
 pub data Car { capacity: Capacity, round_trip: Fraction } where not round_trip.numerator.is_zero()
@@ -40,20 +40,41 @@ pub fn load_cars(people: Size, cars: [Car]) -> Loading {
 // before that load may well be back after it.
 pub fn all_back(cars: [Car], loading: Loading, last_trip: Fraction) -> Fraction {
   require loading.trips.size == cars.size, loading.last_car < cars.size
-  claim are_back_by(cars, loading, last_trip, result)
   claim every seconds: Fraction {
-    if are_back_by(cars, loading, last_trip, seconds) { at_most(result, seconds) }
+    are_back_by(cars, loading, last_trip, seconds) == at_most(result, seconds)
   }
 
   Loading { trips, last_car, .. } = loading
-  var latest = cars[last_car].round_trip.times(trips[last_car] - 1).plus(last_trip)
+  var latest = back_after(cars[last_car], trips[last_car] - 1, last_trip)
   for index, car in cars {
-    if index == last_car { continue }
-    back = car.round_trip.times(trips[index])
-    if latest.is_at_most(back) { latest = back }
+    invariant every seconds: Fraction {
+      at_most(latest, seconds)
+        == (is_back_after(cars[last_car], trips[last_car] - 1, last_trip, seconds)
+          and every done in 0..index {
+            done == last_car or is_back_by(cars[done], trips[done], seconds)
+          })
+    }
+
+    if index != last_car { latest = later(latest, car.round_trip.times(trips[index])) }
   }
 
   latest
+}
+
+fn back_after(car: Car, full_trips: Size, last_trip: Fraction) -> Fraction {
+  claim every seconds: Fraction {
+    at_most(result, seconds) == is_back_after(car, full_trips, last_trip, seconds)
+  }
+
+  car.round_trip.times(full_trips).plus(last_trip)
+}
+
+fn later(one: Fraction, other: Fraction) -> Fraction {
+  claim every seconds: Fraction {
+    at_most(result, seconds) == (at_most(one, seconds) and at_most(other, seconds))
+  }
+
+  if one.is_at_most(other) { other } else { one }
 }
 
 fn count_seats(cars: [Car], trips: [Size]) -> Int {
@@ -81,7 +102,9 @@ fn head_start(people: Size, cars: [Car]) -> List<Size> {
   }
 
   seconds = whole(people - first_loads - 1).divided_by(flow)
-  cars.map(car => Size(trips_within(seconds, car) + 1))
+  trips = cars.map(car => Size(trips_within(seconds, car) + 1))
+  proof one_moment_is_in_turn(cars, trips, seconds)
+  trips
 }
 
 fn trips_within(seconds: Fraction, car: Car) -> Size {
@@ -97,18 +120,21 @@ fn next_to_load(cars: [Car], trips: [Size]) -> Size {
   require cars.size > 0, trips.size == cars.size
   claim is_next(cars, trips, result, cars.size)
 
-  var next: Size = 0, soonest = cars[0].round_trip.times(trips[0])
+  backs = List.filled_by(cars.size, index => cars[index].round_trip.times(trips[index]))
+  var next: Size = 0
   for index in 1..cars.size {
     invariant is_next(cars, trips, next, index)
-    invariant soonest == cars[next].round_trip.times(trips[next])
 
-    back = cars[index].round_trip.times(trips[index])
     is_larger = cars[index].capacity > cars[next].capacity
-    goes_first = if is_larger { back.is_at_most(soonest) } else { not soonest.is_at_most(back) }
-    if goes_first {
-      next = index
-      soonest = back
+    goes_first = if is_larger {
+      backs[index].is_at_most(backs[next])
+    } else {
+      not backs[next].is_at_most(backs[index])
     }
+
+    proof turns_by_time(cars, trips, index, next, backs[index], backs[next])
+    proof next_of_one_more(cars, trips, next, index)
+    if goes_first { next = index }
   }
 
   next

@@ -2,7 +2,10 @@
 part proofs/plan
 
 import ./building { Capacity, Floor, RunningCar, Timing, is_ascending, population, running_cars }
-import ./clearing { Car, Loading, all_back, are_back_by, is_loading, load_cars, seats }
+import ./clearing {
+  Car, Loading, all_back, are_back_by, is_loading, load_cars, loading_is_unique, loads_before,
+  seats,
+}
 import ./division {
   FixedZone, Group, Times, Zone, all_cars, best_division, divides, division_covers_all, has_car,
   keeps, max_cars,
@@ -217,8 +220,9 @@ pub spec fn carries_exactly(
   empty_seats >= 0 and all_seats - empty_seats == headcount(floors)
 }
 
-// The car makes its trips back to back, from the start. It took each of them before the zone's last
-// load, and it isn't there to take that one too. So it never waits while anybody else does.
+// The car's trips are back to back from the start. Each leaves before the zone's last load does,
+// and the car's next turn comes after that load. So it never waits in the lobby while any people
+// do.
 pub spec fn keeps_its_turn(
   building: Building,
   floors: [Floor],
@@ -226,19 +230,23 @@ pub spec fn keeps_its_turn(
   loading: Loading,
   at: Int,
 ) -> Bool {
-  last = turn_of(cars, loading, loading.last_car, -1) else return false
-  previous = turn_of(cars, loading, at, -1) else return false
-  next = turn_of(cars, loading, at, 0) else return false
   if at == loading.last_car { return true }
-  (previous.trips_done < 0 or comes_before(building, floors, previous, last))
-    and comes_before(building, floors, last, next)
+
+  after_last = unused_turn(cars, loading, loading.last_car) else return false
+  last = after_last.previous()
+  unused = unused_turn(cars, loading, at) else return false
+  (unused.trips_done == 0 or comes_before(building, floors, unused.previous(), last))
+    and comes_before(building, floors, last, unused)
 }
 
 // A car's chance to load, when it's back from some full trips.
 pub spec data Turn { car: Int, trips_done: Int }
 
-pub spec fn turn_of(cars: [Size], loading: Loading, at: Int, offset: Int) -> Turn? {
-  Turn { car: try cars.get(at), trips_done: (try loading.trips.get(at)) + offset }
+pub spec fn Turn.previous(self) -> Turn { Turn { car: @car, trips_done: @trips_done - 1 } }
+
+// The first of the car's turns in which it takes nobody.
+pub spec fn unused_turn(cars: [Size], loading: Loading, at: Int) -> Turn? {
+  Turn { car: try cars.get(at), trips_done: try loading.trips.get(at) }
 }
 
 // Of cars that are there at exactly the same time, the larger loads first, and then the lower
@@ -307,6 +315,8 @@ pub fn undivided_seconds(building: Building) -> Fraction {
   }
 
   zone = Zone { start: 0, end: building.floors.size, cars: all_cars(building.cars.size) }
+  prove cars_in(zone.cars) == every_car(building)
+  prove building.floors[zone.start..zone.end] == building.floors
   clearing_of(building, zone).seconds
 }
 
@@ -380,20 +390,46 @@ fn times_by_group(building: Building, start: Size, end: Size) -> List<Fraction> 
 // Clears these floors with each group of cars, from group 1 up, so that they can share round trips.
 fn clearings_by_group(building: Building, floors: [Floor]) -> List<Clearing> {
   claim result.size == all_cars(building.cars.size)
-  claim every index in 0..all_cars(building.cars.size) {
-    clears(building, floors, cars_in(index + 1), result[index])
-      and takes_at_least(building, floors, cars_in(index + 1), result[index].seconds)
+  claim every index, clearing in result {
+    is_clearing_for(building, floors, cars_in(index + 1), clearing)
   }
 
   people = population(floors)
   cars = cars_on(building, floors)
-  groups = List.filled_by(all_cars(cars.size), index => members(index + 1).map(car => cars[car]))
-  loadings = groups.map(group => load_cars(people, group))
+  groups = List.filled_by(all_cars(cars.size), index => picked(cars, index + 1))
+  var loadings = List<Loading>()
+  for group in groups { loadings.push(load_cars(people, group)) }
+
   last_trips = round_trips(building, floors, loadings.map(loading => loading.last_riders))
-  List.filled_by(groups.size, index => Clearing {
+  clearings = List.filled_by(groups.size, index => Clearing {
     loading: loadings[index],
     seconds: all_back(groups[index], loadings[index], last_trips[index]),
   })
+
+  prove every index, clearing in clearings {
+    is_clearing_for(building, floors, cars_in(index + 1), clearing)
+  } by {
+    clearing_for_the_building(
+      building,
+      floors,
+      cars_in(index + 1),
+      groups[index],
+      last_trips[index],
+      clearing,
+    )
+  }
+
+  clearings
+}
+
+fn picked(cars: [Car], group: Group) -> List<Car> {
+  claim result.size == cars_in(group).size
+  claim every at, car in cars_in(group) { car < cars.size and result[at] == cars[car] }
+  claim every high in 0..result.size {
+    every low in 0..high { cars_in(group)[low] < cars_in(group)[high] }
+  }
+
+  members(group).map(car => cars[car])
 }
 
 // Returns how each of the building's cars would do on these floors.

@@ -6,8 +6,8 @@ import big { Nat, power }
 import ./building { Capacity, Floor, Timing, is_ascending, population, rises }
 import ./fraction { Fraction, nat, whole }
 import ./loads {
-  headcount, headcount_by_position, highest_is_last_reached, is_average, is_load, number_at,
-  load_count, loads_under, loads_under_by_rider, over_loads, people_at, reach, sum_combined,
+  headcount, headcount_by_position, highest_is_last_reached, is_load, number_at, load_count,
+  loads_under, loads_under_by_rider, over_loads, people_at, reach, sum_combined,
 }
 
 pub data Trip { stops: Fraction, highest_floor: Fraction, seconds: Fraction }
@@ -26,7 +26,8 @@ pub fn expected_trip(floors: [Floor], riders: Capacity, timing: Timing) -> Trip 
   claim result.highest_floor.denominator.value() == load_count(floors, riders)
 
   // So is the expected round trip, with each load timed from the lobby and back.
-  claim is_average(result.seconds, :round_trip(timing), floors, riders)
+  claim result.seconds.numerator.value() == over_loads(:round_trip(timing), floors, [], riders)
+  claim result.seconds.denominator.value() == load_count(floors, riders)
 
   all_loads = nat(population(floors)).pow(riders)
   stops = Fraction { numerator: total_stops(floors, riders), denominator: all_loads }
@@ -39,9 +40,6 @@ pub fn expected_trip(floors: [Floor], riders: Capacity, timing: Timing) -> Trip 
   seconds = travel.plus(doors).plus(boarding)
 
   proof round_trips_add_up_by_part(floors, [], riders, timing)
-
-  // Adding the parts keeps the count of loads as the denominator.
-  prove seconds.denominator.value() == load_count(floors, riders)
   Trip { stops, highest_floor, seconds }
 }
 

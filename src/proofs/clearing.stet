@@ -42,3 +42,172 @@ proof fn one_more_trip(cars: [Car], before: [Size], next: Int, after: [Size]) {
 
   seats_of_one_trip(cars, before, after, next)
 }
+
+// Compares the three times n1/d1, n2/d2 and n3/d3.
+proof fn times_are_ordered(n1: Int, d1: Int, n2: Int, d2: Int, n3: Int, d3: Int) {
+  require d1 > 0, d2 > 0, d3 > 0
+  claim if n1 * d2 <= n2 * d1 and n2 * d3 <= n3 * d2 { n1 * d3 <= n3 * d1 }
+  claim if n1 * d2 < n2 * d1 and n2 * d3 <= n3 * d2 { n1 * d3 < n3 * d1 }
+  claim if n1 * d2 <= n2 * d1 and n2 * d3 < n3 * d2 { n1 * d3 < n3 * d1 }
+}
+
+proof fn turns_are_ordered(
+  cars: [Car],
+  first: Int,
+  first_done: Int,
+  second: Int,
+  second_done: Int,
+  third: Int,
+  third_done: Int,
+) {
+  require 0 <= first < cars.size, 0 <= second < cars.size, 0 <= third < cars.size
+  claim if loads_before(cars, first, first_done, second, second_done)
+      and loads_before(cars, second, second_done, third, third_done) {
+    loads_before(cars, first, first_done, third, third_done)
+  }
+
+  times_are_ordered(
+    first_done * cars[first].round_trip.numerator.value(),
+    cars[first].round_trip.denominator.value(),
+    second_done * cars[second].round_trip.numerator.value(),
+    cars[second].round_trip.denominator.value(),
+    third_done * cars[third].round_trip.numerator.value(),
+    cars[third].round_trip.denominator.value(),
+  )
+}
+
+spec fn is_back_at(car: Car, trips: Int, seconds: Fraction) -> Bool {
+  seconds.numerator.value() == trips * car.round_trip.numerator.value()
+    and seconds.denominator.value() == car.round_trip.denominator.value()
+}
+
+proof fn turns_by_time(
+  cars: [Car],
+  trips: [Size],
+  one: Int,
+  other: Int,
+  ours: Fraction,
+  theirs: Fraction,
+) {
+  require 0 <= other < one < cars.size, trips.size == cars.size
+  require is_back_at(cars[one], trips[one], ours), is_back_at(cars[other], trips[other], theirs)
+  claim loads_before(cars, one, trips[one], other, trips[other])
+    == if cars[one].capacity > cars[other].capacity {
+      at_most(ours, theirs)
+    } else {
+      not at_most(theirs, ours)
+    }
+}
+
+proof fn next_of_one_more(cars: [Car], trips: [Size], next: Int, index: Int) {
+  require is_next(cars, trips, next, index), index < cars.size
+  claim if loads_before(cars, index, trips[index], next, trips[next]) {
+    is_next(cars, trips, index, index + 1)
+  } else {
+    is_next(cars, trips, next, index + 1)
+  }
+
+  prove every other in 0..index {
+    if loads_before(cars, index, trips[index], next, trips[next]) {
+      loads_before(cars, index, trips[index], other, trips[other])
+    }
+  } by {
+    turns_are_ordered(cars, index, trips[index], next, trips[next], other, trips[other])
+  }
+}
+
+// The trips that have started by some moment come before all the others.
+proof fn one_moment_is_in_turn(cars: [Car], trips: [Size], moment: Fraction) {
+  require trips.size == cars.size,
+    every index, car in cars {
+      is_back_by(car, trips[index] - 1, moment) and not is_back_by(car, trips[index], moment)
+    }
+
+  claim is_in_turn(cars, trips)
+
+  prove every gone in 0..cars.size {
+    every coming in 0..cars.size {
+      loads_before(cars, gone, trips[gone] - 1, coming, trips[coming])
+    }
+  } by {
+    times_are_ordered(
+      (trips[gone] - 1) * cars[gone].round_trip.numerator.value(),
+      cars[gone].round_trip.denominator.value(),
+      moment.numerator.value(),
+      moment.denominator.value(),
+      trips[coming] * cars[coming].round_trip.numerator.value(),
+      cars[coming].round_trip.denominator.value(),
+    )
+  }
+}
+
+proof fn more_trips_have_more_seats(cars: [Car], fewer: [Size], more: [Size], car: Int) {
+  require fewer.size == cars.size, more.size == cars.size, car >= 0
+  require every index in 0..cars.size {
+    fewer[index] + (if index == car { 1 } else { 0 }) <= more[index]
+  }
+
+  claim seats(cars, fewer) + (if car < cars.size { cars[car].capacity } else { 0 })
+    <= seats(cars, more)
+
+  if cars.size > 0 {
+    last = cars.size - 1
+    more_trips_have_more_seats(cars[..last], fewer[..last], more[..last], car)
+  }
+}
+
+// A loading counts just the turns up to that of its last load.
+proof fn trips_end_at_last_load(people: Int, cars: [Car], loading: Loading, car: Int, done: Int) {
+  require is_loading(people, cars, loading), 0 <= car < cars.size, done >= 0
+  claim (done >= loading.trips[car])
+    == loads_before(cars, loading.last_car, loading.trips[loading.last_car] - 1, car, done)
+
+  last = loading.last_car
+  turns_are_ordered(cars, last, loading.trips[last] - 1, car, loading.trips[car], car, done)
+  turns_are_ordered(cars, last, loading.trips[last] - 1, car, done, car, loading.trips[car] - 1)
+}
+
+// If one loading ended before another, the other's full loads would already have taken everyone.
+proof fn neither_ends_first(people: Int, cars: [Car], one: Loading, other: Loading) {
+  require is_loading(people, cars, one), is_loading(people, cars, other)
+  claim one.trips[other.last_car] >= other.trips[other.last_car]
+
+  our_turn = one.trips[one.last_car] - 1
+  their_turn = other.trips[other.last_car] - 1
+  if one.trips[other.last_car] <= their_turn {
+    trips_end_at_last_load(people, cars, one, other.last_car, their_turn)
+    prove every car in 0..cars.size { one.trips[car] <= other.trips[car] } by {
+      trips_end_at_last_load(people, cars, one, car, other.trips[car])
+      trips_end_at_last_load(people, cars, other, car, other.trips[car])
+      turns_are_ordered(
+        cars,
+        one.last_car,
+        our_turn,
+        other.last_car,
+        their_turn,
+        car,
+        other.trips[car],
+      )
+    }
+
+    more_trips_have_more_seats(cars, one.trips, other.trips, other.last_car)
+  }
+}
+
+// The rules leave no choice.
+pub proof fn loading_is_unique(people: Int, cars: [Car], one: Loading, other: Loading) {
+  require is_loading(people, cars, one), is_loading(people, cars, other)
+  claim one == other
+
+  neither_ends_first(people, cars, one, other)
+  neither_ends_first(people, cars, other, one)
+  trips_end_at_last_load(people, cars, one, other.last_car, other.trips[other.last_car] - 1)
+  trips_end_at_last_load(people, cars, other, one.last_car, one.trips[one.last_car] - 1)
+  prove one.last_car == other.last_car
+  prove every car in 0..cars.size { one.trips[car] == other.trips[car] } by {
+    trips_end_at_last_load(people, cars, one, car, other.trips[car])
+    trips_end_at_last_load(people, cars, other, car, one.trips[car])
+  }
+
+  prove one.trips == other.trips
+}
