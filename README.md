@@ -154,7 +154,7 @@ Proved, for every plan:
   zone's people do.
 - A zone's clearing time is exactly when its last car is back from those trips.
 - Every sign that you fix is one of the zones, with exactly its occupied floors. If it names cars,
-  it gets exactly those of them that are running.
+  each of them exists, and it gets exactly those of them that are running.
 - Every zone is clear by the plan's time. No other plan for the running cars that keeps your signs
   is clear sooner.
 - The time for the best signs is the least of any plan, whether it keeps your signs or not. The time
@@ -170,10 +170,11 @@ Proved, for any floors and any capacity that's accepted:
 "Exact" means what you'd get by going through every load that a car could have, and timing each one
 as above. src/loads.stet spells that out, and calls none of the code that it judges.
 
-The proofs cover the calculation alone. Reading your command, refusing a bad one, passing its cars,
-times, `--sign` and `--out` on to the calculation, and printing the answer with the right car
-numbers are only tested. The proofs also suppose that the calculation finishes, and doesn't run out
-of memory or stop at one of the checks below.
+It's also proved that a `--sign` which names a car that doesn't exist never reaches the calculation.
+Otherwise the proofs cover the calculation alone. Reading your command, refusing a bad one, passing
+its cars, times, `--sign` and `--out` on to the calculation, and printing the answer with the right
+car numbers are only tested. The proofs also suppose that the calculation finishes, and doesn't run
+out of memory or stop at one of the checks below.
 
 Checked on every call, so that a slip would stop the program and not give a wrong answer: that
 nothing overflows, that floors come from the lowest up, that a shortcut in counting trips doesn't

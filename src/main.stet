@@ -7,7 +7,7 @@ import ./division { max_cars }
 import ./outage { Outage }
 import ./plan { Building, best_plan, plan_around }
 import ./report { OddsStyle }
-import ./signs { Sign }
+import ./signs { Sign, names_real_cars }
 
 const tool: Literal = "elevator-stops"
 
@@ -105,6 +105,10 @@ fn Layout.list_that_could_take(self, first: Size, car_count: Size) -> Text? {
 }
 
 fn read_options() -> Options {
+  claim if succeeds {
+    every sign in result.signs { names_real_cars(sign, result.cars.capacities.size) }
+  }
+
   options = cli.read<Options>(tool, reject_repeats: true)
 
   // A stray number, as in `--travel 2 8`, would otherwise be a floor, and move all those above it.
@@ -145,6 +149,7 @@ fn main() -> u8 {
   building = Building {
     floors: occupied_floors(options.populations),
     cars: running_cars(options.cars.capacities, options.cars_out()),
+    car_count: options.cars.capacities.size,
     timing: Timing { travel: options.travel, doors: options.doors, boarding: options.boarding },
   }
 

@@ -7,16 +7,21 @@ import ./clearing {
   seats,
 }
 import ./division {
-  FixedZone, Group, Times, Zone, all_cars, best_division, divides, division_covers_all, has_car,
-  keeps, max_cars,
+  CarCount, FixedZone, Group, Times, Zone, all_cars, best_division, divides, division_covers_all,
+  has_car, keeps, max_cars,
 }
 import ./fraction { Fraction, at_most }
 import ./loads { headcount, load_count, over_loads }
-import ./signs { Sign }
+import ./signs { Sign, names_real_cars }
 import ./trip { expected_trip }
 
-pub data Building { floors: List<Floor>, cars: List<RunningCar>, timing: Timing }
-  where floors.size > 0, 1 <= cars.size <= max_cars
+// `car_count` includes the cars that are out, and `cars` doesn't.
+pub data Building {
+  floors: List<Floor>,
+  cars: List<RunningCar>,
+  car_count: CarCount,
+  timing: Timing,
+} where floors.size > 0, 1 <= cars.size <= car_count
 
 // The loads that a zone's cars take, and when the last car is back in the lobby.
 pub data Clearing { loading: Loading, seconds: Fraction }
@@ -39,6 +44,7 @@ pub data Comparison { kept: Plan, free: Plan }
 
 // The signs have to be ones that `signs.refusal` accepts.
 pub fn plan_around(building: Building, signs: [Sign]) -> Comparison {
+  proved require every sign in signs { names_real_cars(sign, building.car_count) }
   claim is_best_plan(building, signs, result.kept)
   claim is_best_plan(building, [], result.free)
 
@@ -146,7 +152,8 @@ pub spec fn keeps_signs(building: Building, signs: [Sign], banks: [Bank]) -> Boo
   }
 }
 
-// The bank has exactly the sign's occupied floors, and exactly its running cars if it names any.
+// The bank has exactly the sign's occupied floors. If the sign names any cars, they all exist, and
+// the bank has exactly those of them that are running.
 pub spec fn keeps_sign(building: Building, sign: Sign, bank: Bank) -> Bool {
   bank.floors == building.floors.filter(floor => sign.lowest <= floor.number <= sign.highest)
     and (sign.cars.is_empty() or has_named_cars(building, sign, bank.cars))
@@ -154,7 +161,8 @@ pub spec fn keeps_sign(building: Building, sign: Sign, bank: Bank) -> Bool {
 
 // A sign knows cars by their numbers, and a bank by their positions.
 pub spec fn has_named_cars(building: Building, sign: Sign, cars: [Size]) -> Bool {
-  (every at in cars { at < building.cars.size })
+  names_real_cars(sign, building.car_count)
+    and (every at in cars { at < building.cars.size })
     and every at, car in building.cars { cars.has(at) == sign.cars.has(car.number) }
 }
 
@@ -183,6 +191,22 @@ pub proof fn cars_out_carry_nobody(
     bank.clearing.loading.trips.size == bank.cars.size and every at in bank.cars {
       at < building.cars.size and not out.has(building.cars[at].number)
     }
+  }
+}
+
+// Each car that a kept sign names is one of the building's, and serves that sign unless it's out.
+pub proof fn named_cars_exist(
+  building: Building,
+  capacities: [Capacity],
+  out: [Int],
+  sign: Sign,
+  bank: Bank,
+) {
+  require building.cars == running_cars(capacities, out), building.car_count == capacities.size
+  require keeps_sign(building, sign, bank)
+  claim every number in sign.cars {
+    1 <= number <= capacities.size
+      and (out.has(number) or any at in bank.cars { building.cars.get(at)?.number == number })
   }
 }
 
@@ -331,7 +355,7 @@ fn fixed_zones(building: Building, signs: [Sign]) -> List<FixedZone> {
 // The search knows floors and cars by their positions, and not by their numbers. A car that's out
 // has no position, which strikes it from the sign.
 fn fixed_zone(building: Building, sign: Sign) -> FixedZone {
-  require is_ascending(building.floors), sign.cars.all(car => 1 <= car <= max_cars)
+  require is_ascending(building.floors), sign.cars.all(car => 1 <= car <= building.car_count)
   claim is_fixed_for(result, sign, building)
 
   var cars: Group = 0

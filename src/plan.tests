@@ -3,7 +3,12 @@ import ./model { Seconds, best_times, random_promises, ranked_times }
 
 fn building_of(populations: [Size], capacities: [Capacity], out: [Int] = []) -> Building {
   timing = Timing { travel: 2, doors: 8, boarding: 1 }
-  Building { floors: occupied_floors(populations), cars: running_cars(capacities, out), timing }
+  Building {
+    floors: occupied_floors(populations),
+    cars: running_cars(capacities, out),
+    car_count: capacities.size,
+    timing,
+  }
 }
 
 fn signs(plan: Plan) -> List<Text> {
@@ -71,6 +76,7 @@ test "the plan is as quick as the model's best" (
   plan = best_plan(Building {
     floors: occupied_floors(populations.map(people => Size(people))),
     cars: running_cars(capacities.map(count => Capacity(count))),
+    car_count,
     timing: Timing { travel, doors, boarding },
   })
 
@@ -100,6 +106,7 @@ test "a plan around some signs keeps them, and is as quick as the model's best t
   building = Building {
     floors: occupied_floors(populations.map(people => Size(people))),
     cars: running_cars(capacities.map(count => Capacity(count))),
+    car_count,
     timing: Timing { travel, doors, boarding },
   }
 
@@ -146,7 +153,7 @@ test "of two equal cars, the first gets the lower zone" {
   // Each of four cars takes each of three sizes.
   for code in 0..3.pow(4) {
     capacities = List.filled_by(4, car => Capacity(1 + code / 3.pow(car) % 3))
-    plan = best_plan(Building { floors, cars: running_cars(capacities), timing })
+    plan = best_plan(Building { floors, cars: running_cars(capacities), car_count: 4, timing })
     expect equal_cars_go_in_order(plan, capacities)
   }
 }
@@ -161,7 +168,10 @@ test "of two equal cars that no sign names, the first gets the lower zone" {
   // Each of four cars takes each of two sizes.
   for code in 0..16 {
     capacities = List.filled_by(4, car => Capacity(1 + (code >> car) % 2))
-    plan = plan_around(Building { floors, cars: running_cars(capacities), timing }, fixed).kept
+    plan = plan_around(
+      Building { floors, cars: running_cars(capacities), car_count: 4, timing },
+      fixed,
+    ).kept
     expect equal_cars_go_in_order(plan, capacities, fixed)
   }
 }
@@ -177,8 +187,14 @@ test "cars that are out change a plan just as leaving them out does, ties includ
   for code in 0..15 {
     out = [1, 2, 3, 4].filter(car => (code >> (car - 1)) % 2 == 1)
     others = model.in_service(4, out).map(car => capacities[car])
-    with_out = Building { floors, cars: running_cars(capacities, out), timing }
-    left_out = Building { floors, cars: running_cars(others), timing }
+    with_out = Building {
+      floors,
+      cars: running_cars(capacities, out),
+      car_count: capacities.size,
+      timing,
+    }
+
+    left_out = Building { floors, cars: running_cars(others), car_count: others.size, timing }
     expect best_plan(with_out) == best_plan(left_out)
     expect undivided_seconds(with_out) == undivided_seconds(left_out)
   }

@@ -25,6 +25,7 @@ fn plan_for(morning: Morning) -> Plan {
   planned = Building {
     floors: occupied_floors(populations.map(people => Size(people))),
     cars: running_cars(capacities.map(capacity => Capacity(capacity)), out),
+    car_count: capacities.size,
     timing: Timing { travel: seconds.travel, doors: seconds.doors, boarding: seconds.boarding },
   }
 

@@ -7,6 +7,10 @@ pub data Sign { lowest: Int, highest: Int, cars: List<Int> }
 
 pub fn Sign.covers(self, floor: Floor) -> Bool { @lowest <= floor.number <= @highest }
 
+pub spec fn names_real_cars(sign: Sign, car_count: Int) -> Bool {
+  every car in sign.cars { 1 <= car <= car_count }
+}
+
 pub Sign is Shown {
   fn text(self) -> Text {
     floors: Text = if @lowest == @highest { "{@lowest}" } else { "{@lowest}-{@highest}" }
@@ -68,6 +72,10 @@ fn shortage(needed: Int) -> Text { "too few cars: what's left needs {needed.with
 // Returns a reason why no plan can keep these signs, or none if one can. `populations` are those of
 // floors 1, 2, 3 and so on. `car_count` includes the cars that are out.
 pub fn refusal(signs: [Sign], populations: [Size], car_count: Size, out: [Int] = []) -> Refusal? {
+  claim if result is none {
+    every sign in signs { names_real_cars(sign, car_count) }
+  }
+
   floors = occupied_floors(populations)
   mistake_in_floors(signs, floors, populations.size)
     else mistake_in_cars(signs, car_count)
@@ -92,8 +100,14 @@ fn mistake_in_floors(signs: [Sign], floors: [Floor], top: Size) -> Refusal? {
 }
 
 fn mistake_in_cars(signs: [Sign], car_count: Size) -> Refusal? {
+  claim if result is none {
+    every sign in signs { names_real_cars(sign, car_count) }
+  }
+
   var named = List<Int>()
-  for sign in signs {
+  for index, sign in signs {
+    invariant every done in 0..index { names_real_cars(signs[done], car_count) }
+
     for car in sign.cars {
       if not (1 <= car <= car_count) { return :unknown_car(sign, car) }
       if named.has(car) { return :repeated_car(car) }

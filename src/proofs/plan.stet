@@ -254,9 +254,11 @@ spec fn is_fixed_for(wanted: FixedZone, sign: Sign, building: Building) -> Bool 
 
 spec fn are_named(cars: Group?, sign: Sign, building: Building) -> Bool {
   group = cars else return sign.cars.is_empty()
-  not sign.cars.is_empty() and every at in 0..max_cars {
-    has_car(group, at) == (at < building.cars.size and sign.cars.has(building.cars[at].number))
-  }
+  not sign.cars.is_empty()
+    and names_real_cars(sign, building.car_count)
+    and every at in 0..max_cars {
+      has_car(group, at) == (at < building.cars.size and sign.cars.has(building.cars[at].number))
+    }
 }
 
 spec fn are_fixed_for(fixed: [FixedZone], signs: [Sign], building: Building) -> Bool {
