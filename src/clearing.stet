@@ -21,6 +21,7 @@ pub fn load_cars(people: Size, cars: [Car]) -> Loading {
   if waiting <= 0 { panic("a head start leaves somebody waiting") }
 
   loop {
+    // No load has left out of its turn, and everyone who hasn't had a seat is still waiting.
     invariant is_in_turn(cars, trips)
     invariant waiting > 0 and waiting == people - seats(cars, trips)
 
@@ -123,8 +124,6 @@ fn next_to_load(cars: [Car], trips: [Size]) -> Size {
   backs = List.filled_by(cars.size, index => cars[index].round_trip.times(trips[index]))
   var next: Size = 0
   for index in 1..cars.size {
-    invariant is_next(cars, trips, next, index)
-
     is_larger = cars[index].capacity > cars[next].capacity
     goes_first = if is_larger {
       backs[index].is_at_most(backs[next])

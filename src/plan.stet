@@ -340,7 +340,6 @@ pub fn undivided_seconds(building: Building) -> Fraction {
 
   zone = Zone { start: 0, end: building.floors.size, cars: all_cars(building.cars.size) }
   prove cars_in(zone.cars) == every_car(building)
-  prove building.floors[zone.start..zone.end] == building.floors
   clearing_of(building, zone).seconds
 }
 

@@ -105,9 +105,7 @@ fn mistake_in_cars(signs: [Sign], car_count: Size) -> Refusal? {
   }
 
   var named = List<Int>()
-  for index, sign in signs {
-    invariant every done in 0..index { names_real_cars(signs[done], car_count) }
-
+  for sign in signs {
     for car in sign.cars {
       if not (1 <= car <= car_count) { return :unknown_car(sign, car) }
       if named.has(car) { return :repeated_car(car) }

@@ -164,7 +164,6 @@ proof fn trips_end_at_last_load(people: Int, cars: [Car], loading: Loading, car:
 
   last = loading.last_car
   turns_are_ordered(cars, last, loading.trips[last] - 1, car, loading.trips[car], car, done)
-  turns_are_ordered(cars, last, loading.trips[last] - 1, car, done, car, loading.trips[car] - 1)
 }
 
 // If one loading ended before another, the other's full loads would already have taken everyone.
@@ -178,7 +177,6 @@ proof fn neither_ends_first(people: Int, cars: [Car], one: Loading, other: Loadi
     trips_end_at_last_load(people, cars, one, other.last_car, their_turn)
     prove every car in 0..cars.size { one.trips[car] <= other.trips[car] } by {
       trips_end_at_last_load(people, cars, one, car, other.trips[car])
-      trips_end_at_last_load(people, cars, other, car, other.trips[car])
       turns_are_ordered(
         cars,
         one.last_car,
@@ -201,13 +199,8 @@ pub proof fn loading_is_unique(people: Int, cars: [Car], one: Loading, other: Lo
 
   neither_ends_first(people, cars, one, other)
   neither_ends_first(people, cars, other, one)
-  trips_end_at_last_load(people, cars, one, other.last_car, other.trips[other.last_car] - 1)
-  trips_end_at_last_load(people, cars, other, one.last_car, one.trips[one.last_car] - 1)
-  prove one.last_car == other.last_car
   prove every car in 0..cars.size { one.trips[car] == other.trips[car] } by {
     trips_end_at_last_load(people, cars, one, car, other.trips[car])
     trips_end_at_last_load(people, cars, other, car, one.trips[car])
   }
-
-  prove one.trips == other.trips
 }

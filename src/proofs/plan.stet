@@ -52,25 +52,6 @@ spec fn stand_for(cars: [Car], building: Building, floors: [Floor], positions: [
     }
 }
 
-proof fn same_turns(
-  building: Building,
-  floors: [Floor],
-  positions: [Size],
-  cars: [Car],
-  one: Int,
-  done: Int,
-  other: Int,
-  other_done: Int,
-) {
-  require stand_for(cars, building, floors, positions), 0 <= one < cars.size, 0 <= other < cars.size
-  claim loads_before(cars, one, done, other, other_done) == comes_before(
-    building,
-    floors,
-    Turn { car: positions[one], trips_done: done },
-    Turn { car: positions[other], trips_done: other_done },
-  )
-}
-
 proof fn same_loading(
   building: Building,
   floors: [Floor],
@@ -92,9 +73,6 @@ proof fn same_loading(
         == (at == last
           or (loads_before(cars, last, trips[last] - 1, at, trips[at])
             and (trips[at] == 0 or loads_before(cars, at, trips[at] - 1, last, trips[last] - 1))))
-    } by {
-      same_turns(building, floors, positions, cars, last, trips[last] - 1, at, trips[at])
-      same_turns(building, floors, positions, cars, at, trips[at] - 1, last, trips[last] - 1)
     }
   }
 }
@@ -137,7 +115,6 @@ proof fn clearing_for_the_building(
   prove every other: Clearing {
     if clears(building, floors, positions, other) { at_most(clearing.seconds, other.seconds) }
   } by {
-    same_loading(building, floors, positions, cars, other.loading)
     loading_is_unique(headcount(floors), cars, clearing.loading, other.loading)
     same_finish(building, floors, positions, cars, clearing.loading, last_trip, other.seconds)
   }
@@ -288,16 +265,6 @@ proof fn same_cars_same_group(
 ) {
   require cars == cars_in(group), are_named(named, sign, building)
   claim has_named_cars(building, sign, cars) == (group == named)
-
-  groups_differ_by_a_car(group, named)
-}
-
-proof fn groups_differ_by_a_car(one: Group, other: Group) {
-  claim (one == other)
-    == (has_car(one, 0) == has_car(other, 0)
-      and has_car(one, 1) == has_car(other, 1)
-      and has_car(one, 2) == has_car(other, 2)
-      and has_car(one, 3) == has_car(other, 3))
 }
 
 proof fn same_sign_kept(building: Building, sign: Sign, wanted: FixedZone, bank: Bank, zone: Zone) {
