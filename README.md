@@ -67,9 +67,9 @@ as one with no warning:
 - one that starts the command, or is among the populations or just after them, as in
   `40 55 12 --cars 12,16`
 
-It exits with 2 for a mistake in the arguments. With cars of about 25, 163 floors take a second or
-two, and 600 take about a minute and 400 MB. A car may hold up to 500, but the time grows steeply
-with capacity: cars of 500 take a few seconds for 20 floors, and minutes for 163.
+It exits with 2 for a mistake in the arguments. With cars of about 25, 163 floors take one to three
+seconds, and 600 take about two minutes and 500 MB. A car may hold up to 500, but the time grows
+steeply with capacity: cars of 500 take a few seconds for 20 floors, and minutes for 163.
 
 ## Fixing some signs
 `--sign` fixes one zone, and the other floors and cars are planned around it. Give it once for each
