@@ -1,7 +1,7 @@
 // These tests run the real main on a simulated machine.
 import random
 import server/scenarios { CommandResult, run_command }
-import ./model { Promise, Seconds, random_outage, random_promises }
+import ./model { FixedSign, random_outage, random_signs }
 import ./report_model { Morning, expected_lines, last_return, listed }
 
 const timing = "--travel 2 --doors 8 --boarding 1"
@@ -135,17 +135,17 @@ test "cars of one size under one sign share their odds" with scenarios {
   })
 }
 
-fn sign_option(promise: Promise) -> Text {
-  floors = "--sign {promise.low}-{promise.high}"
-  if promise.cars.is_empty() { floors } else { "{floors}:{listed(promise.cars, ",")}" }
+fn sign_option(sign: FixedSign) -> Text {
+  floors = "--sign {sign.lowest}-{sign.highest}"
+  if sign.cars.is_empty() { floors } else { "{floors}:{listed(sign.cars, ",")}" }
 }
 
 fn arguments_for(morning: Morning, style: report.OddsStyle) -> Text {
-  Morning { populations, capacities, seconds, promises, out } = morning
+  Morning { populations, capacities, timing: times, fixed_signs, out } = morning
   [
     "{if style == :exact { "--exact " } else { "" }}--cars {listed(capacities, ",")}",
-    "--travel {seconds.travel} --doors {seconds.doors} --boarding {seconds.boarding}",
-    promises.map(sign_option).join(" "),
+    "--travel {times.travel} --doors {times.doors} --boarding {times.boarding}",
+    fixed_signs.map(sign_option).join(" "),
     if out.is_empty() { "" } else { "--out {listed(out, ",")}" },
     "-- {listed(populations, " ")}",
   ].join(" ")
@@ -178,7 +178,7 @@ test "every printed figure is the model's" (
   morning = Morning {
     populations: populations.map(people => Int(people)),
     capacities: seats[..car_count].map(count => Int(count)),
-    seconds: Seconds { travel, doors, boarding },
+    timing: model.Timing { travel, doors, boarding },
   }
 
   with_tool(() => expect_true_report(morning, style))
@@ -190,7 +190,7 @@ test "every printed figure is the model's for lopsided buildings" with scenarios
   morning = Morning {
     populations: each([0, 1], [1, 0, 2400], [1500, 1, 0, 1], [1, 3], [40, 40, 40, 40]),
     capacities: each([1], [2], [4, 1], [1, 3, 1], [2, 2, 4, 4]),
-    seconds: Seconds { travel: 1, doors: 7, boarding: 2 },
+    timing: model.Timing { travel: 1, doors: 7, boarding: 2 },
   }
 
   with_tool(() => expect_true_report(morning, each(report.OddsStyle.all)))
@@ -672,8 +672,8 @@ fn morning_with_signs(
   Morning {
     populations,
     capacities: seats.map(count => Int(count)),
-    seconds: Seconds { travel, doors, boarding },
-    promises: random_promises(seed, populations, seats.size, out),
+    timing: model.Timing { travel, doors, boarding },
+    fixed_signs: random_signs(seed, populations, seats.size, out),
     out,
   }
 }
@@ -701,7 +701,7 @@ test "the printed signs, given back, get the same tables" (
 }
 
 fn expect_same_tables_from_printed_signs(morning: Morning, style: report.OddsStyle) {
-  unsigned = arguments_for(Morning { ..morning, promises: [] }, style)
+  unsigned = arguments_for(Morning { ..morning, fixed_signs: [] }, style)
 
   with_tool(() => {
     for arguments in [unsigned, arguments_for(morning, style)] {
@@ -993,7 +993,7 @@ test "with cars out, every printed figure is the model's, and the signs can be g
   morning = morning_with_signs(sample, seats[..car_count], delays, seeds[1], out) else return
   with_tool(() => {
     expect_true_report(morning, style)
-    expect_true_report(Morning { ..morning, promises: [] }, style)
+    expect_true_report(Morning { ..morning, fixed_signs: [] }, style)
   })
 
   expect_same_tables_from_printed_signs(morning, style)
@@ -1044,7 +1044,7 @@ test "a command that loses any one of its commas never gets a plan" (
     "--cars {listed(capacities[..car_count].map(capacity => Int(capacity)), ",")}",
     "--out {listed(out, ",")}",
   ]
-  lists.append(random_promises(seeds[1], populations, car_count, out).map(sign_option))
+  lists.append(random_signs(seeds[1], populations, car_count, out).map(sign_option))
   var rng = random.new(seeds[2])
   rng.shuffle(edit lists)
   options = lists.map(list => list.replace(" ", if rng.below(2) == 0 { " " } else { "=" }))

@@ -27,14 +27,15 @@ pub fn every_load(populations: [Int], capacity: Int) -> List<Load> {
   loads
 }
 
-pub data Seconds { travel: Int, doors: Int, boarding: Int }
+// The three times that the manager gives, in seconds.
+pub data Timing { travel: Int, doors: Int, boarding: Int }
 
 // Rides one load with a stopwatch.
-pub fn trip_seconds(load: Load, capacity: Int, seconds: Seconds) -> Int {
-  in_lobby = seconds.doors + capacity * seconds.boarding
-  going_up = load.highest_floor * seconds.travel
-  unloading = load.stops * seconds.doors + capacity * seconds.boarding
-  coming_down = load.highest_floor * seconds.travel
+pub fn trip_seconds(load: Load, capacity: Int, timing: Timing) -> Int {
+  in_lobby = timing.doors + capacity * timing.boarding
+  going_up = load.highest_floor * timing.travel
+  unloading = load.stops * timing.doors + capacity * timing.boarding
+  coming_down = load.highest_floor * timing.travel
   in_lobby + going_up + unloading + coming_down
 }
 
@@ -133,18 +134,18 @@ pub fn Bank.loads(self, populations: [Int], capacity: Int) -> List<Load> {
 
 pub fn Bank.people(self, populations: [Int]) -> Int { populations[@start..@end].sum() }
 
-pub fn Bank.rush(self, populations: [Int], capacities: [Int], seconds: Seconds) -> Rush {
+pub fn Bank.rush(self, populations: [Int], capacities: [Int], timing: Timing) -> Rush {
   largest = @cars.map(car => capacities[car]).max() else panic("a bank has a car")
   round_trips = List.filled_by(largest, others => {
-    average(@loads(populations, others + 1), load => trip_seconds(load, others + 1, seconds))
+    average(@loads(populations, others + 1), load => trip_seconds(load, others + 1, timing))
   })
 
   shuttles = @cars.map(car => Shuttle { round_trips: round_trips[..capacities[car]] })
   rush(@people(populations), shuttles)
 }
 
-pub fn Bank.time(self, populations: [Int], capacities: [Int], seconds: Seconds) -> Ratio {
-  @rush(populations, capacities, seconds).all_back
+pub fn Bank.time(self, populations: [Int], capacities: [Int], timing: Timing) -> Ratio {
+  @rush(populations, capacities, timing).all_back
 }
 
 // Returns the banks' clearing times, slowest first.
@@ -152,9 +153,9 @@ pub fn ranked_times(
   banks: [Bank],
   populations: [Int],
   capacities: [Int],
-  seconds: Seconds,
+  timing: Timing,
 ) -> List<Ratio> {
-  var times = banks.map(bank => bank.time(populations, capacities, seconds))
+  var times = banks.map(bank => bank.time(populations, capacities, timing))
   times.sort_with((a, b) => b.is_below(a))
   times
 }
@@ -170,31 +171,29 @@ fn ranks_before(ours: [Ratio], theirs: [Ratio]) -> Bool {
 }
 
 // A sign that the manager fixes, with floors and cars numbered from 1. It may leave the cars open.
-pub data Promise { low: Int, high: Int, cars: List<Int> }
+pub data FixedSign { lowest: Int, highest: Int, cars: List<Int> }
 
 // The bank has exactly the sign's occupied floors, and exactly its running cars if it names any.
-pub fn Bank.keeps(self, promise: Promise, populations: [Int], out: [Int] = []) -> Bool {
+pub fn Bank.keeps(self, sign: FixedSign, populations: [Int], out: [Int] = []) -> Bool {
   for index, people in populations {
-    is_on_sign = promise.low <= index + 1 <= promise.high
+    is_on_sign = sign.lowest <= index + 1 <= sign.highest
     if people > 0 and is_on_sign != (@start <= index < @end) { return false }
   }
 
-  running = promise.cars.filter(car => not out.has(car))
-  promise.cars.is_empty() or running.sorted() == @cars.map(car => car + 1)
+  running = sign.cars.filter(car => not out.has(car))
+  sign.cars.is_empty() or running.sorted() == @cars.map(car => car + 1)
 }
 
-// Lists the divisions that keep every promise, and send no car to an empty zone.
+// Lists the divisions that keep every fixed sign, and send no car to an empty zone.
 pub fn divisions_keeping(
-  promises: [Promise],
+  fixed_signs: [FixedSign],
   populations: [Int],
   car_count: Int,
   out: [Int] = [],
 ) -> List<List<Bank>> {
   every_division(populations.size, car_count, out)
     .filter(banks => banks.all(bank => bank.people(populations) > 0))
-    .filter(
-      banks => promises.all(promise => banks.any(bank => bank.keeps(promise, populations, out)))
-    )
+    .filter(banks => fixed_signs.all(sign => banks.any(bank => bank.keeps(sign, populations, out))))
 }
 
 // Picks some of two or more cars, but not all, and returns their numbers in any order.
@@ -205,42 +204,42 @@ pub fn random_outage(seed: u64, car_count: Int) -> List<Int> {
   cars
 }
 
-// Picks a division, and promises one or more of its zones, with or without their cars. A car
-// that's out may be named too, beside one that runs.
-pub fn random_promises(
+// Picks a division, and fixes one or more of its zones, with or without their cars. A car that's
+// out may be named too, beside one that runs.
+pub fn random_signs(
   seed: u64,
   populations: [Int],
   car_count: Int,
   out: [Int] = [],
-) -> List<Promise> {
-  var rng = random.new(seed), promises = List<Promise>()
+) -> List<FixedSign> {
+  var rng = random.new(seed), fixed_signs = List<FixedSign>()
   divisions = divisions_keeping([], populations, car_count, out)
   for bank in divisions[rng.below(divisions.size)] {
     var cars: List<Int> = if rng.below(2) == 0 { [] } else { bank.cars.map(car => car + 1) }
     rng.shuffle(edit cars)
-    promises.push(Promise { low: bank.start + 1, high: bank.end, cars })
+    fixed_signs.push(FixedSign { lowest: bank.start + 1, highest: bank.end, cars })
   }
 
   for car in out {
-    edit promise = promises[rng.below(promises.size)]
-    if promise.cars.size > 0 { promise.cars.insert(rng.below(promise.cars.size + 1), car) }
+    edit sign = fixed_signs[rng.below(fixed_signs.size)]
+    if sign.cars.size > 0 { sign.cars.insert(rng.below(sign.cars.size + 1), car) }
   }
 
-  rng.shuffle(edit promises)
-  promises.truncate(1 + rng.below(promises.size))
-  promises
+  rng.shuffle(edit fixed_signs)
+  fixed_signs.truncate(1 + rng.below(fixed_signs.size))
+  fixed_signs
 }
 
 // Returns the best `ranked_times` of all those divisions.
 pub fn best_times(
   populations: [Int],
   capacities: [Int],
-  seconds: Seconds,
-  promises: [Promise] = [],
+  timing: Timing,
+  fixed_signs: [FixedSign] = [],
   out: [Int] = [],
 ) -> List<Ratio> {
-  var rankings = divisions_keeping(promises, populations, capacities.size, out)
-    .map(banks => ranked_times(banks, populations, capacities, seconds))
+  var rankings = divisions_keeping(fixed_signs, populations, capacities.size, out)
+    .map(banks => ranked_times(banks, populations, capacities, timing))
   rankings.sort_with((a, b) => ranks_before(a, b))
   rankings[0]
 }

@@ -1,5 +1,5 @@
 import ./building { Capacity, occupied_floors, running_cars }
-import ./model { Seconds, best_times, random_promises, ranked_times }
+import ./model { best_times, random_signs, ranked_times }
 
 fn building_of(populations: [Size], capacities: [Capacity], out: [Int] = []) -> Building {
   timing = Timing { travel: 2, doors: 8, boarding: 1 }
@@ -80,13 +80,13 @@ test "the plan is as quick as the model's best" (
     timing: Timing { travel, doors, boarding },
   })
 
-  seconds = Seconds { travel, doors, boarding }
-  expected = best_times(populations, capacities, seconds).map(time => time.lowest_terms())
+  timing = model.Timing { travel, doors, boarding }
+  expected = best_times(populations, capacities, timing).map(time => time.lowest_terms())
   expect plan.seconds.exact_text() == expected[0]
 
   // The signs themselves have to achieve that time, and win any tie.
   banks = model_banks(plan)
-  expect ranked_times(banks, populations, capacities, seconds).map(time => time.lowest_terms())
+  expect ranked_times(banks, populations, capacities, timing).map(time => time.lowest_terms())
     == expected
   expect equal_cars_go_in_order(plan, seats[..car_count].map(count => Capacity(count)))
 }
@@ -110,17 +110,18 @@ test "a plan around some signs keeps them, and is as quick as the model's best t
     timing: Timing { travel, doors, boarding },
   }
 
-  promises = random_promises(seed, populations, car_count)
+  fixed_signs = random_signs(seed, populations, car_count)
   fixed =
-    promises.map(promise => Sign { lowest: promise.low, highest: promise.high, cars: promise.cars })
+    fixed_signs.map(sign => Sign { lowest: sign.lowest, highest: sign.highest, cars: sign.cars })
   Comparison { kept, free } = plan_around(building, fixed)
   banks = model_banks(kept)
-  for promise in promises { expect banks.any(bank => bank.keeps(promise, populations)) }
+  for sign in fixed_signs { expect banks.any(bank => bank.keeps(sign, populations)) }
 
-  seconds = Seconds { travel, doors, boarding }
-  expected = best_times(populations, capacities, seconds, promises).map(time => time.lowest_terms())
+  timing = model.Timing { travel, doors, boarding }
+  expected =
+    best_times(populations, capacities, timing, fixed_signs).map(time => time.lowest_terms())
   expect kept.seconds.exact_text() == expected[0]
-  expect ranked_times(banks, populations, capacities, seconds).map(time => time.lowest_terms())
+  expect ranked_times(banks, populations, capacities, timing).map(time => time.lowest_terms())
     == expected
   expect equal_cars_go_in_order(kept, building.cars.map(car => car.capacity), fixed)
   expect free == best_plan(building)

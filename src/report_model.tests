@@ -1,5 +1,5 @@
 // Works out what the command should print, a slow and obvious way. It calls none of the wording.
-import ./model { Load, Promise, Ratio, Seconds, average, best_times, in_service, trip_seconds }
+import ./model { Load, FixedSign, Ratio, average, best_times, in_service, trip_seconds }
 import ./building { Capacity, Timing, occupied_floors, running_cars }
 
 import ./plan { Building, Plan, best_plan, plan_around }
@@ -9,8 +9,8 @@ import ./signs { Sign }
 pub data Morning {
   populations: List<Int>,
   capacities: List<Int>,
-  seconds: Seconds,
-  promises: List<Promise> = [],
+  timing: model.Timing,
+  fixed_signs: List<FixedSign> = [],
   out: List<Int> = [],
 }
 
@@ -21,24 +21,24 @@ fn Morning.cars_of(self, planned: plan.Bank) -> List<Int> {
 }
 
 fn plan_for(morning: Morning) -> Plan {
-  Morning { populations, capacities, seconds, promises, out } = morning
+  Morning { populations, capacities, timing, fixed_signs, out } = morning
   planned = Building {
     floors: occupied_floors(populations.map(people => Size(people))),
     cars: running_cars(capacities.map(capacity => Capacity(capacity)), out),
     car_count: capacities.size,
-    timing: Timing { travel: seconds.travel, doors: seconds.doors, boarding: seconds.boarding },
+    timing: Timing { travel: timing.travel, doors: timing.doors, boarding: timing.boarding },
   }
 
-  if promises.is_empty() { return best_plan(planned) }
+  if fixed_signs.is_empty() { return best_plan(planned) }
   fixed =
-    promises.map(promise => Sign { lowest: promise.low, highest: promise.high, cars: promise.cars })
+    fixed_signs.map(sign => Sign { lowest: sign.lowest, highest: sign.highest, cars: sign.cars })
   plan_around(planned, fixed).kept
 }
 
 // Only the zones and their cars come from the plan. The rest comes from the model, and the columns
 // aren't padded.
 pub fn expected_lines(morning: Morning, style: OddsStyle) -> List<Text> {
-  Morning { populations, capacities, seconds, .. } = morning
+  Morning { populations, capacities, timing, .. } = morning
   var signs: List<Text> = ["Sign Cars People Clear in"]
   var cars: List<Text> = ["Car Sign Capacity Trips Avg stops Avg highest Avg round trip"]
   var odds = List<Text>()
@@ -47,7 +47,7 @@ pub fn expected_lines(morning: Morning, style: OddsStyle) -> List<Text> {
     (low, high) = (numbers.sorted()[0], numbers.sorted()[numbers.size - 1])
     bank = model.Bank { start: low - 1, end: high, cars: morning.cars_of(planned) }
     name = if low == high { "Floor {low}" } else { "Floors {low}-{high}" }
-    rush = bank.rush(populations, capacities, seconds)
+    rush = bank.rush(populations, capacities, timing)
     time = minutes(rush.all_back)
     signs.push("{name} {from_one(bank.cars)} {bank.people(populations).with_commas()} {time}")
 
@@ -57,7 +57,7 @@ pub fn expected_lines(morning: Morning, style: OddsStyle) -> List<Text> {
       trips = rush.trips[index].with_commas()
       stops = tenths(average(loads, load => load.stops))
       highest = tenths(average(loads, load => load.highest_floor))
-      round_trip = tenths(average(loads, load => trip_seconds(load, capacity, seconds)))
+      round_trip = tenths(average(loads, load => trip_seconds(load, capacity, timing)))
       cars.push("{car + 1} {name} {capacity} {trips} {stops} {highest} {round_trip}s")
 
       alike = bank.cars.filter(other => capacities[other] == capacity)
@@ -76,27 +76,27 @@ pub fn expected_lines(morning: Morning, style: OddsStyle) -> List<Text> {
 
 // Follows the crowd to each of the plan's zones, and returns when the last car is back.
 pub fn last_return(morning: Morning) -> Text {
-  Morning { populations, capacities, seconds, .. } = morning
+  Morning { populations, capacities, timing, .. } = morning
   times = plan_for(morning).banks.map(planned => {
     var served = List.filled(populations.size, 0)
     for floor in planned.floors { served[floor.number - 1] = populations[floor.number - 1] }
 
     bank = model.Bank { start: 0, end: served.size, cars: morning.cars_of(planned) }
-    bank.time(served, capacities, seconds)
+    bank.time(served, capacities, timing)
   })
 
   minutes(model.latest(times))
 }
 
 fn verdict_lines(morning: Morning) -> List<Text> {
-  Morning { populations, capacities, seconds, promises, out } = morning
-  best = best_times(populations, capacities, seconds, out: out)[0]
+  Morning { populations, capacities, timing, fixed_signs, out } = morning
+  best = best_times(populations, capacities, timing, out: out)[0]
   running = in_service(capacities.size, out)
   undivided = model.Bank { start: 0, end: populations.size, cars: running }.time(
-    populations, capacities, seconds,
+    populations, capacities, timing,
   )
   no_signs = "With no signs it would take {minutes(undivided)}."
-  if promises.is_empty() {
+  if fixed_signs.is_empty() {
     ending: Text = if best.is_below(undivided) {
       no_signs
     } else {
@@ -106,7 +106,7 @@ fn verdict_lines(morning: Morning) -> List<Text> {
     return ["The last car is back in {minutes(best)}. {ending}"]
   }
 
-  kept = best_times(populations, capacities, seconds, promises, out)[0]
+  kept = best_times(populations, capacities, timing, fixed_signs, out)[0]
   [
     "The last car is back in {minutes(kept)}. {no_signs}",
     if best.is_below(kept) {

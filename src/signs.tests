@@ -1,4 +1,4 @@
-import ./model { Promise, divisions_keeping }
+import ./model { FixedSign, divisions_keeping }
 
 test "a sign has a floor or a run of them, and may have cars" {
   expect Sign.read("2-4:3,1") == Sign { lowest: 2, highest: 4, cars: [3, 1] }
@@ -88,11 +88,13 @@ fn expect_refused_unless_keepable(
   out: [Int] = [],
 ) {
   are_apart = [1, 2, 3].all(floor => signs.count(sign => sign.lowest <= floor <= sign.highest) <= 1)
-  promises = signs.map(sign => Promise { low: sign.lowest, high: sign.highest, cars: sign.cars })
+  fixed_signs =
+    signs.map(sign => FixedSign { lowest: sign.lowest, highest: sign.highest, cars: sign.cars })
   is_out_car_repeated = out.any(car => signs.count(sign => sign.cars.has(car)) > 1)
   can_be_kept = are_apart
     and not is_out_car_repeated
-    and divisions_keeping(promises, populations.map(people => Int(people)), car_count, out).size > 0
+    and divisions_keeping(fixed_signs, populations.map(people => Int(people)), car_count, out).size
+      > 0
   expect (refusal(signs, populations, car_count, out) is none) == can_be_kept
 }
 

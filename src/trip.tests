@@ -1,5 +1,5 @@
 import ./building { occupied_floors }
-import ./model { Seconds, SmallCapacity, SmallPopulation, average, every_load, trip_seconds }
+import ./model { SmallCapacity, SmallPopulation, average, every_load, trip_seconds }
 import ./odds { joint_odds }
 
 const usual = Timing { travel: 2, doors: 8, boarding: 1 }
@@ -27,12 +27,12 @@ test "a trip matches the average of every load" (
 
   trip = expected_trip(floors, capacity, Timing { travel, doors, boarding })
   loads = every_load(populations.map(count => Int(count)), capacity)
-  seconds = Seconds { travel, doors, boarding }
+  timing = model.Timing { travel, doors, boarding }
   expect trip.stops.exact_text() == average(loads, load => load.stops).lowest_terms()
   expect trip.highest_floor.exact_text()
     == average(loads, load => load.highest_floor).lowest_terms()
   expect trip.seconds.exact_text()
-    == average(loads, load => trip_seconds(load, capacity, seconds)).lowest_terms()
+    == average(loads, load => trip_seconds(load, capacity, timing)).lowest_terms()
 }
 
 test "the closed forms agree with the joint odds of a real tower" {
