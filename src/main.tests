@@ -2,7 +2,8 @@
 import random
 import server/scenarios { CommandResult, run_command }
 import ./model { FixedSign, random_outage, random_signs }
-import ./report_model { Morning, expected_lines, last_return, listed }
+import ./report_model { expected_lines, last_return, listed }
+import ./samples { Morning, People, Sample, SeveralCars }
 
 const timing = "--travel 2 --doors 8 --boarding 1"
 
@@ -161,26 +162,12 @@ fn expect_true_report(morning: Morning, style: report.OddsStyle) {
     == expected_lines(morning, style)
 }
 
-type People = Int where 0 <= it <= 20
-type Seats = Int where 1 <= it <= 3
-type Delay = Int where 0 <= it <= 9
-
 test "every printed figure is the model's" (
-  populations: [People; 5],
-  seats: [Seats; 4],
+  sample: Sample,
   car_count: division.CarCount,
-  delays: [Delay; 3],
   style: report.OddsStyle,
 ) with scenarios {
-  [travel, doors, boarding] = delays
-  if populations.sum() == 0 or travel + doors + boarding == 0 { return }
-
-  morning = Morning {
-    populations: populations.map(people => Int(people)),
-    capacities: seats[..car_count].map(count => Int(count)),
-    timing: model.Timing { travel, doors, boarding },
-  }
-
+  morning = sample.morning(car_count) else return
   with_tool(() => expect_true_report(morning, style))
 }
 
@@ -646,36 +633,13 @@ test "the verdict compares exact times, and not rounded ones" with scenarios {
 }
 
 test "every printed figure is the model's when signs are fixed" (
-  sample: [People; 5],
-  seats: [Seats; 4],
+  sample: Sample,
   car_count: division.CarCount,
-  delays: [Delay; 3],
   seed: u64,
   style: report.OddsStyle,
 ) with scenarios {
-  morning = morning_with_signs(sample, seats[..car_count], delays, seed) else return
+  morning = sample.morning(car_count)?.with_random_signs(seed) else return
   with_tool(() => expect_true_report(morning, style))
-}
-
-// Returns none if there's nobody in the building, or no time to take.
-fn morning_with_signs(
-  sample: [People],
-  seats: [Seats],
-  delays: [Delay; 3],
-  seed: u64,
-  out: [Int] = [],
-) -> Morning? {
-  [travel, doors, boarding] = delays
-  if sample.sum() == 0 or travel + doors + boarding == 0 { return none }
-
-  populations = sample.map(people => Int(people))
-  Morning {
-    populations,
-    capacities: seats.map(count => Int(count)),
-    timing: model.Timing { travel, doors, boarding },
-    fixed_signs: random_signs(seed, populations, seats.size, out),
-    out,
-  }
 }
 
 // Turns each row such as "Floors 2-6   1, 2   315   21m 34s" into "--sign 2-6:1,2".
@@ -689,14 +653,12 @@ fn printed_signs(sign_table: Str) -> Text {
 }
 
 test "the printed signs, given back, get the same tables" (
-  sample: [People; 5],
-  seats: [Seats; 4],
+  sample: Sample,
   car_count: division.CarCount,
-  delays: [Delay; 3],
   seed: u64,
   style: report.OddsStyle,
 ) with scenarios {
-  morning = morning_with_signs(sample, seats[..car_count], delays, seed) else return
+  morning = sample.morning(car_count)?.with_random_signs(seed) else return
   expect_same_tables_from_printed_signs(morning, style)
 }
 
@@ -979,18 +941,14 @@ test "--help explains --out" with scenarios {
   })
 }
 
-type SeveralCars = Int where 2 <= it <= 4
-
 test "with cars out, every printed figure is the model's, and the signs can be given back" (
-  sample: [People; 5],
-  seats: [Seats; 4],
+  sample: Sample,
   car_count: SeveralCars,
-  delays: [Delay; 3],
   seeds: [u64; 2],
   style: report.OddsStyle,
 ) with scenarios {
   out = random_outage(seeds[0], car_count)
-  morning = morning_with_signs(sample, seats[..car_count], delays, seeds[1], out) else return
+  morning = sample.morning(car_count, out)?.with_random_signs(seeds[1]) else return
   with_tool(() => {
     expect_true_report(morning, style)
     expect_true_report(Morning { ..morning, fixed_signs: [] }, style)

@@ -1,18 +1,8 @@
 // Works out what the command should print, a slow and obvious way. It calls none of the wording.
-import ./model { Load, FixedSign, Ratio, average, best_times, in_service, trip_seconds }
-import ./building { Capacity, Timing, occupied_floors, running_cars }
-
-import ./plan { Building, Plan, best_plan, plan_around }
+import ./model { Load, Ratio, average, best_times, in_service, trip_seconds }
+import ./plan { Plan, best_plan, plan_around }
 import ./report { OddsStyle }
-import ./signs { Sign }
-
-pub data Morning {
-  populations: List<Int>,
-  capacities: List<Int>,
-  timing: model.Timing,
-  fixed_signs: List<FixedSign> = [],
-  out: List<Int> = [],
-}
+import ./samples { Morning }
 
 // A plan's positions only count running cars, and the model's count them all.
 fn Morning.cars_of(self, planned: plan.Bank) -> List<Int> {
@@ -21,18 +11,8 @@ fn Morning.cars_of(self, planned: plan.Bank) -> List<Int> {
 }
 
 fn plan_for(morning: Morning) -> Plan {
-  Morning { populations, capacities, timing, fixed_signs, out } = morning
-  planned = Building {
-    floors: occupied_floors(populations.map(people => Size(people))),
-    cars: running_cars(capacities.map(capacity => Capacity(capacity)), out),
-    car_count: capacities.size,
-    timing: Timing { travel: timing.travel, doors: timing.doors, boarding: timing.boarding },
-  }
-
-  if fixed_signs.is_empty() { return best_plan(planned) }
-  fixed =
-    fixed_signs.map(sign => Sign { lowest: sign.lowest, highest: sign.highest, cars: sign.cars })
-  plan_around(planned, fixed).kept
+  if morning.fixed_signs.is_empty() { return best_plan(morning.building()) }
+  plan_around(morning.building(), morning.signs()).kept
 }
 
 // Only the zones and their cars come from the plan. The rest comes from the model, and the columns

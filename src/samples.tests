@@ -1,0 +1,57 @@
+// Mornings for tests to try, and the steps from one to what the program takes.
+import ./building { Capacity, Timing, occupied_floors, running_cars }
+import ./division { CarCount }
+import ./model { FixedSign, random_signs }
+import ./plan { Building }
+import ./signs { Sign }
+
+// All that the manager gives, in the model's terms. The usual times are README.md's.
+pub data Morning {
+  populations: List<Int>,
+  capacities: List<Int>,
+  timing: model.Timing = model.Timing { travel: 2, doors: 8, boarding: 1 },
+  fixed_signs: List<FixedSign> = [],
+  out: List<Int> = [],
+}
+
+pub fn Morning.building(self) -> Building {
+  Building {
+    floors: occupied_floors(@populations.map(people => Size(people))),
+    cars: running_cars(@capacities.map(capacity => Capacity(capacity)), @out),
+    car_count: @capacities.size,
+    timing: Timing { travel: @timing.travel, doors: @timing.doors, boarding: @timing.boarding },
+  }
+}
+
+pub fn Morning.signs(self) -> List<Sign> {
+  @fixed_signs.map(fixed => Sign { lowest: fixed.lowest, highest: fixed.highest, cars: fixed.cars })
+}
+
+// Fixes some signs that the running cars can keep.
+pub fn Morning.with_random_signs(self, seed: u64) -> Morning {
+  Morning { ..self, fixed_signs: random_signs(seed, @populations, @capacities.size, @out) }
+}
+
+pub type People = Int where 0 <= it <= 20
+pub type Seats = Int where 1 <= it <= 3
+pub type Delay = Int where 0 <= it <= 9
+
+// Enough cars for some to be out.
+pub type SeveralCars = Int where 2 <= it <= 4
+
+// A test's generated input, which is small enough for the model to list every load and division.
+pub data Sample { populations: [People; 5], seats: [Seats; 4], delays: [Delay; 3] }
+
+// Uses the first `car_count` cars. Returns none if there's nobody in the building, or no time to
+// take, since the program refuses those.
+pub fn Sample.morning(self, car_count: CarCount, out: [Int] = []) -> Morning? {
+  [travel, doors, boarding] = @delays
+  if @populations.sum() == 0 or travel + doors + boarding == 0 { return none }
+
+  Morning {
+    populations: @populations.map(people => Int(people)),
+    capacities: @seats[..car_count].map(count => Int(count)),
+    timing: model.Timing { travel, doors, boarding },
+    out,
+  }
+}
