@@ -1,0 +1,25 @@
+// What --help says.
+import server/scenarios { run_command }
+import ../main { timing, with_tool }
+
+test "--help explains --sign" with scenarios {
+  with_tool(() => {
+    help = run_command("--help").stdout
+    expect help.contains("--sign FLOORS[:CARS]") and help.contains("2-4:1,3")
+  })
+}
+
+test "--help explains --out" with scenarios {
+  with_tool(() => {
+    help = run_command("--help").stdout
+    expect help.contains("--out CARS") and help.contains("3,1")
+  })
+}
+
+test "--help is given even if the populations are apart" with scenarios {
+  with_tool(() => {
+    help = run_command("--help")
+    expect help.exit_code == 0 and help.stdout.starts_with("usage: elevator-stops")
+    expect run_command("--cars 12 12 {timing} 4 --help 5") == help
+  })
+}
