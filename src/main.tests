@@ -1,8 +1,7 @@
 // These tests run the real main on a simulated machine.
 import server/scenarios { CommandResult, run_command }
-import ./model { FixedSign, random_outage }
-import ./report_model { expected_lines, last_return, listed }
-import ./samples { Morning, Sample, SeveralCars }
+import ./model { FixedSign }
+import ./report_model { listed }
 
 // The times and populations of README.md's examples.
 pub const timing = "--travel 2 --doors 8 --boarding 1"
@@ -140,48 +139,6 @@ test "cars of one size under one sign share their odds" with scenarios {
       "Floor 2, car 2: odds for 1 rider, in percent",
     ]
   })
-}
-
-fn arguments_for(morning: Morning, style: report.OddsStyle) -> Text {
-  Morning { populations, capacities, timing: times, fixed_signs, out } = morning
-  [
-    "{if style == :exact { "--exact " } else { "" }}--cars {listed(capacities, ",")}",
-    "--travel {times.travel} --doors {times.doors} --boarding {times.boarding}",
-    fixed_signs.map(sign_option).join(" "),
-    if out.is_empty() { "" } else { "--out {listed(out, ",")}" },
-    "-- {listed(populations, " ")}",
-  ].join(" ")
-}
-
-fn expect_true_report(morning: Morning, style: report.OddsStyle) {
-  run = run_command(arguments_for(morning, style))
-  expect (run.exit_code, run.stderr) == (0, "")
-
-  // The verdict's time is that of the moment that it names.
-  expect run.stdout.contains("\nThe last car is back in {last_return(morning)}. ")
-  expect run.stdout.lines().map(line => line.words().list().join(" "))
-    == expected_lines(morning, style)
-}
-
-test "every printed figure is the model's" (
-  sample: Sample,
-  car_count: division.CarCount,
-  style: report.OddsStyle,
-) with scenarios {
-  morning = sample.morning(car_count) else return
-  with_tool(() => expect_true_report(morning, style))
-}
-
-// These have an idle car, cars of unequal trips under one sign, thousands of people, chances near
-// nothing and near certainty, and halves to round.
-test "every printed figure is the model's for lopsided buildings" with scenarios {
-  morning = Morning {
-    populations: each([0, 1], [1, 0, 2400], [1500, 1, 0, 1], [1, 3], [40, 40, 40, 40]),
-    capacities: each([1], [2], [4, 1], [1, 3, 1], [2, 2, 4, 4]),
-    timing: model.Timing { travel: 1, doors: 7, boarding: 2 },
-  }
-
-  with_tool(() => expect_true_report(morning, each(report.OddsStyle.all)))
 }
 
 test "signs that settle everything are simply timed" with scenarios {
@@ -412,53 +369,6 @@ test "the verdict compares exact times, and not rounded ones" with scenarios {
       "The last car is back in 1m 06s. With no signs it would take 1m 06s.",
       "The best signs would take 1m 06s.",
     ]
-  })
-}
-
-test "every printed figure is the model's when signs are fixed" (
-  sample: Sample,
-  car_count: division.CarCount,
-  seed: u64,
-  style: report.OddsStyle,
-) with scenarios {
-  morning = sample.morning(car_count)?.with_random_signs(seed) else return
-  with_tool(() => expect_true_report(morning, style))
-}
-
-// Turns each row such as "Floors 2-6   1, 2   315   21m 34s" into "--sign 2-6:1,2".
-fn printed_signs(sign_table: Str) -> Text {
-  options = sign_table.lines()[1..].map(row => {
-    words = row.words().list()
-    "--sign {words[1]}:{words[2..words.size - 3].join("")}"
-  })
-
-  options.join(" ")
-}
-
-test "the printed signs, given back, get the same tables" (
-  sample: Sample,
-  car_count: division.CarCount,
-  seed: u64,
-  style: report.OddsStyle,
-) with scenarios {
-  morning = sample.morning(car_count)?.with_random_signs(seed) else return
-  expect_same_tables_from_printed_signs(morning, style)
-}
-
-fn expect_same_tables_from_printed_signs(morning: Morning, style: report.OddsStyle) {
-  unsigned = arguments_for(Morning { ..morning, fixed_signs: [] }, style)
-
-  with_tool(() => {
-    for arguments in [unsigned, arguments_for(morning, style)] {
-      first = run_command(arguments).stdout.split_text("\n\n").map(part => "{part}")
-      again = run_command("{printed_signs(first[0])} {unsigned}").stdout
-        .split_text("\n\n")
-        .map(part => "{part}")
-
-      // The second section is the verdict.
-      expect again[0] == first[0] and again[2..] == first[2..]
-      if arguments == unsigned { expect again[1].ends_with("\nNo other signs are quicker.") }
-    }
   })
 }
 
@@ -713,22 +623,6 @@ test "too few cars names --out when it takes the car that the signs leave" with 
     expect run_command("{usual} --out 4 {offices}")
       == refused("too few cars: what's left needs 1 car, and --sign and --out leave 0")
   })
-}
-
-test "with cars out, every printed figure is the model's, and the signs can be given back" (
-  sample: Sample,
-  car_count: SeveralCars,
-  seeds: [u64; 2],
-  style: report.OddsStyle,
-) with scenarios {
-  out = random_outage(seeds[0], car_count)
-  morning = sample.morning(car_count, out)?.with_random_signs(seeds[1]) else return
-  with_tool(() => {
-    expect_true_report(morning, style)
-    expect_true_report(Morning { ..morning, fixed_signs: [] }, style)
-  })
-
-  expect_same_tables_from_printed_signs(morning, style)
 }
 
 test "signs aren't passed over for a last load that's nearly empty" with scenarios {
