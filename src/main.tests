@@ -14,6 +14,16 @@ pub fn refused(message: Str) -> CommandResult {
   CommandResult { exit_code: 2, stderr: "elevator-stops: {message} (see --help)\n" }
 }
 
+pub const apart =
+  "the populations must be given together, and capacities take commas, as in 12,12,16,16"
+
+pub fn missed_comma(list: Str, number: Int) -> CommandResult {
+  refused(
+    "is a comma missing between {list} and {number}? If not, put the populations last, "
+      + "with -- before them to have them read as floors"
+  )
+}
+
 pub fn sign_option(sign: FixedSign) -> Text {
   floors = "--sign {sign.lowest}-{sign.highest}"
   if sign.cars.is_empty() { floors } else { "{floors}:{listed(sign.cars, ",")}" }

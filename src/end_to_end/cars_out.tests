@@ -156,6 +156,34 @@ test "a sign without cars has them chosen from those that run" with scenarios {
   })
 }
 
+test "a sign keeps its car when another is out" with scenarios {
+  expected = """
+    Sign     Cars  People  Clear in
+    Floor 1  2          3    0m 26s
+    Floor 2  1          9    1m 30s
+
+    The last car is back in 1m 30s. With no signs it would take 1m 15s.
+    The best signs would take 1m 15s.
+
+    Car  Sign     Capacity  Trips  Avg stops  Avg highest  Avg round trip
+    2    Floor 1         4      1        1.0          1.0           28.0s
+    1    Floor 2         4      3        1.0          2.0           32.0s
+
+    Floor 1, car 2: odds for 4 riders
+    Highest  Stops  Chance
+          1      1  1
+
+    Floor 2, car 1: odds for 4 riders
+    Highest  Stops  Chance
+          2      1  1
+
+    """
+  with_tool(() => {
+    expect run_command("--cars 4,4,6 {timing} --exact --out 3 --sign 1:2 -- 3 9")
+      == CommandResult { stdout: expected }
+  })
+}
+
 test "a car that's out needs no floors" with scenarios {
   expected = """
     Sign        Cars     People  Clear in

@@ -2,20 +2,10 @@
 import random
 import server/scenarios { CommandResult, run_command }
 import ../building { Capacity }
-import ../main { offices, refused, sign_option, timing, with_tool }
+import ../main { apart, missed_comma, offices, refused, sign_option, timing, with_tool }
 import ../model { random_outage, random_signs }
 import ../report_model { listed }
 import ../samples { People, SeveralCars }
-
-const apart =
-  "the populations must be given together, and capacities take commas, as in 12,12,16,16"
-
-fn missed_comma(list: Str, number: Int) -> CommandResult {
-  refused(
-    "is a comma missing between {list} and {number}? If not, put the populations last, "
-      + "with -- before them to have them read as floors"
-  )
-}
 
 // Some of these look like an option's value, and one starts with a dash.
 table Spelling | word: Str {
@@ -171,6 +161,16 @@ test "a car whose comma was missed isn't taken for floor 1" with scenarios {
   })
 }
 
+test "a missed comma goes by the population's value, however it and the list are spelled"
+    with scenarios {
+  with_tool(() => {
+    expect run_command("--cars 4,4 {timing} --out=2 01 30") == missed_comma("--out 2", 1)
+    expect run_command("{timing} --cars '04, +4' 4 30") == missed_comma("--cars 4,4", 4)
+    expect run_command("--cars 4,4,4 {timing} --sign 1 --sign=2-2:03 1 30 30 --sign 3:2")
+      == missed_comma("--sign 2:3", 1)
+  })
+}
+
 test "after --, a small first population is a floor" with scenarios {
   expected = """
     Sign     Cars  People  Clear in
@@ -196,6 +196,27 @@ test "after --, a small first population is a floor" with scenarios {
   with_tool(() => {
     expect run_command("--cars 4,4 {timing} --exact --sign 1:1 -- 2 9")
       == CommandResult { stdout: expected }
+  })
+}
+
+test "a first population that no car could hold is a floor" with scenarios {
+  expected = """
+    Sign     Cars  People  Clear in
+    Floor 1  1      2,400  880m 00s
+
+    The last car is back in 880m 00s. No split of the floors is quicker.
+
+    Car  Sign     Capacity  Trips  Avg stops  Avg highest  Avg round trip
+    1    Floor 1         1  2,400        1.0          1.0           22.0s
+
+    Floor 1, car 1: odds for 1 rider, in percent
+    Highest \\ stops    1  Any
+                  1  100  100
+                Any  100  100
+
+    """
+  with_tool(() => {
+    expect run_command("{timing} --cars 1 2400") == CommandResult { stdout: expected }
   })
 }
 
@@ -253,18 +274,5 @@ test "a command that loses any one of its commas never gets a plan" (
         expect (run.exit_code, run.stdout) == (2, "")
       }
     }
-  })
-}
-
-test "populations that are apart are refused for that, before any missed comma" with scenarios {
-  with_tool(() => {
-    expect run_command("{timing} --cars 12 16 {each("--exact", "--")} 40") == refused(apart)
-  })
-}
-
-test "a missed comma is refused before the mistakes that it seems to cause" with scenarios {
-  with_tool(() => {
-    expect run_command("{timing} {each("--out 4", "--sign 2:4")} --cars 12,12,16 16 {offices}")
-      == missed_comma("--cars 12,12,16", 16)
   })
 }

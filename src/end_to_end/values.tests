@@ -1,6 +1,46 @@
 // Which capacities, times and populations are accepted, and their limits.
-import server/scenarios { run_command }
+import server/scenarios { CommandResult, run_command }
 import ../main { refused, timing, with_tool }
+
+test "a capacity may have spaces around it, and a +" with scenarios {
+  expected = """
+    Sign        Cars  People  Clear in
+    Floors 1-3  1, 2      11    1m 36s
+
+    The last car is back in 1m 36s. No split of the floors is quicker.
+
+    Car  Sign        Capacity  Trips  Avg stops  Avg highest  Avg round trip
+    1    Floors 1-3         2      3        1.5          2.7           34.6s
+    2    Floors 1-3         3      2        1.7          2.9           39.2s
+
+    Floors 1-3, car 1: odds for 2 riders
+    Highest  Stops  Chance
+          1      1  16/121
+          3      1  49/121
+          3      2  56/121
+
+    Floors 1-3, car 2: odds for 3 riders
+    Highest  Stops  Chance
+          1      1  64/1331
+          3      1  343/1331
+          3      2  84/121
+
+    """
+  with_tool(() => {
+    expect run_command("--cars '2, +3' {timing} --exact 4 0 7")
+      == CommandResult { stdout: expected }
+  })
+}
+
+test "a car's number may have neither" with scenarios {
+  cars = each("1, 2", "1,+2")
+  with_tool(() => {
+    expect run_command("--cars 4,4,4 {timing} --out '{cars}' 20 30")
+      == refused("--out must be car numbers joined by commas, as in 2 or 3,1")
+    expect run_command("--cars 4,4,4 {timing} --sign '1:{cars}' 20 30")
+      == refused("--sign must be floors with or without cars, as in 2-4:1,3 or 7:2 or 7-9 or 7")
+  })
+}
 
 test "cars that make no sense are refused" with scenarios {
   with_tool(() => {
