@@ -1,5 +1,9 @@
 // What the manager knows about the building.
 
+pub const max_cars = 4
+
+pub type CarCount = Int where 1 <= it <= max_cars
+
 // The work grows steeply with capacity, so a mistyped one would never finish. No real car is near
 // this limit.
 pub type Capacity = Size where 1 <= it <= 500
@@ -14,6 +18,14 @@ pub data RunningCar { number: Size, capacity: Capacity } where number >= 1
 // out.
 pub data Timing { travel: Size, doors: Size, boarding: Size }
   where travel > 0 or doors > 0 or boarding > 0
+
+// `car_count` includes the cars that are out, and `cars` doesn't.
+pub data Building {
+  floors: List<Floor>,
+  cars: List<RunningCar>,
+  car_count: CarCount,
+  timing: Timing,
+} where floors.size > 0, 1 <= cars.size <= car_count
 
 // Takes the populations of floors 1, 2, 3 and so on. Nobody rides to an empty floor, so the rest of
 // the program only sees the others.

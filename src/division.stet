@@ -2,22 +2,9 @@
 // up, and takes their clearing times from a table.
 part proofs/division
 
+import ./building { CarCount, max_cars }
 import ./fraction { Fraction, at_most, whole }
-
-pub const max_cars = 4
-
-pub type CarCount = Int where 1 <= it <= max_cars
-
-// A set of cars, with one bit for each.
-pub type Group = Int where 0 <= it < 1 << max_cars
-
-pub fn all_cars(count: CarCount) -> Group { (1 << count) - 1 }
-
-pub fn has_car(group: Group, car: Int) -> Bool {
-  require 0 <= car < max_cars
-
-  (group & (1 << car)) != 0
-}
+import ./group { Group, all_cars, has_car }
 
 // The floors in `start..end`, and the cars that serve them.
 pub data Zone { start: Size, end: Size, cars: Group } where start < end, cars != 0

@@ -2,10 +2,9 @@
 import cli
 import io
 import system
-import ./building { Capacity, Timing, occupied_floors, running_cars }
-import ./division { max_cars }
+import ./building { Building, Capacity, Timing, max_cars, occupied_floors, running_cars }
 import ./outage { Outage }
-import ./plan { Building, best_plan, plan_around }
+import ./plan { best_plan, plan_around }
 import ./report { OddsStyle }
 import ./signs { Sign, names_real_cars }
 

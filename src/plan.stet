@@ -1,27 +1,17 @@
 // Puts trips, clearing times and the search together, to say which cars go where.
 part proofs/plan
 
-import ./building { Capacity, Floor, RunningCar, Timing, is_ascending, population, running_cars }
+import ./building { Building, Capacity, Floor, is_ascending, max_cars, population, running_cars }
 import ./clearing {
   Car, Loading, all_back, are_back_by, is_loading, load_cars, loading_is_unique, loads_before,
   seats,
 }
-import ./division {
-  CarCount, FixedZone, Group, Times, Zone, all_cars, best_division, divides, division_covers_all,
-  has_car, keeps, max_cars,
-}
+import ./division { FixedZone, Times, Zone, best_division, divides, division_covers_all, keeps }
 import ./fraction { Fraction, at_most }
+import ./group { Group, all_cars, cars_in, has_car, members }
 import ./loads { headcount, load_count, over_loads }
 import ./signs { Sign, names_real_cars }
 import ./trip { expected_trip }
-
-// `car_count` includes the cars that are out, and `cars` doesn't.
-pub data Building {
-  floors: List<Floor>,
-  cars: List<RunningCar>,
-  car_count: CarCount,
-  timing: Timing,
-} where floors.size > 0, 1 <= cars.size <= car_count
 
 // The loads that a zone's cars take, and when the last car is back in the lobby.
 pub data Clearing { loading: Loading, seconds: Fraction }
@@ -497,17 +487,4 @@ spec fn stands_for(car: Car, building: Building, floors: [Floor], index: Int) ->
 spec fn is_round_trip(seconds: Fraction, building: Building, floors: [Floor], riders: Int) -> Bool {
   seconds.numerator.value() == all_trips(building, floors, riders)
     and seconds.denominator.value() == load_count(floors, riders)
-}
-
-fn members(group: Group) -> List<Size> {
-  claim every car in 0..max_cars { result.has(car) == has_car(group, car) }
-  claim result.is_empty() == (group == 0)
-  claim result == cars_in(group)
-
-  var cars = List<Size>()
-  for car in 0..max_cars {
-    if has_car(group, car) { cars.push(car) }
-  }
-
-  cars
 }

@@ -1,4 +1,4 @@
-import ./division { CarCount }
+import ./building { CarCount }
 import ./model { FixedSign, best_times, ranked_times }
 import ./samples { Morning, Sample }
 

@@ -1,10 +1,10 @@
 // Words a plan for the manager.
 import unicode
-import ./building { Capacity, population }
+import ./building { Building, Capacity, population }
 import ./fraction { Fraction, nat }
 import ./odds { joint_odds }
 import ./odds_report
-import ./plan { Bank, Building, Comparison, Plan, undivided_seconds }
+import ./plan { Bank, Comparison, Plan, undivided_seconds }
 import ./trip { expected_trip }
 
 pub type OddsStyle = percent | exact

@@ -1,8 +1,6 @@
 // Mornings for tests to try, and the steps from one to what the program takes.
-import ./building { Capacity, Timing, occupied_floors, running_cars }
-import ./division { CarCount }
+import ./building { Building, Capacity, CarCount, Timing, occupied_floors, running_cars }
 import ./model { FixedSign, random_signs }
-import ./plan { Building }
 import ./signs { Sign }
 
 // All that the manager gives, in the model's terms. The usual times are README.md's.

@@ -1,6 +1,6 @@
 // Every printed figure is the model's, and the printed signs can be given back.
 import server/scenarios { run_command }
-import ../division { CarCount }
+import ../building { CarCount }
 import ../main { sign_option, with_tool }
 import ../model { random_outage }
 import ../report { OddsStyle }

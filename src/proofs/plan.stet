@@ -16,14 +16,6 @@ proof fn banks_are_stacked(banks: [Bank], zones: [Zone], floors: [Floor], end: I
   }
 }
 
-spec fn cars_in(group: Group) -> List<Size> {
-  if_in(group, 0) + if_in(group, 1) + if_in(group, 2) + if_in(group, 3)
-}
-
-spec fn if_in(group: Group, car: Size) -> List<Size> {
-  if car < max_cars and has_car(group, car) { [car] } else { [] }
-}
-
 proof fn same_seats(building: Building, numbers: [Size], cars: [Car], trips: [Size], count: Int) {
   require numbers.size == cars.size, trips.size == cars.size, 0 <= count <= cars.size
   require every at, car in cars { car.capacity == capacity_of(building, numbers[at]) }
