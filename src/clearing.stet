@@ -10,6 +10,9 @@ pub data Car { capacity: Capacity, round_trip: Fraction } where not round_trip.n
 // How many loads each car takes. They're all full, except perhaps the last one to leave the lobby.
 pub data Loading { trips: List<Size>, last_car: Size, last_riders: Capacity }
 
+// The loads that a zone's cars take, and when the last car is back in the lobby.
+pub data Clearing { loading: Loading, seconds: Fraction }
+
 // Empties the lobby, with each car taking whoever is waiting as soon as it's there. The cars are in
 // the order of their numbers.
 pub fn load_cars(people: Size, cars: [Car]) -> Loading {

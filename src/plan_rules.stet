@@ -1,0 +1,95 @@
+// What a right plan is, for claims to use. None of this runs, and it calls none of the code that it
+// judges, so keep it apart from that code even where the two look alike.
+import ./building { Building, Capacity, running_cars }
+import ./clearing_rules { clears, takes_at_least }
+import ./fraction { at_most }
+import ./plan { Bank, Plan }
+import ./signs { Sign, names_real_cars }
+
+// The plan works and keeps the signs, and no other that does is clear sooner. Nor can any one of
+// its banks be.
+pub spec fn is_best_plan(building: Building, signs: [Sign], plan: Plan) -> Bool {
+  is_workable(building, plan)
+    and keeps_signs(building, signs, plan.banks)
+    and (every bank in plan.banks {
+      takes_at_least(building, bank.floors, bank.cars, bank.clearing.seconds)
+    })
+    and every rival: Plan {
+      if is_workable(building, rival) and keeps_signs(building, signs, rival.banks) {
+        at_most(plan.seconds, rival.seconds)
+      }
+    }
+}
+
+pub spec fn keeps_signs(building: Building, signs: [Sign], banks: [Bank]) -> Bool {
+  every sign in signs {
+    any bank in banks { keeps_sign(building, sign, bank) }
+  }
+}
+
+// The bank has exactly the sign's occupied floors. If the sign names any cars, they all exist, and
+// the bank has exactly those of them that are running.
+pub spec fn keeps_sign(building: Building, sign: Sign, bank: Bank) -> Bool {
+  bank.floors == building.floors.filter(floor => sign.lowest <= floor.number <= sign.highest)
+    and (sign.cars.is_empty() or has_named_cars(building, sign, bank.cars))
+}
+
+// A sign knows cars by their numbers, and a bank by their positions.
+pub spec fn has_named_cars(building: Building, sign: Sign, cars: [Size]) -> Bool {
+  names_real_cars(sign, building.car_count)
+    and (every at in cars { at < building.cars.size })
+    and every at, car in building.cars { cars.has(at) == sign.cars.has(car.number) }
+}
+
+// The banks share out all the floors, in runs of neighbors, and all the cars. Each one clears its
+// floors by the plan's time.
+pub spec fn is_workable(building: Building, plan: Plan) -> Bool {
+  plan.banks.flat_map(bank => bank.floors) == building.floors
+    and (every car in 0..building.cars.size { plan.banks.count(bank => bank.cars.has(car)) == 1 })
+    and every bank in plan.banks {
+      bank.floors.size > 0
+        and lists_cars(bank.cars, building.cars.size)
+        and clears(building, bank.floors, bank.cars, bank.clearing)
+        and at_most(bank.clearing.seconds, plan.seconds)
+    }
+}
+
+// The list has one or more of the first `count` cars, in order, and none of them twice.
+pub spec fn lists_cars(cars: [Size], count: Int) -> Bool {
+  cars.size > 0
+    and (every car in cars { car < count })
+    and every at in 1..cars.size { cars[at - 1] < cars[at] }
+}
+
+pub spec fn every_car(building: Building) -> [Size] { [0, 1, 2, 3][..building.cars.size] }
+
+// No plan that works gives a sign, or a trip, to a car that's out.
+pub proof fn cars_out_carry_nobody(
+  building: Building,
+  capacities: [Capacity],
+  out: [Int],
+  plan: Plan,
+) {
+  require building.cars == running_cars(capacities, out), is_workable(building, plan)
+  claim every bank in plan.banks {
+    bank.clearing.loading.trips.size == bank.cars.size and every at in bank.cars {
+      at < building.cars.size and not out.has(building.cars[at].number)
+    }
+  }
+}
+
+// Each car that a kept sign names is one of the building's, and serves that sign unless it's out.
+pub proof fn named_cars_exist(
+  building: Building,
+  capacities: [Capacity],
+  out: [Int],
+  sign: Sign,
+  bank: Bank,
+) {
+  require building.cars == running_cars(capacities, out), building.car_count == capacities.size
+  require keeps_sign(building, sign, bank)
+  claim every number in sign.cars {
+    1 <= number <= capacities.size
+      and (out.has(number) or any at in bank.cars { building.cars.get(at)?.number == number })
+  }
+}
