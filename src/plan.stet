@@ -1,23 +1,18 @@
-// Puts trips, clearing times and the search together, to say which cars go where.
+// Puts the zones' times and the search together, to say which cars go where. plan_rules.stet says
+// what a right answer is.
 part proofs/plan
 
-import ./building { Building, Capacity, Floor, is_ascending, max_cars, population }
-import ./clearing {
-  Car, Clearing, Loading, all_back, are_back_by, is_loading, load_cars, loading_is_unique,
-  loads_before, seats,
-}
-import ./clearing_rules {
-  all_trips, capacity_of, carries_exactly, clears, finishes_by, keeps_its_turn, takes_at_least,
-}
+import ./building { Building, Floor, is_ascending, max_cars }
+import ./clearing { Clearing }
+import ./clearing_rules { clears, takes_at_least }
 import ./division { FixedZone, Times, Zone, best_division, divides, division_covers_all, keeps }
 import ./fraction { Fraction, at_most }
 import ./group { Group, all_cars, cars_in, has_car, members }
-import ./loads { headcount, load_count }
 import ./plan_rules {
   every_car, has_named_cars, is_best_plan, is_workable, keeps_sign, keeps_signs, lists_cars,
 }
 import ./signs { Sign, names_real_cars }
-import ./trip { expected_trip }
+import ./zone_times { are_zone_times, clearing_of, zone_takes_at_least, zone_times }
 
 // The cars that share a sign, as positions among the building's running cars, and the occupied
 // floors that they serve.
@@ -165,127 +160,4 @@ fn bank_for(building: Building, zone: Zone) -> Bank {
 
   floors = building.floors[zone.start..zone.end]
   Bank { floors, cars: members(zone.cars), clearing: clearing_of(building, zone) }
-}
-
-fn clearing_of(building: Building, zone: Zone) -> Clearing {
-  claim zone.end <= building.floors.size and lists_cars(cars_in(zone.cars), building.cars.size)
-  claim clears(building, building.floors[zone.start..zone.end], cars_in(zone.cars), result)
-  claim takes_at_least(
-    building,
-    building.floors[zone.start..zone.end],
-    cars_in(zone.cars),
-    result.seconds,
-  )
-
-  clearings_by_group(building, building.floors[zone.start..zone.end])[zone.cars - 1]
-}
-
-// Works out `clearing_of` for every zone.
-fn zone_times(building: Building) -> Times {
-  claim are_zone_times(building, result)
-
-  Times.new(building.floors.size, (start, end) => times_by_group(building, start, end))
-}
-
-spec fn are_zone_times(building: Building, times: Times) -> Bool {
-  times.floor_count == building.floors.size and every zone: Zone {
-    if zone.end <= building.floors.size and zone.cars <= all_cars(building.cars.size) {
-      times.listed(zone) == clearing_of(building, zone).seconds
-        and times.listed(zone) is some(time)
-        and zone_takes_at_least(building, zone, time)
-    }
-  }
-}
-
-fn times_by_group(building: Building, start: Size, end: Size) -> List<Fraction> {
-  clearings_by_group(building, building.floors[start..end]).map(clearing => clearing.seconds)
-}
-
-// Clears these floors with each group of cars, from group 1 up, so that they can share round trips.
-fn clearings_by_group(building: Building, floors: [Floor]) -> List<Clearing> {
-  claim result.size == all_cars(building.cars.size)
-  claim every index, clearing in result {
-    is_clearing_for(building, floors, cars_in(index + 1), clearing)
-  }
-
-  people = population(floors)
-  cars = cars_on(building, floors)
-  groups = List.filled_by(all_cars(cars.size), index => picked(cars, index + 1))
-  var loadings = List<Loading>()
-  for group in groups { loadings.push(load_cars(people, group)) }
-
-  last_trips = round_trips(building, floors, loadings.map(loading => loading.last_riders))
-  clearings = List.filled_by(groups.size, index => Clearing {
-    loading: loadings[index],
-    seconds: all_back(groups[index], loadings[index], last_trips[index]),
-  })
-
-  prove every index, clearing in clearings {
-    is_clearing_for(building, floors, cars_in(index + 1), clearing)
-  } by {
-    clearing_for_the_building(
-      building,
-      floors,
-      cars_in(index + 1),
-      groups[index],
-      last_trips[index],
-      clearing,
-    )
-  }
-
-  clearings
-}
-
-fn picked(cars: [Car], group: Group) -> List<Car> {
-  claim result.size == cars_in(group).size
-  claim every at, car in cars_in(group) { car < cars.size and result[at] == cars[car] }
-  claim every high in 0..result.size {
-    every low in 0..high { cars_in(group)[low] < cars_in(group)[high] }
-  }
-
-  members(group).map(car => cars[car])
-}
-
-// Returns how each of the building's cars would do on these floors.
-fn cars_on(building: Building, floors: [Floor]) -> List<Car> {
-  // Each car has its own capacity, and the average round trip for that many riders.
-  claim result.size == building.cars.size
-  claim every index, car in result { stands_for(car, building, floors, index) }
-
-  capacities = building.cars.map(car => car.capacity)
-  full_trips = round_trips(building, floors, capacities)
-  List.filled_by(capacities.size, at => Car {
-    capacity: capacities[at],
-    round_trip: full_trips[at],
-  })
-}
-
-// Returns the average round trip to these floors for each number of riders.
-fn round_trips(building: Building, floors: [Floor], loads: [Capacity]) -> List<Fraction> {
-  claim result.size == loads.size
-  claim every at, seconds in result { is_round_trip(seconds, building, floors, loads[at]) }
-
-  var trips = List<Fraction>()
-  for at, riders in loads {
-    // Most of the program's time goes on trips, and loads of one size make the same trip.
-    seconds = if loads[..at].find(riders) is some(same) {
-      trips[same]
-    } else {
-      expected_trip(floors, riders, building.timing).seconds
-    }
-
-    trips.push(seconds)
-  }
-
-  trips
-}
-
-spec fn stands_for(car: Car, building: Building, floors: [Floor], index: Int) -> Bool {
-  car.capacity == capacity_of(building, index)
-    and is_round_trip(car.round_trip, building, floors, car.capacity)
-}
-
-spec fn is_round_trip(seconds: Fraction, building: Building, floors: [Floor], riders: Int) -> Bool {
-  seconds.numerator.value() == all_trips(building, floors, riders)
-    and seconds.denominator.value() == load_count(floors, riders)
 }

@@ -1,5 +1,4 @@
-// Restates the clearing times in terms of the building, and shows that every workable plan is one
-// of the divisions that the search compares.
+// Shows that every workable plan is one of the divisions that the search compares.
 part of plan
 
 proof fn banks_are_stacked(banks: [Bank], zones: [Zone], floors: [Floor], end: Int, cars: Group) {
@@ -14,107 +13,6 @@ proof fn banks_are_stacked(banks: [Bank], zones: [Zone], floors: [Floor], end: I
     below = zones.size - 1
     banks_are_stacked(banks[..below], zones[..below], floors, top.start, cars - top.cars)
   }
-}
-
-proof fn same_seats(building: Building, numbers: [Size], cars: [Car], trips: [Size], count: Int) {
-  require numbers.size == cars.size, trips.size == cars.size, 0 <= count <= cars.size
-  require every at, car in cars { car.capacity == capacity_of(building, numbers[at]) }
-  claim seats(cars[..count], trips[..count])
-    == range_list(0, count).sum(at => capacity_of(building, numbers[at]) * trips[at])
-
-  if count > 0 { same_seats(building, numbers, cars, trips, count - 1) }
-}
-
-spec fn is_clearing_for(
-  building: Building,
-  floors: [Floor],
-  cars: [Size],
-  clearing: Clearing,
-) -> Bool {
-  clears(building, floors, cars, clearing)
-    and takes_at_least(building, floors, cars, clearing.seconds)
-}
-
-// The cars are the building's at these positions, and in the same order.
-spec fn stand_for(cars: [Car], building: Building, floors: [Floor], positions: [Size]) -> Bool {
-  positions.size == cars.size
-    and (every at, car in cars { stands_for(car, building, floors, positions[at]) })
-    and every high in 0..positions.size {
-      every low in 0..high { positions[low] < positions[high] }
-    }
-}
-
-proof fn same_loading(
-  building: Building,
-  floors: [Floor],
-  positions: [Size],
-  cars: [Car],
-  loading: Loading,
-) {
-  require stand_for(cars, building, floors, positions)
-  claim is_loading(headcount(floors), cars, loading)
-    == (carries_exactly(building, floors, positions, loading)
-      and every at in 0..cars.size { keeps_its_turn(building, floors, positions, loading, at) })
-
-  trips = loading.trips
-  last = loading.last_car
-  if trips.size == cars.size and last < cars.size {
-    same_seats(building, positions, cars, trips, cars.size)
-    prove every at in 0..cars.size {
-      keeps_its_turn(building, floors, positions, loading, at)
-        == (at == last
-          or (loads_before(cars, last, trips[last] - 1, at, trips[at])
-            and (trips[at] == 0 or loads_before(cars, at, trips[at] - 1, last, trips[last] - 1))))
-    }
-  }
-}
-
-proof fn same_finish(
-  building: Building,
-  floors: [Floor],
-  positions: [Size],
-  cars: [Car],
-  loading: Loading,
-  last_trip: Fraction,
-  seconds: Fraction,
-) {
-  require stand_for(cars, building, floors, positions), loading.trips.size == cars.size
-  require is_round_trip(last_trip, building, floors, loading.last_riders)
-  claim are_back_by(cars, loading, last_trip, seconds) == every at in 0..cars.size {
-    finishes_by(building, floors, positions, loading, at, seconds)
-  }
-}
-
-proof fn clearing_for_the_building(
-  building: Building,
-  floors: [Floor],
-  positions: [Size],
-  cars: [Car],
-  last_trip: Fraction,
-  clearing: Clearing,
-) {
-  require stand_for(cars, building, floors, positions)
-  require is_loading(headcount(floors), cars, clearing.loading)
-  require is_round_trip(last_trip, building, floors, clearing.loading.last_riders)
-  require every seconds: Fraction {
-    are_back_by(cars, clearing.loading, last_trip, seconds) == at_most(clearing.seconds, seconds)
-  }
-
-  claim is_clearing_for(building, floors, positions, clearing)
-
-  same_loading(building, floors, positions, cars, clearing.loading)
-  same_finish(building, floors, positions, cars, clearing.loading, last_trip, clearing.seconds)
-  prove every other: Clearing {
-    if clears(building, floors, positions, other) { at_most(clearing.seconds, other.seconds) }
-  } by {
-    loading_is_unique(headcount(floors), cars, clearing.loading, other.loading)
-    same_finish(building, floors, positions, cars, clearing.loading, last_trip, other.seconds)
-  }
-}
-
-spec fn zone_takes_at_least(building: Building, zone: Zone, seconds: Fraction) -> Bool {
-  zone.end <= building.floors.size
-    and takes_at_least(building, building.floors[zone.start..zone.end], cars_in(zone.cars), seconds)
 }
 
 spec fn group_of(cars: [Size]) -> Group {
