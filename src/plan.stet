@@ -46,27 +46,10 @@ pub fn plan_around(building: Building, signs: [Sign]) -> Comparison {
 
 fn choose_plan(building: Building, signs: [Sign], times: Times) -> Plan {
   proved require are_zone_times(building, times)
+  claim is_best_plan(building, signs, result)
 
-  // Every occupied floor is served by at least one car.
-  claim every floor in building.floors {
-    any bank in result.banks { bank.floors.has(floor) and bank.cars.size > 0 }
-  }
-
-  // The banks are runs of neighboring floors, and don't overlap.
-  claim result.banks.flat_map(bank => bank.floors) == building.floors
-
-  // Every running car gets exactly one sign.
-  claim every car in 0..building.cars.size { result.banks.count(bank => bank.cars.has(car)) == 1 }
-
-  // Each bank's cars carry exactly its people, and its time is just when the last of them is back.
-  claim every bank in result.banks { clears(building, bank.floors, bank.cars, bank.clearing) }
-  claim every bank in result.banks {
-    takes_at_least(building, bank.floors, bank.cars, bank.clearing.seconds)
-  }
-
-  // Every zone is clear by the time that the plan gives, and no division that keeps the signs would
-  // be clear sooner.
-  claim every bank in result.banks { at_most(bank.clearing.seconds, result.seconds) }
+  // That only compares plans which meet its rules. By the program's own times, too, no division at
+  // all that keeps the signs would be clear sooner.
   claim every rival: List<Zone> {
     if divides(rival, building.floors.size, all_cars(building.cars.size))
         and keeps(rival, fixed_zones(building, signs)) {
@@ -74,48 +57,12 @@ fn choose_plan(building: Building, signs: [Sign], times: Times) -> Plan {
     }
   }
 
-  // The same goes for any plan that works, however its zones were chosen. Unlike the claim above,
-  // this calls none of the code that it judges.
-  claim is_best_plan(building, signs, result)
-
   fixed = fixed_zones(building, signs)
   best = best_division(times, building.cars.size, fixed)
   banks = best.zones.map(zone => bank_for(building, zone))
 
-  proof division_covers_all(best.zones, building.floors.size, all_cars(building.cars.size))
-  proof banks_are_stacked(
-    banks,
-    best.zones,
-    building.floors,
-    building.floors.size,
-    all_cars(building.cars.size),
-  )
-  proof banks_have_their_cars(banks, best.zones)
-  proof same_signs_kept(building, signs, fixed, banks, best.zones)
-  prove every rival: List<Zone> {
-    if divides(rival, building.floors.size, all_cars(building.cars.size)) {
-      every zone in rival {
-        zone.end <= building.floors.size and zone.cars <= all_cars(building.cars.size)
-      }
-    }
-  } by {
-    division_covers_all(rival, building.floors.size, all_cars(building.cars.size))
-  }
-
-  prove every zones: List<Zone> {
-    if divides(zones, building.floors.size, all_cars(building.cars.size)) and keeps(zones, fixed) {
-      any zone in zones { zone_takes_at_least(building, zone, best.slowest) }
-    }
-  }
-
-  prove every rival: Plan {
-    if is_workable(building, rival) and keeps_signs(building, signs, rival.banks) {
-      at_most(best.slowest, rival.seconds)
-    }
-  } by {
-    plans_are_divisions(building, signs, fixed, rival, best.slowest)
-  }
-
+  proof divisions_stay_inside(building.floors.size, all_cars(building.cars.size))
+  proof best_division_makes_best_plan(building, signs, fixed, best.zones, banks, best.slowest)
   Plan { banks, seconds: best.slowest }
 }
 

@@ -41,8 +41,8 @@ pub spec fn has_named_cars(building: Building, sign: Sign, cars: [Size]) -> Bool
     and every at, car in building.cars { cars.has(at) == sign.cars.has(car.number) }
 }
 
-// The banks share out all the floors, in runs of neighbors, and all the cars. Each one clears its
-// floors by the plan's time.
+// The banks share out all the floors, in runs of neighbors that don't overlap, and every running
+// car gets exactly one sign. Each bank clears its floors by the plan's time.
 pub spec fn is_workable(building: Building, plan: Plan) -> Bool {
   plan.banks.flat_map(bank => bank.floors) == building.floors
     and (every car in 0..building.cars.size { plan.banks.count(bank => bank.cars.has(car)) == 1 })
@@ -62,6 +62,14 @@ pub spec fn lists_cars(cars: [Size], count: Int) -> Bool {
 }
 
 pub spec fn every_car(building: Building) -> [Size] { [0, 1, 2, 3][..building.cars.size] }
+
+// In any plan that works, every occupied floor is served by at least one car.
+pub proof fn every_floor_is_served(building: Building, plan: Plan) {
+  require is_workable(building, plan)
+  claim every floor in building.floors {
+    any bank in plan.banks { bank.floors.has(floor) and bank.cars.size > 0 }
+  }
+}
 
 // No plan that works gives a sign, or a trip, to a car that's out.
 pub proof fn cars_out_carry_nobody(

@@ -1,5 +1,56 @@
-// Shows that every workable plan is one of the divisions that the search compares.
+// Shows that the best division makes the best plan, since every workable plan is one of the
+// divisions that the search compares.
 part of plan
+
+proof fn divisions_stay_inside(floor_count: Int, cars: Group) {
+  claim every zones: List<Zone> {
+    if divides(zones, floor_count, cars) {
+      every zone in zones { zone.end <= floor_count and zone.cars <= cars }
+    }
+  } by {
+    division_covers_all(zones, floor_count, cars)
+  }
+}
+
+proof fn best_division_makes_best_plan(
+  building: Building,
+  signs: [Sign],
+  fixed: [FixedZone],
+  zones: [Zone],
+  banks: [Bank],
+  seconds: Fraction,
+) {
+  require are_fixed_for(fixed, signs, building), banks.size == zones.size
+  require divides(zones, building.floors.size, all_cars(building.cars.size)), keeps(zones, fixed)
+  require every at, zone in zones { is_bank_for(banks[at], zone, building.floors) }
+  require every bank in banks {
+    lists_cars(bank.cars, building.cars.size)
+      and clears(building, bank.floors, bank.cars, bank.clearing)
+      and takes_at_least(building, bank.floors, bank.cars, bank.clearing.seconds)
+      and at_most(bank.clearing.seconds, seconds)
+  }
+
+  require every rival: List<Zone> {
+    if divides(rival, building.floors.size, all_cars(building.cars.size)) and keeps(rival, fixed) {
+      any zone in rival { zone_takes_at_least(building, zone, seconds) }
+    }
+  }
+
+  claim is_best_plan(building, signs, Plan { banks, seconds })
+
+  cars = all_cars(building.cars.size)
+  division_covers_all(zones, building.floors.size, cars)
+  banks_are_stacked(banks, zones, building.floors, building.floors.size, cars)
+  banks_have_their_cars(banks, zones)
+  same_signs_kept(building, signs, fixed, banks, zones)
+  prove every rival: Plan {
+    if is_workable(building, rival) and keeps_signs(building, signs, rival.banks) {
+      at_most(seconds, rival.seconds)
+    }
+  } by {
+    plans_are_divisions(building, signs, fixed, rival, seconds)
+  }
+}
 
 proof fn banks_are_stacked(banks: [Bank], zones: [Zone], floors: [Floor], end: Int, cars: Group) {
   require divides(zones, end, cars), 0 <= end <= floors.size, banks.size == zones.size
