@@ -3,6 +3,7 @@ import cli
 import io
 import system
 import ./building { Building, Capacity, Timing, max_cars, occupied_floors, running_cars }
+import ./car_lists { joined }
 import ./outage { Outage }
 import ./plan { best_plan, plan_around }
 import ./report { OddsStyle }
@@ -54,7 +55,7 @@ fn can_count(populations: [Size]) -> Bool {
 data Cars { capacities: List<Capacity> } where 1 <= capacities.size <= max_cars
 
 Cars is Shown {
-  fn text(self) -> Text { @capacities.map(capacity => "{capacity}").join(",") }
+  fn text(self) -> Text { joined(@capacities) }
 }
 
 Cars is FromText {

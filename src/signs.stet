@@ -1,5 +1,6 @@
 // The signs that the manager fixes, and whether a building can have them.
 import ./building { Floor, occupied_floors }
+import ./car_lists { Mistake, first_mistake, joined, read_numbers }
 
 // Floors and cars have the numbers that the manager gave, so the first car is 1. If there are no
 // cars, the program chooses them.
@@ -14,7 +15,7 @@ pub spec fn names_real_cars(sign: Sign, car_count: Int) -> Bool {
 pub Sign is Shown {
   fn text(self) -> Text {
     floors: Text = if @lowest == @highest { "{@lowest}" } else { "{@lowest}-{@highest}" }
-    if @cars.is_empty() { floors } else { "{floors}:{@cars.map(car => "{car}").join(",")}" }
+    if @cars.is_empty() { floors } else { "{floors}:{joined(@cars)}" }
   }
 }
 
@@ -24,15 +25,10 @@ pub Sign is FromText {
   fn read(text: Str) -> Sign? {
     (floors, named) = text.cut(':')
     (first, last) = floors.cut('-')
-    var cars = List<Int>()
-    if named is some(numbers) {
-      for number in numbers.split(',') { cars.push(try number.parse_digits(10)) }
-    }
-
     Sign {
       lowest: try first.parse_digits(10),
       highest: try (last else first).parse_digits(10),
-      cars,
+      cars: if named is some(list) { try read_numbers(list) } else { [] },
     }
   }
 }
@@ -43,8 +39,7 @@ pub type Refusal =
   | above_top(Sign, top: Size)
   | nobody(Sign)
   | shared_floor(Sign, Sign)
-  | unknown_car(Sign, car: Int)
-  | repeated_car(Int)
+  | bad_car(Sign, Mistake)
   | all_cars_out(Sign)
   | too_few_cars(needed: Int, left: Int)
   | too_few_running(needed: Int, left: Int)
@@ -58,8 +53,9 @@ pub fn Refusal.message(self) -> Text {
     :nobody(sign) => "--sign {sign} only has floors where nobody works"
     :shared_floor(one, other) =>
       "--sign {one} and --sign {other} share floor {max(one.lowest, other.lowest)}"
-    :unknown_car(sign, car) => "--sign {sign} names car {car}, which doesn't exist"
-    :repeated_car(car) => "--sign names car {car} twice"
+    // A repeated car may be on two signs, so neither is quoted.
+    :bad_car(_, mistake) if mistake is :repeated(_) => "--sign {mistake.wording()}"
+    :bad_car(sign, mistake) => "--sign {sign} {mistake.wording()}"
     :all_cars_out(sign) => "too few cars: --out leaves none for --sign {sign}"
     :too_few_cars(needed, left) => "{shortage(needed)}, and --sign leaves {left}"
     :too_few_running(needed, left) => "{shortage(needed)}, and --sign and --out leave {left}"
@@ -106,11 +102,11 @@ fn mistake_in_cars(signs: [Sign], car_count: Size) -> Refusal? {
 
   var named = List<Int>()
   for sign in signs {
-    for car in sign.cars {
-      if not (1 <= car <= car_count) { return :unknown_car(sign, car) }
-      if named.has(car) { return :repeated_car(car) }
-      named.push(car)
+    if first_mistake(sign.cars, car_count, named) is some(mistake) {
+      return :bad_car(sign, mistake)
     }
+
+    named.extend(sign.cars)
   }
 
   none
