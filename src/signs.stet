@@ -41,8 +41,7 @@ pub type Refusal =
   | shared_floor(Sign, Sign)
   | bad_car(Sign, Mistake)
   | all_cars_out(Sign)
-  | too_few_cars(needed: Int, left: Int)
-  | too_few_running(needed: Int, left: Int)
+  | too_few_cars(needed: Int, left: Int, is_unnamed_car_out: Bool)
   | spare_cars(List<Int>)
 
 pub fn Refusal.message(self) -> Text {
@@ -57,13 +56,13 @@ pub fn Refusal.message(self) -> Text {
     :bad_car(_, mistake) if mistake is :repeated(_) => "--sign {mistake.wording()}"
     :bad_car(sign, mistake) => "--sign {sign} {mistake.wording()}"
     :all_cars_out(sign) => "too few cars: --out leaves none for --sign {sign}"
-    :too_few_cars(needed, left) => "{shortage(needed)}, and --sign leaves {left}"
-    :too_few_running(needed, left) => "{shortage(needed)}, and --sign and --out leave {left}"
+    :too_few_cars(needed, left, is_unnamed_car_out) => {
+      cause = if is_unnamed_car_out { "--sign and --out leave" } else { "--sign leaves" }
+      "too few cars: what's left needs {needed.with_noun("car")}, and {cause} {left}"
+    }
     :spare_cars(cars) => "--sign leaves no floors for {cars.map(car => "car {car}").join(" or ")}"
   }
 }
-
-fn shortage(needed: Int) -> Text { "too few cars: what's left needs {needed.with_noun("car")}" }
 
 // Returns a reason why no plan can keep these signs, or none if one can. `populations` are those of
 // floors 1, 2, 3 and so on. `car_count` includes the cars that are out.
@@ -132,12 +131,9 @@ fn mismatch_in_the_rest(signs: [Sign], floors: [Floor], car_count: Size, out: [I
     .filled_by(car_count, index => Int(index + 1))
     .filter(car => not signs.any(sign => sign.cars.has(car)))
   left = unnamed.filter(car => not out.has(car))
+  is_unnamed_car_out = left.size < unnamed.size
 
-  if left.size < needed {
-    if left.size < unnamed.size { return :too_few_running(needed, left.size) }
-    return :too_few_cars(needed, left.size)
-  }
-
+  if left.size < needed { return :too_few_cars(needed, left.size, is_unnamed_car_out) }
   if needed == 0 and not left.is_empty() { return :spare_cars(left) }
   none
 }
