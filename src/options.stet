@@ -34,6 +34,9 @@ pub Options is cli.Cli {
   out as "--out CARS"
 }
 
+// The options that take no value. A test checks this list against --help.
+pub const flags: List<Text> = ["--exact"]
+
 pub fn Options.cars_out(self) -> List<Int> { @out?.cars else [] }
 
 pub fn Options.building(self) -> Building {

@@ -1,6 +1,7 @@
 // What --help says.
 import server/scenarios { run_command }
 import ../main { timing, with_tool }
+import ../options { flags }
 
 test "--help explains --sign" with scenarios {
   with_tool(() => {
@@ -21,5 +22,16 @@ test "--help is given even if the populations are apart" with scenarios {
     help = run_command("--help")
     expect help.exit_code == 0 and help.stdout.starts_with("usage: elevator-stops")
     expect run_command("--cars 12 12 {timing} 4 --help 5") == help
+  })
+}
+
+// Finding the populations among the words depends on this.
+test "`flags` has just the options that --help shows with no value" with scenarios {
+  with_tool(() => {
+    help = run_command("--help").stdout
+    usages = help.lines()
+      .filter(line => line.starts_with("  --"))
+      .map(line => "{line.trim().cut_text("  ").0}")
+    expect usages.filter(usage => not usage.contains(" ")) == flags
   })
 }
