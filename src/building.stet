@@ -4,6 +4,10 @@ pub const max_cars = 4
 
 pub type CarCount = Int where 1 <= it <= max_cars
 
+// The number over a car's door, which is its place in --cars, from 1. Cars that are out have one
+// too. A number that the manager typed may be no car's, until it has been checked.
+pub type CarNumber = distinct Int
+
 // The work grows steeply with capacity, so a mistyped one would never finish. No real car is near
 // this limit.
 pub type Capacity = Size where 1 <= it <= 500
@@ -11,21 +15,21 @@ pub type Capacity = Size where 1 <= it <= 500
 // A floor where somebody works. The lobby is floor 0.
 pub data Floor { number: Size, people: Size } where number >= 1, people >= 1
 
-// A car that's in service this morning. Its number is the one over its door.
-pub data RunningCar { number: Size, capacity: Capacity } where number >= 1
+// A car that's in service this morning.
+pub data RunningCar { number: CarNumber, capacity: Capacity } where number >= 1
 
 // Whole seconds to travel one floor, to open and close the doors, and for one rider to get in or
 // out.
 pub data Timing { travel: Size, doors: Size, boarding: Size }
   where travel > 0 or doors > 0 or boarding > 0
 
-// `car_count` includes the cars that are out, and `cars` doesn't.
+// `installed_count` is how many cars --cars lists, including those that are out.
 pub data Building {
   floors: List<Floor>,
-  cars: List<RunningCar>,
-  car_count: CarCount,
+  running: List<RunningCar>,
+  installed_count: CarCount,
   timing: Timing,
-} where floors.size > 0, 1 <= cars.size <= car_count
+} where floors.size > 0, 1 <= running.size <= installed_count
 
 // Takes the populations of floors 1, 2, 3 and so on. Nobody rides to an empty floor, so the rest of
 // the program only sees the others.
@@ -48,12 +52,12 @@ pub fn occupied_floors(populations: [Size]) -> List<Floor> {
 }
 
 // Takes the capacities of cars 1, 2, 3 and so on, and the numbers of those that are out of service.
-// The rest of the program only sees the others.
-pub fn running_cars(capacities: [Capacity], out: [Int] = []) -> List<RunningCar> {
+// Only the others are planned with, though a --sign may still name one that's out.
+pub fn running_cars(capacities: [Capacity], out: [CarNumber] = []) -> List<RunningCar> {
   // Each car keeps its own number and capacity, and is listed unless it's out.
-  claim every car in result { capacities.get(car.number - 1) == car.capacity }
-  claim every number in 1..capacities.size + 1 {
-    out.has(number) != any car in result { car.number == number }
+  claim every car in result { capacities.get(Int(car.number) - 1) == car.capacity }
+  claim every place in 1..capacities.size + 1 {
+    out.has(CarNumber(place)) != any car in result { car.number == CarNumber(place) }
   }
 
   // They stay in order, and none is listed twice.
@@ -61,7 +65,8 @@ pub fn running_cars(capacities: [Capacity], out: [Int] = []) -> List<RunningCar>
 
   var cars = List<RunningCar>()
   for index, capacity in capacities {
-    if not out.has(index + 1) { cars.push(RunningCar { number: index + 1, capacity }) }
+    number = CarNumber(index + 1)
+    if not out.has(number) { cars.push(RunningCar { number, capacity }) }
   }
 
   cars

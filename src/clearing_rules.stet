@@ -116,5 +116,5 @@ pub spec fn all_trips(building: Building, floors: [Floor], riders: Int) -> Int {
 }
 
 pub spec fn capacity_of(building: Building, car: Int) -> Int {
-  building.cars.get(car)?.capacity else 0
+  building.running.get(car)?.capacity else 0
 }

@@ -31,8 +31,8 @@ fn refusal(words: [Str], options: Options) -> Text? {
   // This is first, since a missed comma would mislead the other checks.
   if placement.refusal(words, options) is some(reason) { return reason.message() }
 
-  car_count = options.cars.capacities.size
+  installed_count = options.cars.capacities.size
   out = options.cars_out()
-  if outage.refusal(out, car_count) is some(reason) { return reason.message() }
-  signs.refusal(options.signs, options.populations, car_count, out)?.message()
+  if outage.refusal(out, installed_count) is some(reason) { return reason.message() }
+  signs.refusal(options.signs, options.populations, installed_count, out)?.message()
 }

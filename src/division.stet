@@ -108,20 +108,20 @@ pub data Division { zones: List<Zone>, slowest: Fraction }
 //
 // Under its top zone, a best division can use the best one for the floors and cars that are left.
 // So this finds those for more and more floors, and has no need to list every division.
-pub fn best_division(times: Times, car_count: CarCount, fixed: [FixedZone]) -> Division {
+pub fn best_division(times: Times, running_count: CarCount, fixed: [FixedZone]) -> Division {
   require times.floor_count > 0, fixed.all(zone => zone.end <= times.floor_count)
-  claim divides(result.zones, times.floor_count, all_cars(car_count))
+  claim divides(result.zones, times.floor_count, all_cars(running_count))
   claim keeps(result.zones, fixed)
   claim every zone in result.zones { times.is_clear_by(zone, result.slowest) }
 
   // No such division does better.
   claim every rival: List<Zone> {
-    if divides(rival, times.floor_count, all_cars(car_count)) and keeps(rival, fixed) {
+    if divides(rival, times.floor_count, all_cars(running_count)) and keeps(rival, fixed) {
       any zone in rival { times.needs_at_least(zone, result.slowest) }
     }
   }
 
-  everyone = all_cars(car_count)
+  everyone = all_cars(running_count)
   prove every zones: List<Zone> {
     if divides(zones, times.floor_count, everyone) {
       are_allowed(zones, fixed) == keeps(zones, fixed)

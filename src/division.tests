@@ -38,16 +38,16 @@ fn times_of(floor_count: Size, seconds: Map<(Int, Int, Int), Size>) -> Times {
 
 test "the search matches a list of every division" (
   floor_count: FloorCount,
-  car_count: CarCount,
+  running_count: CarCount,
   spread: Spread,
   seed: u64,
 ) {
   var rng = random.new(seed)
   seconds = random_seconds(edit rng, floor_count, spread)
-  found = best_division(times_of(floor_count, seconds), car_count, [])
+  found = best_division(times_of(floor_count, seconds), running_count, [])
   banks = found.zones.map(bank_of)
 
-  divisions = every_division(floor_count, car_count)
+  divisions = every_division(floor_count, running_count)
   expect divisions.has(banks)
   expect divisions.map(division => ranking(division, seconds)).min() == ranking(banks, seconds)
   expect found.slowest == whole(ranking(banks, seconds)[0])
@@ -55,7 +55,7 @@ test "the search matches a list of every division" (
 
 test "the search matches a list of every division that keeps some fixed zones" (
   floor_count: FloorCount,
-  car_count: CarCount,
+  running_count: CarCount,
   spread: Spread,
   seed: u64,
 ) {
@@ -63,7 +63,7 @@ test "the search matches a list of every division that keeps some fixed zones" (
   seconds = random_seconds(edit rng, floor_count, spread)
 
   // Some zones of one division are fixed, with or without their cars.
-  var divisions = every_division(floor_count, car_count), fixed = List<FixedZone>()
+  var divisions = every_division(floor_count, running_count), fixed = List<FixedZone>()
   chosen = divisions[rng.below(divisions.size)]
   for bank in chosen {
     if rng.below(2) == 0 { continue }
@@ -76,7 +76,7 @@ test "the search matches a list of every division that keeps some fixed zones" (
   }
 
   rng.shuffle(edit fixed)
-  found = best_division(times_of(floor_count, seconds), car_count, fixed)
+  found = best_division(times_of(floor_count, seconds), running_count, fixed)
   banks = found.zones.map(bank_of)
 
   expect divisions.has(banks)

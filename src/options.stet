@@ -1,6 +1,6 @@
 // What the command line may hold, and how each value is read. The comments on Options are --help.
 import cli
-import ./building { Building, Capacity, Timing, max_cars, occupied_floors, running_cars }
+import ./building { Building, Capacity, CarNumber, Timing, max_cars, occupied_floors, running_cars }
 import ./car_lists { joined }
 import ./outage { Outage }
 import ./signs { Sign }
@@ -37,13 +37,13 @@ pub Options is cli.Cli {
 // The options that take no value. A test checks this list against --help.
 pub const flags: List<Text> = ["--exact"]
 
-pub fn Options.cars_out(self) -> List<Int> { @out?.cars else [] }
+pub fn Options.cars_out(self) -> List<CarNumber> { @out?.car_numbers else [] }
 
 pub fn Options.building(self) -> Building {
   Building {
     floors: occupied_floors(@populations),
-    cars: running_cars(@cars.capacities, @cars_out()),
-    car_count: @cars.capacities.size,
+    running: running_cars(@cars.capacities, @cars_out()),
+    installed_count: @cars.capacities.size,
     timing: Timing { travel: @travel, doors: @doors, boarding: @boarding },
   }
 }

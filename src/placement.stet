@@ -56,16 +56,16 @@ fn arguments_in(words: [Str]) -> List<Argument> {
 // one more of them.
 fn list_that_could_take(first: Size, before: [Argument], options: Options) -> Text? {
   some(:option(name)) = before.last() else return none
-  car_count = options.cars.capacities.size
-  could_be_capacity = car_count < max_cars and Capacity.of(first) is not none
-  could_be_number = 1 <= first <= car_count
+  installed_count = options.cars.capacities.size
+  could_be_capacity = installed_count < max_cars and Capacity.of(first) is not none
+  could_be_number = 1 <= first <= installed_count
 
   match name {
     "--cars" if could_be_capacity => "--cars {options.cars}"
     "--out" if could_be_number => "--out {options.out else panic("--out was given")}"
     "--sign" if could_be_number => {
       sign = options.signs[before.count(argument => argument == :option("--sign")) - 1]
-      if sign.cars.is_empty() { none } else { "--sign {sign}" }
+      if sign.car_numbers.is_empty() { none } else { "--sign {sign}" }
     }
     else => none
   }

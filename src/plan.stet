@@ -32,7 +32,7 @@ pub data Comparison { kept: Plan, free: Plan }
 
 // The signs have to be ones that `signs.refusal` accepts.
 pub fn plan_around(building: Building, signs: [Sign]) -> Comparison {
-  proved require every sign in signs { names_real_cars(sign, building.car_count) }
+  proved require every sign in signs { names_real_cars(sign, building.installed_count) }
   claim is_best_plan(building, signs, result.kept)
   claim is_best_plan(building, [], result.free)
 
@@ -51,17 +51,17 @@ fn choose_plan(building: Building, signs: [Sign], times: Times) -> Plan {
   // That only compares plans which meet its rules. By the program's own times, too, no division at
   // all that keeps the signs would be clear sooner.
   claim every rival: List<Zone> {
-    if divides(rival, building.floors.size, all_cars(building.cars.size))
+    if divides(rival, building.floors.size, all_cars(building.running.size))
         and keeps(rival, fixed_zones(building, signs)) {
       any zone in rival { at_most(result.seconds, clearing_of(building, zone).seconds) }
     }
   }
 
   fixed = fixed_zones(building, signs)
-  best = best_division(times, building.cars.size, fixed)
+  best = best_division(times, building.running.size, fixed)
   banks = best.zones.map(zone => bank_for(building, zone))
 
-  proof divisions_stay_inside(building.floors.size, all_cars(building.cars.size))
+  proof divisions_stay_inside(building.floors.size, all_cars(building.running.size))
   proof best_division_makes_best_plan(building, signs, fixed, best.zones, banks, best.slowest)
   Plan { banks, seconds: best.slowest }
 }
@@ -73,7 +73,7 @@ pub fn undivided_seconds(building: Building) -> Fraction {
     clearing.seconds == result and clears(building, building.floors, every_car(building), clearing)
   }
 
-  zone = Zone { start: 0, end: building.floors.size, cars: all_cars(building.cars.size) }
+  zone = Zone { start: 0, end: building.floors.size, cars: all_cars(building.running.size) }
   prove cars_in(zone.cars) == every_car(building)
   clearing_of(building, zone).seconds
 }
@@ -87,23 +87,24 @@ fn fixed_zones(building: Building, signs: [Sign]) -> List<FixedZone> {
 // The search knows floors and cars by their positions, and not by their numbers. A car that's out
 // has no position, which strikes it from the sign.
 fn fixed_zone(building: Building, sign: Sign) -> FixedZone {
-  require is_ascending(building.floors), sign.cars.all(car => 1 <= car <= building.car_count)
+  require is_ascending(building.floors),
+    sign.car_numbers.all(number => 1 <= Int(number) <= building.installed_count)
   claim is_fixed_for(result, sign, building)
 
   var cars: Group = 0
-  for at, car in building.cars {
-    if sign.cars.has(car.number) { cars += 1 << at }
+  for at, car in building.running {
+    if sign.car_numbers.has(car.number) { cars += 1 << at }
   }
 
   FixedZone {
     start: building.floors.partition_point(floor => floor.number < sign.lowest),
     end: building.floors.partition_point(floor => floor.number <= sign.highest),
-    cars: if sign.cars.is_empty() { none } else { cars },
+    cars: if sign.car_numbers.is_empty() { none } else { cars },
   }
 }
 
 fn bank_for(building: Building, zone: Zone) -> Bank {
-  claim lists_cars(result.cars, building.cars.size)
+  claim lists_cars(result.cars, building.running.size)
 
   floors = building.floors[zone.start..zone.end]
   Bank { floors, cars: members(zone.cars), clearing: clearing_of(building, zone) }

@@ -70,7 +70,7 @@ test "with one occupied floor, all four cars go there" {
 
 test "a sign names cars by their numbers, and one that's out is struck from it" {
   building = Morning { populations: [200, 20], capacities: [4, 4, 4, 4], out: [1] }.building()
-  fixed: List<Sign> = [Sign { lowest: 1, highest: 1, cars: each([3], [1, 3]) }]
+  fixed: List<Sign> = [Sign { lowest: 1, highest: 1, car_numbers: each([3], [1, 3]) }]
 
   // Cars 2, 3 and 4 are at positions 0, 1 and 2.
   expect signs(plan_around(building, fixed).kept) == ["[1] to [1]", "[0, 2] to [2]"]

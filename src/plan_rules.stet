@@ -1,6 +1,6 @@
 // What a right plan is, for claims to use. None of this runs, and it calls none of the code that it
 // judges, so keep it apart from that code even where the two look alike.
-import ./building { Building, Capacity, running_cars }
+import ./building { Building, Capacity, CarNumber, running_cars }
 import ./clearing_rules { clears, takes_at_least }
 import ./fraction { at_most }
 import ./plan { Bank, Plan }
@@ -31,24 +31,26 @@ pub spec fn keeps_signs(building: Building, signs: [Sign], banks: [Bank]) -> Boo
 // the bank has exactly those of them that are running.
 pub spec fn keeps_sign(building: Building, sign: Sign, bank: Bank) -> Bool {
   bank.floors == building.floors.filter(floor => sign.lowest <= floor.number <= sign.highest)
-    and (sign.cars.is_empty() or has_named_cars(building, sign, bank.cars))
+    and (sign.car_numbers.is_empty() or has_named_cars(building, sign, bank.cars))
 }
 
 // A sign knows cars by their numbers, and a bank by their positions.
 pub spec fn has_named_cars(building: Building, sign: Sign, cars: [Size]) -> Bool {
-  names_real_cars(sign, building.car_count)
-    and (every at in cars { at < building.cars.size })
-    and every at, car in building.cars { cars.has(at) == sign.cars.has(car.number) }
+  names_real_cars(sign, building.installed_count)
+    and (every at in cars { at < building.running.size })
+    and every at, car in building.running { cars.has(at) == sign.car_numbers.has(car.number) }
 }
 
 // The banks share out all the floors, in runs of neighbors that don't overlap, and every running
 // car gets exactly one sign. Each bank clears its floors by the plan's time.
 pub spec fn is_workable(building: Building, plan: Plan) -> Bool {
   plan.banks.flat_map(bank => bank.floors) == building.floors
-    and (every car in 0..building.cars.size { plan.banks.count(bank => bank.cars.has(car)) == 1 })
+    and (every car in 0..building.running.size {
+      plan.banks.count(bank => bank.cars.has(car)) == 1
+    })
     and every bank in plan.banks {
       bank.floors.size > 0
-        and lists_cars(bank.cars, building.cars.size)
+        and lists_cars(bank.cars, building.running.size)
         and clears(building, bank.floors, bank.cars, bank.clearing)
         and at_most(bank.clearing.seconds, plan.seconds)
     }
@@ -61,7 +63,7 @@ pub spec fn lists_cars(cars: [Size], count: Int) -> Bool {
     and every at in 1..cars.size { cars[at - 1] < cars[at] }
 }
 
-pub spec fn every_car(building: Building) -> [Size] { [0, 1, 2, 3][..building.cars.size] }
+pub spec fn every_car(building: Building) -> [Size] { [0, 1, 2, 3][..building.running.size] }
 
 // In any plan that works, every occupied floor is served by at least one car.
 pub proof fn every_floor_is_served(building: Building, plan: Plan) {
@@ -75,13 +77,13 @@ pub proof fn every_floor_is_served(building: Building, plan: Plan) {
 pub proof fn cars_out_carry_nobody(
   building: Building,
   capacities: [Capacity],
-  out: [Int],
+  out: [CarNumber],
   plan: Plan,
 ) {
-  require building.cars == running_cars(capacities, out), is_workable(building, plan)
+  require building.running == running_cars(capacities, out), is_workable(building, plan)
   claim every bank in plan.banks {
     bank.clearing.loading.trips.size == bank.cars.size and every at in bank.cars {
-      at < building.cars.size and not out.has(building.cars[at].number)
+      at < building.running.size and not out.has(building.running[at].number)
     }
   }
 }
@@ -90,14 +92,15 @@ pub proof fn cars_out_carry_nobody(
 pub proof fn named_cars_exist(
   building: Building,
   capacities: [Capacity],
-  out: [Int],
+  out: [CarNumber],
   sign: Sign,
   bank: Bank,
 ) {
-  require building.cars == running_cars(capacities, out), building.car_count == capacities.size
+  require building.running == running_cars(capacities, out),
+    building.installed_count == capacities.size
   require keeps_sign(building, sign, bank)
-  claim every number in sign.cars {
-    1 <= number <= capacities.size
-      and (out.has(number) or any at in bank.cars { building.cars.get(at)?.number == number })
+  claim every number in sign.car_numbers {
+    1 <= Int(number) <= capacities.size
+      and (out.has(number) or any at in bank.cars { building.running.get(at)?.number == number })
   }
 }

@@ -21,7 +21,7 @@ pub fn comparison_text(building: Building, plans: Comparison, style: OddsStyle) 
 fn with_tables(building: Building, plan: Plan, summary: Text, style: OddsStyle) -> Text {
   var sections: List<Text> = [sign_table(building, plan), summary, car_table(building, plan)]
   for bank in plan.banks {
-    for capacity, cars in bank.cars.group_by(car => building.cars[car].capacity) {
+    for capacity, cars in bank.cars.group_by(car => building.running[car].capacity) {
       sections.push(odds_section(building, bank, cars, capacity, style))
     }
   }
@@ -67,7 +67,7 @@ fn car_table(building: Building, plan: Plan) -> Text {
   ]
   for bank in plan.banks {
     for index, car in bank.cars {
-      capacity = building.cars[car].capacity
+      capacity = building.running[car].capacity
       trip = expected_trip(bank.floors, capacity, building.timing)
       rows.push([
         car_numbers(building, [car]),
@@ -109,7 +109,7 @@ fn sign(bank: Bank) -> Text {
 }
 
 fn car_numbers(building: Building, cars: [Size]) -> Text {
-  cars.map(car => "{building.cars[car].number}").join(", ")
+  cars.map(car => "{building.running[car].number}").join(", ")
 }
 
 // Writes a time to the nearest second, as in "12m 05s".

@@ -1,5 +1,5 @@
 // Mornings for tests to try, and the steps from one to what the program takes.
-import ./building { Building, Capacity, CarCount, Timing, occupied_floors, running_cars }
+import ./building { Building, Capacity, CarCount, CarNumber, Timing, occupied_floors, running_cars }
 import ./model { FixedSign, random_signs }
 import ./signs { Sign }
 
@@ -15,15 +15,22 @@ pub data Morning {
 pub fn Morning.building(self) -> Building {
   Building {
     floors: occupied_floors(@populations.map(people => Size(people))),
-    cars: running_cars(@capacities.map(capacity => Capacity(capacity)), @out),
-    car_count: @capacities.size,
+    running: running_cars(@capacities.map(capacity => Capacity(capacity)), car_numbers(@out)),
+    installed_count: @capacities.size,
     timing: Timing { travel: @timing.travel, doors: @timing.doors, boarding: @timing.boarding },
   }
 }
 
 pub fn Morning.signs(self) -> List<Sign> {
-  @fixed_signs.map(fixed => Sign { lowest: fixed.lowest, highest: fixed.highest, cars: fixed.cars })
+  @fixed_signs.map(fixed => Sign {
+    lowest: fixed.lowest,
+    highest: fixed.highest,
+    car_numbers: car_numbers(fixed.cars),
+  })
 }
+
+// The model calls none of the program, so its car numbers are plain integers.
+fn car_numbers(numbers: [Int]) -> List<CarNumber> { numbers.map(number => CarNumber(number)) }
 
 // Fixes some signs that the running cars can keep.
 pub fn Morning.with_random_signs(self, seed: u64) -> Morning {

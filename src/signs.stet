@@ -1,21 +1,21 @@
 // The signs that the manager fixes, and whether a building can have them.
-import ./building { Floor, occupied_floors }
+import ./building { CarNumber, Floor, occupied_floors }
 import ./car_lists { Mistake, first_mistake, joined, read_numbers }
 
-// Floors and cars have the numbers that the manager gave, so the first car is 1. If there are no
-// cars, the program chooses them.
-pub data Sign { lowest: Int, highest: Int, cars: List<Int> }
+// Floors and cars have the numbers that the manager gave. If there are no cars, the program chooses
+// them.
+pub data Sign { lowest: Int, highest: Int, car_numbers: List<CarNumber> }
 
 pub fn Sign.covers(self, floor: Floor) -> Bool { @lowest <= floor.number <= @highest }
 
-pub spec fn names_real_cars(sign: Sign, car_count: Int) -> Bool {
-  every car in sign.cars { 1 <= car <= car_count }
+pub spec fn names_real_cars(sign: Sign, installed_count: Int) -> Bool {
+  every number in sign.car_numbers { 1 <= Int(number) <= installed_count }
 }
 
 pub Sign is Shown {
   fn text(self) -> Text {
     floors: Text = if @lowest == @highest { "{@lowest}" } else { "{@lowest}-{@highest}" }
-    if @cars.is_empty() { floors } else { "{floors}:{joined(@cars)}" }
+    if @car_numbers.is_empty() { floors } else { "{floors}:{joined(@car_numbers)}" }
   }
 }
 
@@ -28,7 +28,7 @@ pub Sign is FromText {
     Sign {
       lowest: try first.parse_digits(10),
       highest: try (last else first).parse_digits(10),
-      cars: if named is some(list) { try read_numbers(list) } else { [] },
+      car_numbers: if named is some(list) { try read_numbers(list) } else { [] },
     }
   }
 }
@@ -42,7 +42,7 @@ pub type Refusal =
   | bad_car(Sign, Mistake)
   | all_cars_out(Sign)
   | too_few_cars(needed: Int, left: Int, is_unnamed_car_out: Bool)
-  | spare_cars(List<Int>)
+  | spare_cars(List<CarNumber>)
 
 pub fn Refusal.message(self) -> Text {
   match self {
@@ -60,22 +60,28 @@ pub fn Refusal.message(self) -> Text {
       cause = if is_unnamed_car_out { "--sign and --out leave" } else { "--sign leaves" }
       "too few cars: what's left needs {needed.with_noun("car")}, and {cause} {left}"
     }
-    :spare_cars(cars) => "--sign leaves no floors for {cars.map(car => "car {car}").join(" or ")}"
+    :spare_cars(numbers) =>
+      "--sign leaves no floors for {numbers.map(number => "car {number}").join(" or ")}"
   }
 }
 
 // Returns a reason why no plan can keep these signs, or none if one can. `populations` are those of
-// floors 1, 2, 3 and so on. `car_count` includes the cars that are out.
-pub fn refusal(signs: [Sign], populations: [Size], car_count: Size, out: [Int] = []) -> Refusal? {
+// floors 1, 2, 3 and so on.
+pub fn refusal(
+  signs: [Sign],
+  populations: [Size],
+  installed_count: Size,
+  out: [CarNumber] = [],
+) -> Refusal? {
   claim if result is none {
-    every sign in signs { names_real_cars(sign, car_count) }
+    every sign in signs { names_real_cars(sign, installed_count) }
   }
 
   floors = occupied_floors(populations)
   mistake_in_floors(signs, floors, populations.size)
-    else mistake_in_cars(signs, car_count)
+    else mistake_in_cars(signs, installed_count)
     else sign_with_all_cars_out(signs, out)
-    else mismatch_in_the_rest(signs, floors, car_count, out)
+    else mismatch_in_the_rest(signs, floors, installed_count, out)
 }
 
 fn mistake_in_floors(signs: [Sign], floors: [Floor], top: Size) -> Refusal? {
@@ -94,27 +100,27 @@ fn mistake_in_floors(signs: [Sign], floors: [Floor], top: Size) -> Refusal? {
   none
 }
 
-fn mistake_in_cars(signs: [Sign], car_count: Size) -> Refusal? {
+fn mistake_in_cars(signs: [Sign], installed_count: Size) -> Refusal? {
   claim if result is none {
-    every sign in signs { names_real_cars(sign, car_count) }
+    every sign in signs { names_real_cars(sign, installed_count) }
   }
 
-  var named = List<Int>()
+  var named = List<CarNumber>()
   for sign in signs {
-    if first_mistake(sign.cars, car_count, named) is some(mistake) {
+    if first_mistake(sign.car_numbers, installed_count, named) is some(mistake) {
       return :bad_car(sign, mistake)
     }
 
-    named.extend(sign.cars)
+    named.extend(sign.car_numbers)
   }
 
   none
 }
 
 // A car that's out isn't replaced, so nothing would serve such a sign's floors.
-fn sign_with_all_cars_out(signs: [Sign], out: [Int]) -> Refusal? {
+fn sign_with_all_cars_out(signs: [Sign], out: [CarNumber]) -> Refusal? {
   for sign in signs {
-    if not sign.cars.is_empty() and sign.cars.all(car => out.has(car)) {
+    if not sign.car_numbers.is_empty() and sign.car_numbers.all(number => out.has(number)) {
       return :all_cars_out(sign)
     }
   }
@@ -124,13 +130,19 @@ fn sign_with_all_cars_out(signs: [Sign], out: [Int]) -> Refusal? {
 
 // Each sign without cars needs an unnamed running car, and so does each stretch of the other
 // floors. Any more can join those, so a car is only spare if there are none to join.
-fn mismatch_in_the_rest(signs: [Sign], floors: [Floor], car_count: Size, out: [Int]) -> Refusal? {
+fn mismatch_in_the_rest(
+  signs: [Sign],
+  floors: [Floor],
+  installed_count: Size,
+  out: [CarNumber],
+) -> Refusal? {
   stretches = floors.split_where(floor => signs.any(sign => sign.covers(floor)))
-  needed = signs.count(sign => sign.cars.is_empty()) + stretches.count(run => not run.is_empty())
+  needed =
+    signs.count(sign => sign.car_numbers.is_empty()) + stretches.count(run => not run.is_empty())
   unnamed = List
-    .filled_by(car_count, index => Int(index + 1))
-    .filter(car => not signs.any(sign => sign.cars.has(car)))
-  left = unnamed.filter(car => not out.has(car))
+    .filled_by(installed_count, index => CarNumber(index + 1))
+    .filter(number => not signs.any(sign => sign.car_numbers.has(number)))
+  left = unnamed.filter(number => not out.has(number))
   is_unnamed_car_out = left.size < unnamed.size
 
   if left.size < needed { return :too_few_cars(needed, left.size, is_unnamed_car_out) }

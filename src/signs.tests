@@ -1,10 +1,10 @@
 import ./model { FixedSign, divisions_keeping }
 
 test "a sign has a floor or a run of them, and may have cars" {
-  expect Sign.read("2-4:3,1") == Sign { lowest: 2, highest: 4, cars: [3, 1] }
-  expect Sign.read(each("7:2", "7-7:2")) == Sign { lowest: 7, highest: 7, cars: [2] }
-  expect Sign.read("7-19") == Sign { lowest: 7, highest: 19, cars: [] }
-  expect Sign.read(each("7", "7-7")) == Sign { lowest: 7, highest: 7, cars: [] }
+  expect Sign.read("2-4:3,1") == Sign { lowest: 2, highest: 4, car_numbers: [3, 1] }
+  expect Sign.read(each("7:2", "7-7:2")) == Sign { lowest: 7, highest: 7, car_numbers: [2] }
+  expect Sign.read("7-19") == Sign { lowest: 7, highest: 19, car_numbers: [] }
+  expect Sign.read(each("7", "7-7")) == Sign { lowest: 7, highest: 7, car_numbers: [] }
 }
 
 test "nothing else is a sign" {
@@ -14,7 +14,7 @@ test "nothing else is a sign" {
 }
 
 // Four cars serve six floors, of which the third and the sixth are empty.
-fn message_for(words: Str, out: [Int] = []) -> Text? {
+fn message_for(words: Str, out: [CarNumber] = []) -> Text? {
   signs = words.words().map(word => Sign.read(word) else panic("the test's signs are well formed"))
   refusal(signs, [5, 5, 0, 5, 5, 0], 4, out).map(reason => reason.message())
 }
@@ -72,7 +72,9 @@ fn every_sign() -> List<Sign> {
         signs.push(Sign {
           lowest,
           highest,
-          cars: [1, 2, 3].filter(car => (set >> (car - 1)) % 2 == 1),
+          car_numbers: [1, 2, 3]
+            .filter(number => (set >> (number - 1)) % 2 == 1)
+            .map(number => CarNumber(number)),
         })
       }
     }
@@ -81,38 +83,48 @@ fn every_sign() -> List<Sign> {
   signs
 }
 
+fn plain(numbers: [CarNumber]) -> List<Int> { numbers.map(number => Int(number)) }
+
 fn expect_refused_unless_keepable(
   signs: [Sign],
   populations: [Size],
-  car_count: Size,
-  out: [Int] = [],
+  installed_count: Size,
+  out: [CarNumber] = [],
 ) {
   are_apart = [1, 2, 3].all(floor => signs.count(sign => sign.lowest <= floor <= sign.highest) <= 1)
-  fixed_signs =
-    signs.map(sign => FixedSign { lowest: sign.lowest, highest: sign.highest, cars: sign.cars })
-  is_out_car_repeated = out.any(car => signs.count(sign => sign.cars.has(car)) > 1)
+  fixed_signs = signs.map(sign => FixedSign {
+    lowest: sign.lowest,
+    highest: sign.highest,
+    cars: plain(sign.car_numbers),
+  })
+
+  is_out_car_repeated = out.any(number => signs.count(sign => sign.car_numbers.has(number)) > 1)
   can_be_kept = are_apart
     and not is_out_car_repeated
-    and divisions_keeping(fixed_signs, populations.map(people => Int(people)), car_count, out).size
-      > 0
-  expect (refusal(signs, populations, car_count, out) is none) == can_be_kept
+    and divisions_keeping(
+      fixed_signs,
+      populations.map(people => Int(people)),
+      installed_count,
+      plain(out),
+    ).size > 0
+  expect (refusal(signs, populations, installed_count, out) is none) == can_be_kept
 }
 
 test "one or two signs are accepted just when they're apart and some division keeps them" {
   populations: List<Size> = each([1, 1, 1], [1, 0, 1], [0, 1, 1], [0, 1, 0])
-  car_count = Size(each(1..=3))
+  installed_count = Size(each(1..=3))
   all_signs = every_sign()
   for first in all_signs {
-    expect_refused_unless_keepable([first], populations, car_count)
+    expect_refused_unless_keepable([first], populations, installed_count)
     for second in all_signs {
-      expect_refused_unless_keepable([first, second], populations, car_count)
+      expect_refused_unless_keepable([first, second], populations, installed_count)
     }
   }
 }
 
 test "with cars out, signs are accepted just when some division of the others keeps them" {
   populations: List<Size> = each([1, 1, 1], [1, 0, 1], [0, 1, 0])
-  out: List<Int> = each([1], [2], [3], [1, 2], [3, 1], [2, 3])
+  out: List<CarNumber> = each([1], [2], [3], [1, 2], [3, 1], [2, 3])
   all_signs = every_sign()
   for first in all_signs {
     expect_refused_unless_keepable([first], populations, 3, out)
@@ -122,21 +134,22 @@ test "with cars out, signs are accepted just when some division of the others ke
   }
 }
 
-fn expect_fair_blame(signs: [Sign], populations: [Size], out: [Int]) {
+fn expect_fair_blame(signs: [Sign], populations: [Size], out: [CarNumber]) {
   message = refusal(signs, populations, 3, out)?.message() else return
 
   // If the signs get a plan on other mornings, the manager has to be told what's different.
   if refusal(signs, populations, 3) is none { expect message.contains("--out") }
 
   if not message.starts_with("too few cars") { return }
-  is_unnamed_car_out = out.any(car => signs.all(sign => not sign.cars.has(car)))
-  is_sign_emptied = signs.any(sign => sign.cars.size > 0 and sign.cars.all(car => out.has(car)))
+  is_unnamed_car_out = out.any(number => signs.all(sign => not sign.car_numbers.has(number)))
+  is_sign_emptied =
+    signs.any(sign => sign.car_numbers.size > 0 and sign.car_numbers.all(number => out.has(number)))
   expect message.contains("--out") == (is_unnamed_car_out or is_sign_emptied)
 }
 
 test "a refusal names --out when the cars that are out have a part in it" {
   populations: List<Size> = each([1, 1, 1], [1, 0, 1], [0, 1, 0])
-  out: List<Int> = each([], [1], [2], [3], [1, 2], [3, 1], [2, 3])
+  out: List<CarNumber> = each([], [1], [2], [3], [1, 2], [3, 1], [2, 3])
   all_signs = every_sign()
   for first in all_signs {
     expect_fair_blame([first], populations, out)

@@ -17,7 +17,7 @@ import ./plan_rules { lists_cars }
 import ./trip { expected_trip }
 
 pub fn clearing_of(building: Building, zone: Zone) -> Clearing {
-  claim zone.end <= building.floors.size and lists_cars(cars_in(zone.cars), building.cars.size)
+  claim zone.end <= building.floors.size and lists_cars(cars_in(zone.cars), building.running.size)
   claim clears(building, building.floors[zone.start..zone.end], cars_in(zone.cars), result)
   claim takes_at_least(
     building,
@@ -38,7 +38,7 @@ pub fn zone_times(building: Building) -> Times {
 
 pub spec fn are_zone_times(building: Building, times: Times) -> Bool {
   times.floor_count == building.floors.size and every zone: Zone {
-    if zone.end <= building.floors.size and zone.cars <= all_cars(building.cars.size) {
+    if zone.end <= building.floors.size and zone.cars <= all_cars(building.running.size) {
       times.listed(zone) == clearing_of(building, zone).seconds
         and times.listed(zone) is some(time)
         and zone_takes_at_least(building, zone, time)
@@ -57,7 +57,7 @@ fn times_by_group(building: Building, start: Size, end: Size) -> List<Fraction> 
 
 // Clears these floors with each group of cars, from group 1 up, so that they can share round trips.
 fn clearings_by_group(building: Building, floors: [Floor]) -> List<Clearing> {
-  claim result.size == all_cars(building.cars.size)
+  claim result.size == all_cars(building.running.size)
   claim every index, clearing in result {
     is_clearing_for(building, floors, cars_in(index + 1), clearing)
   }
@@ -106,10 +106,10 @@ fn picked(cars: [Car], group: Group) -> List<Car> {
 // Returns how each of the building's cars would do on these floors.
 fn cars_on(building: Building, floors: [Floor]) -> List<Car> {
   // Each car has its own capacity, and the average round trip for that many riders.
-  claim result.size == building.cars.size
+  claim result.size == building.running.size
   claim every index, car in result { stands_for(car, building, floors, index) }
 
-  capacities = building.cars.map(car => car.capacity)
+  capacities = building.running.map(car => car.capacity)
   full_trips = round_trips(building, floors, capacities)
   List.filled_by(capacities.size, at => Car {
     capacity: capacities[at],

@@ -21,24 +21,25 @@ proof fn best_division_makes_best_plan(
   seconds: Fraction,
 ) {
   require are_fixed_for(fixed, signs, building), banks.size == zones.size
-  require divides(zones, building.floors.size, all_cars(building.cars.size)), keeps(zones, fixed)
+  require divides(zones, building.floors.size, all_cars(building.running.size)), keeps(zones, fixed)
   require every at, zone in zones { is_bank_for(banks[at], zone, building.floors) }
   require every bank in banks {
-    lists_cars(bank.cars, building.cars.size)
+    lists_cars(bank.cars, building.running.size)
       and clears(building, bank.floors, bank.cars, bank.clearing)
       and takes_at_least(building, bank.floors, bank.cars, bank.clearing.seconds)
       and at_most(bank.clearing.seconds, seconds)
   }
 
   require every rival: List<Zone> {
-    if divides(rival, building.floors.size, all_cars(building.cars.size)) and keeps(rival, fixed) {
+    if divides(rival, building.floors.size, all_cars(building.running.size))
+        and keeps(rival, fixed) {
       any zone in rival { zone_takes_at_least(building, zone, seconds) }
     }
   }
 
   claim is_best_plan(building, signs, Plan { banks, seconds })
 
-  cars = all_cars(building.cars.size)
+  cars = all_cars(building.running.size)
   division_covers_all(zones, building.floors.size, cars)
   banks_are_stacked(banks, zones, building.floors, building.floors.size, cars)
   banks_have_their_cars(banks, zones)
@@ -132,14 +133,15 @@ proof fn plans_are_divisions(
   require is_workable(building, plan), keeps_signs(building, signs, plan.banks)
   require are_fixed_for(fixed, signs, building)
   require every zones: List<Zone> {
-    if divides(zones, building.floors.size, all_cars(building.cars.size)) and keeps(zones, fixed) {
+    if divides(zones, building.floors.size, all_cars(building.running.size))
+        and keeps(zones, fixed) {
       any zone in zones { zone_takes_at_least(building, zone, seconds) }
     }
   }
 
   claim at_most(seconds, plan.seconds)
 
-  cars = all_cars(building.cars.size)
+  cars = all_cars(building.running.size)
 
   banks_make_a_division(plan.banks, building.floors, building.floors.size, cars)
   same_signs_kept(building, signs, fixed, plan.banks, zones_of(plan.banks, building.floors.size))
@@ -171,11 +173,12 @@ spec fn is_fixed_for(wanted: FixedZone, sign: Sign, building: Building) -> Bool 
 }
 
 spec fn are_named(cars: Group?, sign: Sign, building: Building) -> Bool {
-  group = cars else return sign.cars.is_empty()
-  not sign.cars.is_empty()
-    and names_real_cars(sign, building.car_count)
+  group = cars else return sign.car_numbers.is_empty()
+  not sign.car_numbers.is_empty()
+    and names_real_cars(sign, building.installed_count)
     and every at in 0..max_cars {
-      has_car(group, at) == (at < building.cars.size and sign.cars.has(building.cars[at].number))
+      has_car(group, at)
+        == (at < building.running.size and sign.car_numbers.has(building.running[at].number))
     }
 }
 
