@@ -8,6 +8,9 @@ pub type CarCount = Int where 1 <= it <= max_cars
 // too. A number that the manager typed may be no car's, until it has been checked.
 pub type CarNumber = distinct Int
 
+// A running car's place in `Building.running`, from 0. A car that's out has none.
+pub type CarPosition = Size
+
 // The work grows steeply with capacity, so a mistyped one would never finish. No real car is near
 // this limit.
 pub type Capacity = Size where 1 <= it <= 500

@@ -1,18 +1,23 @@
 // What it means for some cars to clear a zone, for claims to use. None of this runs, and it calls
 // none of the code that it judges, so keep it apart from that code even where the two look alike.
-import ./building { Building, Floor }
+import ./building { Building, CarPosition, Floor }
 import ./clearing { Clearing, Loading }
 import ./fraction { Fraction, at_most }
 import ./loads { headcount, load_count, over_loads }
 
 // The cars take everyone on these floors out of the lobby, each in its turn, and are back by the
 // time that's given.
-pub spec fn clears(building: Building, floors: [Floor], cars: [Size], clearing: Clearing) -> Bool {
+pub spec fn clears(
+  building: Building,
+  floors: [Floor],
+  positions: [CarPosition],
+  clearing: Clearing,
+) -> Bool {
   loading = clearing.loading
-  carries_exactly(building, floors, cars, loading)
-    and (every at in 0..cars.size { keeps_its_turn(building, floors, cars, loading, at) })
-    and every at in 0..cars.size {
-      finishes_by(building, floors, cars, loading, at, clearing.seconds)
+  carries_exactly(building, floors, positions, loading)
+    and (every at in 0..positions.size { keeps_its_turn(building, floors, positions, loading, at) })
+    and every at in 0..positions.size {
+      finishes_by(building, floors, positions, loading, at, clearing.seconds)
     }
 }
 
@@ -20,11 +25,11 @@ pub spec fn clears(building: Building, floors: [Floor], cars: [Size], clearing: 
 pub spec fn takes_at_least(
   building: Building,
   floors: [Floor],
-  cars: [Size],
+  positions: [CarPosition],
   seconds: Fraction,
 ) -> Bool {
   every other: Clearing {
-    if clears(building, floors, cars, other) { at_most(seconds, other.seconds) }
+    if clears(building, floors, positions, other) { at_most(seconds, other.seconds) }
   }
 }
 
@@ -32,15 +37,16 @@ pub spec fn takes_at_least(
 pub spec fn carries_exactly(
   building: Building,
   floors: [Floor],
-  cars: [Size],
+  positions: [CarPosition],
   loading: Loading,
 ) -> Bool {
   trips = loading.trips
   last = loading.last_car
-  if trips.size != cars.size or last >= cars.size or trips[last] == 0 { return false }
+  if trips.size != positions.size or last >= positions.size or trips[last] == 0 { return false }
 
-  all_seats = range_list(0, cars.size).sum(at => capacity_of(building, cars[at]) * trips[at])
-  empty_seats = capacity_of(building, cars[last]) - loading.last_riders
+  all_seats =
+    range_list(0, positions.size).sum(at => capacity_of(building, positions[at]) * trips[at])
+  empty_seats = capacity_of(building, positions[last]) - loading.last_riders
   empty_seats >= 0 and all_seats - empty_seats == headcount(floors)
 }
 
@@ -50,51 +56,53 @@ pub spec fn carries_exactly(
 pub spec fn keeps_its_turn(
   building: Building,
   floors: [Floor],
-  cars: [Size],
+  positions: [CarPosition],
   loading: Loading,
   at: Int,
 ) -> Bool {
   if at == loading.last_car { return true }
 
-  after_last = unused_turn(cars, loading, loading.last_car) else return false
+  after_last = unused_turn(positions, loading, loading.last_car) else return false
   last = after_last.previous()
-  unused = unused_turn(cars, loading, at) else return false
+  unused = unused_turn(positions, loading, at) else return false
   (unused.trips_done == 0 or comes_before(building, floors, unused.previous(), last))
     and comes_before(building, floors, last, unused)
 }
 
 // A car's chance to load, when it's back from some full trips.
-pub spec data Turn { car: Int, trips_done: Int }
+pub spec data Turn { position: Int, trips_done: Int }
 
-pub spec fn Turn.previous(self) -> Turn { Turn { car: @car, trips_done: @trips_done - 1 } }
+pub spec fn Turn.previous(self) -> Turn {
+  Turn { position: @position, trips_done: @trips_done - 1 }
+}
 
 // The first of the car's turns in which it takes nobody.
-pub spec fn unused_turn(cars: [Size], loading: Loading, at: Int) -> Turn? {
-  Turn { car: try cars.get(at), trips_done: try loading.trips.get(at) }
+pub spec fn unused_turn(positions: [CarPosition], loading: Loading, at: Int) -> Turn? {
+  Turn { position: try positions.get(at), trips_done: try loading.trips.get(at) }
 }
 
 // Of cars that are there at exactly the same time, the larger loads first, and then the lower
 // number.
 pub spec fn comes_before(building: Building, floors: [Floor], one: Turn, other: Turn) -> Bool {
-  ours = capacity_of(building, one.car)
-  theirs = capacity_of(building, other.car)
+  ours = capacity_of(building, one.position)
+  theirs = capacity_of(building, other.position)
   our_time = one.trips_done * all_trips(building, floors, ours) * load_count(floors, theirs)
   their_time = other.trips_done * all_trips(building, floors, theirs) * load_count(floors, ours)
   if our_time != their_time { return our_time < their_time }
-  if ours != theirs { ours > theirs } else { one.car < other.car }
+  if ours != theirs { ours > theirs } else { one.position < other.position }
 }
 
 // The car's trips, each of the average length for its own riders, take no longer than `seconds`.
 pub spec fn finishes_by(
   building: Building,
   floors: [Floor],
-  cars: [Size],
+  positions: [CarPosition],
   loading: Loading,
   at: Int,
   seconds: Fraction,
 ) -> Bool {
-  car = cars.get(at) else return false
-  full = capacity_of(building, car)
+  position = positions.get(at) else return false
+  full = capacity_of(building, position)
   trips = loading.trips.get(at) else return false
   if at != loading.last_car {
     return trips * all_trips(building, floors, full) * seconds.denominator.value()
@@ -115,6 +123,6 @@ pub spec fn all_trips(building: Building, floors: [Floor], riders: Int) -> Int {
   over_loads(:round_trip(building.timing), floors, [], riders)
 }
 
-pub spec fn capacity_of(building: Building, car: Int) -> Int {
-  building.running.get(car)?.capacity else 0
+pub spec fn capacity_of(building: Building, position: Int) -> Int {
+  building.running.get(position)?.capacity else 0
 }

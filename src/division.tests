@@ -7,7 +7,7 @@ type Spread = Int where 1 <= it <= 40
 fn bank_of(zone: Zone) -> Bank {
   var cars = List<Int>()
   for car in 0..max_cars {
-    if has_car(zone.cars, car) { cars.push(car) }
+    if has_position(zone.group, car) { cars.push(car) }
   }
 
   Bank { start: zone.start, end: zone.end, cars }
@@ -68,8 +68,8 @@ test "the search matches a list of every division that keeps some fixed zones" (
   for bank in chosen {
     if rng.below(2) == 0 { continue }
     has_cars = rng.below(2) == 0
-    cars: Group? = if has_cars { Group(bank.cars.sum(car => 1 << car)) } else { none }
-    fixed.push(FixedZone { start: bank.start, end: bank.end, cars })
+    group: Group? = if has_cars { Group(bank.cars.sum(car => 1 << car)) } else { none }
+    fixed.push(FixedZone { start: bank.start, end: bank.end, group })
     divisions.retain(division => division.any(other => {
       if has_cars { other == bank } else { (other.start, other.end) == (bank.start, bank.end) }
     }))
@@ -94,5 +94,5 @@ fn ranking(banks: [Bank], seconds: Map<(Int, Int, Int), Size>) -> List<Size> {
 test "when all else is equal, the first cars get the lowest floors" {
   times = Times.new(4, (start, end) => List.filled(15, whole(max(end - start, 2))))
   expect best_division(times, 2, []).zones
-    == [Zone { start: 0, end: 2, cars: 0b01 }, Zone { start: 2, end: 4, cars: 0b10 }]
+    == [Zone { start: 0, end: 2, group: 0b01 }, Zone { start: 2, end: 4, group: 0b10 }]
 }

@@ -1,34 +1,34 @@
-// Sets of cars, which the search uses to share them out.
-import ./building { CarCount, max_cars }
+// Sets of running cars, which the search uses to share them out.
+import ./building { CarCount, CarPosition, max_cars }
 
-// A set of cars, with one bit for each.
+// The bit `1 << position` is set for each of the group's cars.
 pub type Group = Int where 0 <= it < 1 << max_cars
 
-pub fn all_cars(count: CarCount) -> Group { (1 << count) - 1 }
+pub fn all_running(running_count: CarCount) -> Group { (1 << running_count) - 1 }
 
-pub fn has_car(group: Group, car: Int) -> Bool {
-  require 0 <= car < max_cars
+pub fn has_position(group: Group, position: Int) -> Bool {
+  require 0 <= position < max_cars
 
-  (group & (1 << car)) != 0
+  (group & (1 << position)) != 0
 }
 
-pub fn members(group: Group) -> List<Size> {
-  claim every car in 0..max_cars { result.has(car) == has_car(group, car) }
+pub fn members(group: Group) -> List<CarPosition> {
+  claim every position in 0..max_cars { result.has(position) == has_position(group, position) }
   claim result.is_empty() == (group == 0)
-  claim result == cars_in(group)
+  claim result == positions_in(group)
 
-  var cars = List<Size>()
-  for car in 0..max_cars {
-    if has_car(group, car) { cars.push(car) }
+  var positions = List<CarPosition>()
+  for position in 0..max_cars {
+    if has_position(group, position) { positions.push(position) }
   }
 
-  cars
+  positions
 }
 
-pub spec fn cars_in(group: Group) -> List<Size> {
+pub spec fn positions_in(group: Group) -> List<CarPosition> {
   if_in(group, 0) + if_in(group, 1) + if_in(group, 2) + if_in(group, 3)
 }
 
-spec fn if_in(group: Group, car: Size) -> List<Size> {
-  if car < max_cars and has_car(group, car) { [car] } else { [] }
+spec fn if_in(group: Group, position: CarPosition) -> List<CarPosition> {
+  if position < max_cars and has_position(group, position) { [position] } else { [] }
 }

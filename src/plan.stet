@@ -2,21 +2,21 @@
 // what a right answer is.
 part proofs/plan
 
-import ./building { Building, Floor, is_ascending, max_cars }
+import ./building { Building, CarPosition, Floor, is_ascending, max_cars }
 import ./clearing { Clearing }
 import ./clearing_rules { clears, takes_at_least }
 import ./division { FixedZone, Times, Zone, best_division, divides, division_covers_all, keeps }
 import ./fraction { Fraction, at_most }
-import ./group { Group, all_cars, cars_in, has_car, members }
+import ./group { Group, all_running, has_position, members, positions_in }
 import ./plan_rules {
-  every_car, has_named_cars, is_best_plan, is_workable, keeps_sign, keeps_signs, lists_cars,
+  every_position, has_named_cars, is_best_plan, is_workable, keeps_sign, keeps_signs,
+  lists_positions,
 }
 import ./signs { Sign, names_real_cars }
 import ./zone_times { are_zone_times, clearing_of, zone_takes_at_least, zone_times }
 
-// The cars that share a sign, as positions among the building's running cars, and the occupied
-// floors that they serve.
-pub data Bank { floors: List<Floor>, cars: List<Size>, clearing: Clearing }
+// The cars that share a sign, and the occupied floors that they serve.
+pub data Bank { floors: List<Floor>, car_positions: List<CarPosition>, clearing: Clearing }
 
 // Banks from the lowest up, and the clearing time of the slowest.
 pub data Plan { banks: List<Bank>, seconds: Fraction }
@@ -51,7 +51,7 @@ fn choose_plan(building: Building, signs: [Sign], times: Times) -> Plan {
   // That only compares plans which meet its rules. By the program's own times, too, no division at
   // all that keeps the signs would be clear sooner.
   claim every rival: List<Zone> {
-    if divides(rival, building.floors.size, all_cars(building.running.size))
+    if divides(rival, building.floors.size, all_running(building.running.size))
         and keeps(rival, fixed_zones(building, signs)) {
       any zone in rival { at_most(result.seconds, clearing_of(building, zone).seconds) }
     }
@@ -61,20 +61,21 @@ fn choose_plan(building: Building, signs: [Sign], times: Times) -> Plan {
   best = best_division(times, building.running.size, fixed)
   banks = best.zones.map(zone => bank_for(building, zone))
 
-  proof divisions_stay_inside(building.floors.size, all_cars(building.running.size))
+  proof divisions_stay_inside(building.floors.size, all_running(building.running.size))
   proof best_division_makes_best_plan(building, signs, fixed, best.zones, banks, best.slowest)
   Plan { banks, seconds: best.slowest }
 }
 
 // Returns the clearing time with no signs, when every car serves every floor.
 pub fn undivided_seconds(building: Building) -> Fraction {
-  claim takes_at_least(building, building.floors, every_car(building), result)
+  claim takes_at_least(building, building.floors, every_position(building), result)
   claim any clearing: Clearing {
-    clearing.seconds == result and clears(building, building.floors, every_car(building), clearing)
+    clearing.seconds == result
+      and clears(building, building.floors, every_position(building), clearing)
   }
 
-  zone = Zone { start: 0, end: building.floors.size, cars: all_cars(building.running.size) }
-  prove cars_in(zone.cars) == every_car(building)
+  zone = Zone { start: 0, end: building.floors.size, group: all_running(building.running.size) }
+  prove positions_in(zone.group) == every_position(building)
   clearing_of(building, zone).seconds
 }
 
@@ -91,21 +92,21 @@ fn fixed_zone(building: Building, sign: Sign) -> FixedZone {
     sign.car_numbers.all(number => 1 <= Int(number) <= building.installed_count)
   claim is_fixed_for(result, sign, building)
 
-  var cars: Group = 0
-  for at, car in building.running {
-    if sign.car_numbers.has(car.number) { cars += 1 << at }
+  var group: Group = 0
+  for position, car in building.running {
+    if sign.car_numbers.has(car.number) { group += 1 << position }
   }
 
   FixedZone {
     start: building.floors.partition_point(floor => floor.number < sign.lowest),
     end: building.floors.partition_point(floor => floor.number <= sign.highest),
-    cars: if sign.car_numbers.is_empty() { none } else { cars },
+    group: if sign.car_numbers.is_empty() { none } else { group },
   }
 }
 
 fn bank_for(building: Building, zone: Zone) -> Bank {
-  claim lists_cars(result.cars, building.running.size)
+  claim lists_positions(result.car_positions, building.running.size)
 
   floors = building.floors[zone.start..zone.end]
-  Bank { floors, cars: members(zone.cars), clearing: clearing_of(building, zone) }
+  Bank { floors, car_positions: members(zone.group), clearing: clearing_of(building, zone) }
 }

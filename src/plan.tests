@@ -7,14 +7,14 @@ fn building_of(populations: [Int], capacities: [Int]) -> Building {
 }
 
 fn signs(plan: Plan) -> List<Text> {
-  plan.banks.map(bank => "{bank.cars} to {bank.floors.map(floor => floor.number)}")
+  plan.banks.map(bank => "{bank.car_positions} to {bank.floors.map(floor => floor.number)}")
 }
 
 fn model_banks(plan: Plan) -> List<model.Bank> {
   plan.banks.map(bank => model.Bank {
     start: bank.floors[0].number - 1,
     end: bank.floors[bank.floors.size - 1].number,
-    cars: bank.cars.map(car => Int(car)),
+    cars: bank.car_positions.map(car => Int(car)),
   })
 }
 
@@ -23,7 +23,7 @@ fn equal_cars_go_in_order(plan: Plan, morning: Morning) -> Bool {
   Morning { capacities, fixed_signs, .. } = morning
   capacities.all(capacity => {
     from_the_lowest_zone = plan.banks
-      .flat_map(bank => bank.cars.sorted())
+      .flat_map(bank => bank.car_positions.sorted())
       .filter(car => not fixed_signs.any(sign => sign.cars.has(car + 1)))
     from_the_lowest_zone.filter(car => capacities[car] == capacity).is_sorted()
   })

@@ -1,6 +1,6 @@
 // What a right plan is, for claims to use. None of this runs, and it calls none of the code that it
 // judges, so keep it apart from that code even where the two look alike.
-import ./building { Building, Capacity, CarNumber, running_cars }
+import ./building { Building, Capacity, CarNumber, CarPosition, running_cars }
 import ./clearing_rules { clears, takes_at_least }
 import ./fraction { at_most }
 import ./plan { Bank, Plan }
@@ -12,7 +12,7 @@ pub spec fn is_best_plan(building: Building, signs: [Sign], plan: Plan) -> Bool 
   is_workable(building, plan)
     and keeps_signs(building, signs, plan.banks)
     and (every bank in plan.banks {
-      takes_at_least(building, bank.floors, bank.cars, bank.clearing.seconds)
+      takes_at_least(building, bank.floors, bank.car_positions, bank.clearing.seconds)
     })
     and every rival: Plan {
       if is_workable(building, rival) and keeps_signs(building, signs, rival.banks) {
@@ -31,45 +31,49 @@ pub spec fn keeps_signs(building: Building, signs: [Sign], banks: [Bank]) -> Boo
 // the bank has exactly those of them that are running.
 pub spec fn keeps_sign(building: Building, sign: Sign, bank: Bank) -> Bool {
   bank.floors == building.floors.filter(floor => sign.lowest <= floor.number <= sign.highest)
-    and (sign.car_numbers.is_empty() or has_named_cars(building, sign, bank.cars))
+    and (sign.car_numbers.is_empty() or has_named_cars(building, sign, bank.car_positions))
 }
 
 // A sign knows cars by their numbers, and a bank by their positions.
-pub spec fn has_named_cars(building: Building, sign: Sign, cars: [Size]) -> Bool {
+pub spec fn has_named_cars(building: Building, sign: Sign, positions: [CarPosition]) -> Bool {
   names_real_cars(sign, building.installed_count)
-    and (every at in cars { at < building.running.size })
-    and every at, car in building.running { cars.has(at) == sign.car_numbers.has(car.number) }
+    and (every position in positions { position < building.running.size })
+    and every position, car in building.running {
+      positions.has(position) == sign.car_numbers.has(car.number)
+    }
 }
 
 // The banks share out all the floors, in runs of neighbors that don't overlap, and every running
 // car gets exactly one sign. Each bank clears its floors by the plan's time.
 pub spec fn is_workable(building: Building, plan: Plan) -> Bool {
   plan.banks.flat_map(bank => bank.floors) == building.floors
-    and (every car in 0..building.running.size {
-      plan.banks.count(bank => bank.cars.has(car)) == 1
+    and (every position in 0..building.running.size {
+      plan.banks.count(bank => bank.car_positions.has(position)) == 1
     })
     and every bank in plan.banks {
       bank.floors.size > 0
-        and lists_cars(bank.cars, building.running.size)
-        and clears(building, bank.floors, bank.cars, bank.clearing)
+        and lists_positions(bank.car_positions, building.running.size)
+        and clears(building, bank.floors, bank.car_positions, bank.clearing)
         and at_most(bank.clearing.seconds, plan.seconds)
     }
 }
 
-// The list has one or more of the first `count` cars, in order, and none of them twice.
-pub spec fn lists_cars(cars: [Size], count: Int) -> Bool {
-  cars.size > 0
-    and (every car in cars { car < count })
-    and every at in 1..cars.size { cars[at - 1] < cars[at] }
+// The list has one or more of the running cars, in order, and none of them twice.
+pub spec fn lists_positions(positions: [CarPosition], running_count: Int) -> Bool {
+  positions.size > 0
+    and (every position in positions { position < running_count })
+    and every at in 1..positions.size { positions[at - 1] < positions[at] }
 }
 
-pub spec fn every_car(building: Building) -> [Size] { [0, 1, 2, 3][..building.running.size] }
+pub spec fn every_position(building: Building) -> [CarPosition] {
+  [0, 1, 2, 3][..building.running.size]
+}
 
 // In any plan that works, every occupied floor is served by at least one car.
 pub proof fn every_floor_is_served(building: Building, plan: Plan) {
   require is_workable(building, plan)
   claim every floor in building.floors {
-    any bank in plan.banks { bank.floors.has(floor) and bank.cars.size > 0 }
+    any bank in plan.banks { bank.floors.has(floor) and bank.car_positions.size > 0 }
   }
 }
 
@@ -82,9 +86,10 @@ pub proof fn cars_out_carry_nobody(
 ) {
   require building.running == running_cars(capacities, out), is_workable(building, plan)
   claim every bank in plan.banks {
-    bank.clearing.loading.trips.size == bank.cars.size and every at in bank.cars {
-      at < building.running.size and not out.has(building.running[at].number)
-    }
+    bank.clearing.loading.trips.size == bank.car_positions.size
+      and every position in bank.car_positions {
+        position < building.running.size and not out.has(building.running[position].number)
+      }
   }
 }
 
@@ -101,6 +106,7 @@ pub proof fn named_cars_exist(
   require keeps_sign(building, sign, bank)
   claim every number in sign.car_numbers {
     1 <= Int(number) <= capacities.size
-      and (out.has(number) or any at in bank.cars { building.running.get(at)?.number == number })
+      and (out.has(number)
+        or any position in bank.car_positions { building.running.get(position)?.number == number })
   }
 }

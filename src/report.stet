@@ -1,6 +1,6 @@
 // Words a plan for the manager.
 import unicode
-import ./building { Building, Capacity, population }
+import ./building { Building, Capacity, CarPosition, population }
 import ./fraction { Fraction, nat }
 import ./odds { joint_odds }
 import ./odds_report
@@ -21,8 +21,9 @@ pub fn comparison_text(building: Building, plans: Comparison, style: OddsStyle) 
 fn with_tables(building: Building, plan: Plan, summary: Text, style: OddsStyle) -> Text {
   var sections: List<Text> = [sign_table(building, plan), summary, car_table(building, plan)]
   for bank in plan.banks {
-    for capacity, cars in bank.cars.group_by(car => building.running[car].capacity) {
-      sections.push(odds_section(building, bank, cars, capacity, style))
+    by_capacity = bank.car_positions.group_by(position => building.running[position].capacity)
+    for capacity, positions in by_capacity {
+      sections.push(odds_section(building, bank, positions, capacity, style))
     }
   }
 
@@ -33,8 +34,8 @@ fn sign_table(building: Building, plan: Plan) -> Text {
   var rows: List<List<Text>> = [["Sign", "Cars", "People", "Clear in"]]
   for bank in plan.banks {
     people = population(bank.floors).with_commas()
-    cars = car_numbers(building, bank.cars)
-    rows.push([sign(bank), cars, people, clock(bank.clearing.seconds)])
+    numbers = car_numbers(building, bank.car_positions)
+    rows.push([sign(bank), numbers, people, clock(bank.clearing.seconds)])
   }
 
   unicode.format_table(rows, [:left, :left, :right, :right])
@@ -66,11 +67,11 @@ fn car_table(building: Building, plan: Plan) -> Text {
     ["Car", "Sign", "Capacity", "Trips", "Avg stops", "Avg highest", "Avg round trip"],
   ]
   for bank in plan.banks {
-    for index, car in bank.cars {
-      capacity = building.running[car].capacity
+    for index, position in bank.car_positions {
+      capacity = building.running[position].capacity
       trip = expected_trip(bank.floors, capacity, building.timing)
       rows.push([
-        car_numbers(building, [car]),
+        car_numbers(building, [position]),
         sign(bank),
         capacity.with_commas(),
         bank.clearing.loading.trips[index].with_commas(),
@@ -88,12 +89,12 @@ fn car_table(building: Building, plan: Plan) -> Text {
 fn odds_section(
   building: Building,
   bank: Bank,
-  cars: [Size],
+  positions: [CarPosition],
   capacity: Capacity,
   style: OddsStyle,
 ) -> Text {
-  noun = if cars.size == 1 { "car" } else { "cars" }
-  numbers = car_numbers(building, cars)
+  noun = if positions.size == 1 { "car" } else { "cars" }
+  numbers = car_numbers(building, positions)
   title = "{sign(bank)}, {noun} {numbers}: odds for {capacity.with_noun("rider")}"
   outcomes = joint_odds(bank.floors, capacity)
   match style {
@@ -108,8 +109,8 @@ fn sign(bank: Bank) -> Text {
   if lowest == highest { "Floor {lowest}" } else { "Floors {lowest}-{highest}" }
 }
 
-fn car_numbers(building: Building, cars: [Size]) -> Text {
-  cars.map(car => "{building.running[car].number}").join(", ")
+fn car_numbers(building: Building, positions: [CarPosition]) -> Text {
+  positions.map(position => "{building.running[position].number}").join(", ")
 }
 
 // Writes a time to the nearest second, as in "12m 05s".

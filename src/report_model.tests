@@ -7,7 +7,7 @@ import ./samples { Morning }
 // A plan's positions only count running cars, and the model's count them all.
 fn Morning.cars_of(self, planned: plan.Bank) -> List<Int> {
   running = in_service(@capacities.size, @out)
-  planned.cars.map(at => running[at])
+  planned.car_positions.map(at => running[at])
 }
 
 fn plan_for(morning: Morning) -> Plan {

@@ -1,7 +1,7 @@
 // Works out how long each zone of a building takes to clear, from its cars' round trips.
 part proofs/zone_times
 
-import ./building { Building, Capacity, Floor, population }
+import ./building { Building, Capacity, CarPosition, Floor, population }
 import ./clearing {
   Car, Clearing, Loading, all_back, are_back_by, is_loading, load_cars, loading_is_unique,
   loads_before, seats,
@@ -11,22 +11,23 @@ import ./clearing_rules {
 }
 import ./division { Times, Zone }
 import ./fraction { Fraction, at_most }
-import ./group { Group, all_cars, cars_in, members }
+import ./group { Group, all_running, members, positions_in }
 import ./loads { headcount, load_count }
-import ./plan_rules { lists_cars }
+import ./plan_rules { lists_positions }
 import ./trip { expected_trip }
 
 pub fn clearing_of(building: Building, zone: Zone) -> Clearing {
-  claim zone.end <= building.floors.size and lists_cars(cars_in(zone.cars), building.running.size)
-  claim clears(building, building.floors[zone.start..zone.end], cars_in(zone.cars), result)
+  claim zone.end <= building.floors.size
+    and lists_positions(positions_in(zone.group), building.running.size)
+  claim clears(building, building.floors[zone.start..zone.end], positions_in(zone.group), result)
   claim takes_at_least(
     building,
     building.floors[zone.start..zone.end],
-    cars_in(zone.cars),
+    positions_in(zone.group),
     result.seconds,
   )
 
-  clearings_by_group(building, building.floors[zone.start..zone.end])[zone.cars - 1]
+  clearings_by_group(building, building.floors[zone.start..zone.end])[zone.group - 1]
 }
 
 // Works out `clearing_of` for every zone.
@@ -38,7 +39,7 @@ pub fn zone_times(building: Building) -> Times {
 
 pub spec fn are_zone_times(building: Building, times: Times) -> Bool {
   times.floor_count == building.floors.size and every zone: Zone {
-    if zone.end <= building.floors.size and zone.cars <= all_cars(building.running.size) {
+    if zone.end <= building.floors.size and zone.group <= all_running(building.running.size) {
       times.listed(zone) == clearing_of(building, zone).seconds
         and times.listed(zone) is some(time)
         and zone_takes_at_least(building, zone, time)
@@ -48,7 +49,12 @@ pub spec fn are_zone_times(building: Building, times: Times) -> Bool {
 
 pub spec fn zone_takes_at_least(building: Building, zone: Zone, seconds: Fraction) -> Bool {
   zone.end <= building.floors.size
-    and takes_at_least(building, building.floors[zone.start..zone.end], cars_in(zone.cars), seconds)
+    and takes_at_least(
+      building,
+      building.floors[zone.start..zone.end],
+      positions_in(zone.group),
+      seconds,
+    )
 }
 
 fn times_by_group(building: Building, start: Size, end: Size) -> List<Fraction> {
@@ -57,34 +63,34 @@ fn times_by_group(building: Building, start: Size, end: Size) -> List<Fraction> 
 
 // Clears these floors with each group of cars, from group 1 up, so that they can share round trips.
 fn clearings_by_group(building: Building, floors: [Floor]) -> List<Clearing> {
-  claim result.size == all_cars(building.running.size)
+  claim result.size == all_running(building.running.size)
   claim every index, clearing in result {
-    is_clearing_for(building, floors, cars_in(index + 1), clearing)
+    is_clearing_for(building, floors, positions_in(index + 1), clearing)
   }
 
   people = population(floors)
   cars = cars_on(building, floors)
-  groups = List.filled_by(all_cars(cars.size), index => picked(cars, index + 1))
+  cars_by_group = List.filled_by(all_running(cars.size), index => picked(cars, index + 1))
 
   // This is a loop for the prover's sake. With `load_cars` inside a `map`, it fails on a bound of
   // Size, which it reports against an unrelated `proved require`.
   var loadings = List<Loading>()
-  for group in groups { loadings.push(load_cars(people, group)) }
+  for sharing in cars_by_group { loadings.push(load_cars(people, sharing)) }
 
   last_trips = round_trips(building, floors, loadings.map(loading => loading.last_riders))
-  clearings = List.filled_by(groups.size, index => Clearing {
+  clearings = List.filled_by(cars_by_group.size, index => Clearing {
     loading: loadings[index],
-    seconds: all_back(groups[index], loadings[index], last_trips[index]),
+    seconds: all_back(cars_by_group[index], loadings[index], last_trips[index]),
   })
 
   prove every index, clearing in clearings {
-    is_clearing_for(building, floors, cars_in(index + 1), clearing)
+    is_clearing_for(building, floors, positions_in(index + 1), clearing)
   } by {
     clearing_for_the_building(
       building,
       floors,
-      cars_in(index + 1),
-      groups[index],
+      positions_in(index + 1),
+      cars_by_group[index],
       last_trips[index],
       clearing,
     )
@@ -94,26 +100,29 @@ fn clearings_by_group(building: Building, floors: [Floor]) -> List<Clearing> {
 }
 
 fn picked(cars: [Car], group: Group) -> List<Car> {
-  claim result.size == cars_in(group).size
-  claim every at, car in cars_in(group) { car < cars.size and result[at] == cars[car] }
-  claim every high in 0..result.size {
-    every low in 0..high { cars_in(group)[low] < cars_in(group)[high] }
+  claim result.size == positions_in(group).size
+  claim every at, position in positions_in(group) {
+    position < cars.size and result[at] == cars[position]
   }
 
-  members(group).map(car => cars[car])
+  claim every high in 0..result.size {
+    every low in 0..high { positions_in(group)[low] < positions_in(group)[high] }
+  }
+
+  members(group).map(position => cars[position])
 }
 
-// Returns how each of the building's cars would do on these floors.
+// Returns how each running car would do on these floors, in the order of their positions.
 fn cars_on(building: Building, floors: [Floor]) -> List<Car> {
   // Each car has its own capacity, and the average round trip for that many riders.
   claim result.size == building.running.size
-  claim every index, car in result { stands_for(car, building, floors, index) }
+  claim every position, car in result { stands_for(car, building, floors, position) }
 
   capacities = building.running.map(car => car.capacity)
   full_trips = round_trips(building, floors, capacities)
-  List.filled_by(capacities.size, at => Car {
-    capacity: capacities[at],
-    round_trip: full_trips[at],
+  List.filled_by(capacities.size, position => Car {
+    capacity: capacities[position],
+    round_trip: full_trips[position],
   })
 }
 

@@ -17,10 +17,10 @@ spec fn are_allowed(zones: [Zone], fixed: [FixedZone]) -> Bool {
 proof fn allowed_zones_keep_the_fixed(
   zones: [Zone],
   floor_count: Int,
-  cars: Group,
+  group: Group,
   fixed: [FixedZone],
 ) {
-  require divides(zones, floor_count, cars), every wanted in fixed { wanted.end <= floor_count }
+  require divides(zones, floor_count, group), every wanted in fixed { wanted.end <= floor_count }
   claim are_allowed(zones, fixed) == keeps(zones, fixed)
 }
 
@@ -29,12 +29,12 @@ proof fn allowed_zones_keep_the_fixed(
 spec fn is_sound(
   entry: Division?,
   floor_count: Int,
-  cars: Group,
+  group: Group,
   times: Times,
   fixed: [FixedZone],
 ) -> Bool {
   found = entry else return true
-  divides(found.zones, floor_count, cars)
+  divides(found.zones, floor_count, group)
     and are_allowed(found.zones, fixed)
     and every zone in found.zones { times.is_clear_by(zone, found.slowest) }
 }
@@ -48,12 +48,12 @@ spec fn is_no_worse_than(entry: Division?, rival: [Zone], times: Times) -> Bool 
 spec fn is_best(
   entry: Division?,
   floor_count: Int,
-  cars: Group,
+  group: Group,
   times: Times,
   fixed: [FixedZone],
 ) -> Bool {
-  is_sound(entry, floor_count, cars, times, fixed) and every rival: List<Zone> {
-    if divides(rival, floor_count, cars) and are_allowed(rival, fixed) {
+  is_sound(entry, floor_count, group, times, fixed) and every rival: List<Zone> {
+    if divides(rival, floor_count, group) and are_allowed(rival, fixed) {
       is_no_worse_than(entry, rival, times)
     }
   }
@@ -61,13 +61,14 @@ spec fn is_best(
 
 spec fn all_best(
   best: [List<Division?>],
-  most_cars: Group,
+  largest_group: Group,
   times: Times,
   fixed: [FixedZone],
 ) -> Bool {
   every floor_count, row in best {
-    row.size > most_cars
-      and every cars in 0..most_cars + 1 { is_best(row[cars], floor_count, cars, times, fixed) }
+    row.size > largest_group and every group in 0..largest_group + 1 {
+      is_best(row[group], floor_count, group, times, fixed)
+    }
   }
 }
 
@@ -91,21 +92,21 @@ spec fn has_tried_top(
 spec fn has_tried(
   winner: Division?,
   best: [List<Division?>],
-  cars: Group,
+  group: Group,
   start: Int,
-  first_group: Int,
+  first_top_group: Int,
   times: Times,
   fixed: [FixedZone],
 ) -> Bool {
   0 <= start < best.size
     and best.size <= 1 << 48
-    and cars < best[start].size
-    and every group in max(first_group, 1)..cars + 1 {
-      if (group & cars) == group {
+    and group < best[start].size
+    and every top_group in max(first_top_group, 1)..group + 1 {
+      if (top_group & group) == top_group {
         has_tried_top(
           winner,
-          best[start][cars - group],
-          Zone { start, end: best.size, cars: group },
+          best[start][group - top_group],
+          Zone { start, end: best.size, group: top_group },
           times,
           fixed,
         )
@@ -116,22 +117,22 @@ spec fn has_tried(
 proof fn trying_every_top_is_enough(
   winner: Division?,
   best: [List<Division?>],
-  cars: Group,
+  group: Group,
   times: Times,
   fixed: [FixedZone],
 ) {
-  require best.size > 0, all_best(best, cars, times, fixed)
-  require is_sound(winner, best.size, cars, times, fixed)
-  require every start in 0..best.size { has_tried(winner, best, cars, start, 1, times, fixed) }
-  claim is_best(winner, best.size, cars, times, fixed)
+  require best.size > 0, all_best(best, group, times, fixed)
+  require is_sound(winner, best.size, group, times, fixed)
+  require every start in 0..best.size { has_tried(winner, best, group, start, 1, times, fixed) }
+  claim is_best(winner, best.size, group, times, fixed)
 
   prove every rival: List<Zone> {
-    if divides(rival, best.size, cars) and are_allowed(rival, fixed) {
+    if divides(rival, best.size, group) and are_allowed(rival, fixed) {
       is_no_worse_than(winner, rival, times)
     }
   } by {
     top = rival[rival.size - 1]
-    below = best[top.start][cars - top.cars]
+    below = best[top.start][group - top.group]
     top_keeps_the_lead(winner, below, rival, times, fixed)
   }
 }

@@ -2,13 +2,13 @@
 // divisions that the search compares.
 part of plan
 
-proof fn divisions_stay_inside(floor_count: Int, cars: Group) {
+proof fn divisions_stay_inside(floor_count: Int, group: Group) {
   claim every zones: List<Zone> {
-    if divides(zones, floor_count, cars) {
-      every zone in zones { zone.end <= floor_count and zone.cars <= cars }
+    if divides(zones, floor_count, group) {
+      every zone in zones { zone.end <= floor_count and zone.group <= group }
     }
   } by {
-    division_covers_all(zones, floor_count, cars)
+    division_covers_all(zones, floor_count, group)
   }
 }
 
@@ -21,17 +21,18 @@ proof fn best_division_makes_best_plan(
   seconds: Fraction,
 ) {
   require are_fixed_for(fixed, signs, building), banks.size == zones.size
-  require divides(zones, building.floors.size, all_cars(building.running.size)), keeps(zones, fixed)
+  require divides(zones, building.floors.size, all_running(building.running.size)),
+    keeps(zones, fixed)
   require every at, zone in zones { is_bank_for(banks[at], zone, building.floors) }
   require every bank in banks {
-    lists_cars(bank.cars, building.running.size)
-      and clears(building, bank.floors, bank.cars, bank.clearing)
-      and takes_at_least(building, bank.floors, bank.cars, bank.clearing.seconds)
+    lists_positions(bank.car_positions, building.running.size)
+      and clears(building, bank.floors, bank.car_positions, bank.clearing)
+      and takes_at_least(building, bank.floors, bank.car_positions, bank.clearing.seconds)
       and at_most(bank.clearing.seconds, seconds)
   }
 
   require every rival: List<Zone> {
-    if divides(rival, building.floors.size, all_cars(building.running.size))
+    if divides(rival, building.floors.size, all_running(building.running.size))
         and keeps(rival, fixed) {
       any zone in rival { zone_takes_at_least(building, zone, seconds) }
     }
@@ -39,9 +40,9 @@ proof fn best_division_makes_best_plan(
 
   claim is_best_plan(building, signs, Plan { banks, seconds })
 
-  cars = all_cars(building.running.size)
-  division_covers_all(zones, building.floors.size, cars)
-  banks_are_stacked(banks, zones, building.floors, building.floors.size, cars)
+  group = all_running(building.running.size)
+  division_covers_all(zones, building.floors.size, group)
+  banks_are_stacked(banks, zones, building.floors, building.floors.size, group)
   banks_have_their_cars(banks, zones)
   same_signs_kept(building, signs, fixed, banks, zones)
   prove every rival: Plan {
@@ -53,8 +54,8 @@ proof fn best_division_makes_best_plan(
   }
 }
 
-proof fn banks_are_stacked(banks: [Bank], zones: [Zone], floors: [Floor], end: Int, cars: Group) {
-  require divides(zones, end, cars), 0 <= end <= floors.size, banks.size == zones.size
+proof fn banks_are_stacked(banks: [Bank], zones: [Zone], floors: [Floor], end: Int, group: Group) {
+  require divides(zones, end, group), 0 <= end <= floors.size, banks.size == zones.size
   require every i, zone in zones {
     zone.end <= floors.size and banks[i].floors == floors[zone.start..zone.end]
   }
@@ -63,63 +64,73 @@ proof fn banks_are_stacked(banks: [Bank], zones: [Zone], floors: [Floor], end: I
 
   if zones.last() is some(top) {
     below = zones.size - 1
-    banks_are_stacked(banks[..below], zones[..below], floors, top.start, cars - top.cars)
+    banks_are_stacked(banks[..below], zones[..below], floors, top.start, group - top.group)
   }
 }
 
-spec fn group_of(cars: [Size]) -> Group {
-  (if cars.has(0) { 1 } else { 0 })
-    + (if cars.has(1) { 2 } else { 0 })
-    + (if cars.has(2) { 4 } else { 0 })
-    + (if cars.has(3) { 8 } else { 0 })
+spec fn group_of(positions: [CarPosition]) -> Group {
+  (if positions.has(0) { 1 } else { 0 })
+    + (if positions.has(1) { 2 } else { 0 })
+    + (if positions.has(2) { 4 } else { 0 })
+    + (if positions.has(3) { 8 } else { 0 })
 }
 
-proof fn group_reads_back(cars: [Size]) {
-  require lists_cars(cars, max_cars)
-  claim group_of(cars) != 0 and cars_in(group_of(cars)) == cars
-  claim every car in 0..max_cars { has_car(group_of(cars), car) == cars.has(car) }
+proof fn group_reads_back(positions: [CarPosition]) {
+  require lists_positions(positions, max_cars)
+  claim group_of(positions) != 0 and positions_in(group_of(positions)) == positions
+  claim every position in 0..max_cars {
+    has_position(group_of(positions), position) == positions.has(position)
+  }
 }
 
 // The zones of banks that are stacked up to `end`.
 spec fn zones_of(banks: [Bank], end: Size) -> List<Zone> {
   top = banks.last() else return []
-  if not (0 < top.floors.size <= end) or group_of(top.cars) == 0 { return [] }
+  if not (0 < top.floors.size <= end) or group_of(top.car_positions) == 0 { return [] }
   start = end - top.floors.size
-  zones_of(banks[..banks.size - 1], start) + [Zone { start, end, cars: group_of(top.cars) }]
+  zones_of(banks[..banks.size - 1], start)
+    + [Zone { start, end, group: group_of(top.car_positions) }]
 }
 
 spec fn is_bank_for(bank: Bank, zone: Zone, floors: [Floor]) -> Bool {
   zone.end <= floors.size
     and bank.floors == floors[zone.start..zone.end]
-    and bank.cars == cars_in(zone.cars)
+    and bank.car_positions == positions_in(zone.group)
 }
 
-proof fn banks_make_a_division(banks: [Bank], floors: [Floor], end: Size, cars: Group) {
+proof fn banks_make_a_division(banks: [Bank], floors: [Floor], end: Size, group: Group) {
   require end <= floors.size, banks.flat_map(bank => bank.floors) == floors[..end]
-  require every bank in banks { bank.floors.size > 0 and lists_cars(bank.cars, max_cars) }
-  require every car in 0..max_cars {
-    banks.count(bank => bank.cars.has(car)) == if has_car(cars, car) { 1 } else { 0 }
+  require every bank in banks {
+    bank.floors.size > 0 and lists_positions(bank.car_positions, max_cars)
   }
 
-  claim divides(zones_of(banks, end), end, cars) and zones_of(banks, end).size == banks.size
+  require every position in 0..max_cars {
+    banks.count(bank => bank.car_positions.has(position))
+      == if has_position(group, position) { 1 } else { 0 }
+  }
+
+  claim divides(zones_of(banks, end), end, group) and zones_of(banks, end).size == banks.size
   claim every at, zone in zones_of(banks, end) { is_bank_for(banks[at], zone, floors) }
 
   if banks.last() is some(top) {
     below = banks[..banks.size - 1]
-    group = group_of(top.cars)
-    group_reads_back(top.cars)
+    top_group = group_of(top.car_positions)
+    group_reads_back(top.car_positions)
 
-    taking_cars_out(cars, group)
-    banks_make_a_division(below, floors, end - top.floors.size, cars - group)
+    taking_cars_out(group, top_group)
+    banks_make_a_division(below, floors, end - top.floors.size, group - top_group)
   }
 }
 
-proof fn taking_cars_out(cars: Group, group: Group) {
-  require if has_car(group, 0) { has_car(cars, 0) }, if has_car(group, 1) { has_car(cars, 1) }
-  require if has_car(group, 2) { has_car(cars, 2) }, if has_car(group, 3) { has_car(cars, 3) }
-  claim (group & cars) == group and group <= cars
-  claim every car in 0..max_cars {
-    has_car(cars - group, car) == (has_car(cars, car) and not has_car(group, car))
+proof fn taking_cars_out(group: Group, taken: Group) {
+  require if has_position(taken, 0) { has_position(group, 0) },
+    if has_position(taken, 1) { has_position(group, 1) }
+  require if has_position(taken, 2) { has_position(group, 2) },
+    if has_position(taken, 3) { has_position(group, 3) }
+  claim (taken & group) == taken and taken <= group
+  claim every position in 0..max_cars {
+    has_position(group - taken, position)
+      == (has_position(group, position) and not has_position(taken, position))
   }
 }
 
@@ -133,7 +144,7 @@ proof fn plans_are_divisions(
   require is_workable(building, plan), keeps_signs(building, signs, plan.banks)
   require are_fixed_for(fixed, signs, building)
   require every zones: List<Zone> {
-    if divides(zones, building.floors.size, all_cars(building.running.size))
+    if divides(zones, building.floors.size, all_running(building.running.size))
         and keeps(zones, fixed) {
       any zone in zones { zone_takes_at_least(building, zone, seconds) }
     }
@@ -141,9 +152,9 @@ proof fn plans_are_divisions(
 
   claim at_most(seconds, plan.seconds)
 
-  cars = all_cars(building.running.size)
+  group = all_running(building.running.size)
 
-  banks_make_a_division(plan.banks, building.floors, building.floors.size, cars)
+  banks_make_a_division(plan.banks, building.floors, building.floors.size, group)
   same_signs_kept(building, signs, fixed, plan.banks, zones_of(plan.banks, building.floors.size))
   prove every at, zone in zones_of(plan.banks, building.floors.size) {
     if zone_takes_at_least(building, zone, seconds) {
@@ -153,9 +164,11 @@ proof fn plans_are_divisions(
 }
 
 proof fn banks_have_their_cars(banks: [Bank], zones: [Zone]) {
-  require banks.size == zones.size, every at, zone in zones { banks[at].cars == cars_in(zone.cars) }
-  claim every car in 0..max_cars {
-    banks.count(bank => bank.cars.has(car)) == zones.count(zone => has_car(zone.cars, car))
+  require banks.size == zones.size,
+    every at, zone in zones { banks[at].car_positions == positions_in(zone.group) }
+  claim every position in 0..max_cars {
+    banks.count(bank => bank.car_positions.has(position))
+      == zones.count(zone => has_position(zone.group, position))
   }
 
   if zones.last() is some(top) {
@@ -169,16 +182,17 @@ spec fn is_fixed_for(wanted: FixedZone, sign: Sign, building: Building) -> Bool 
     and (every at, floor in building.floors {
       (wanted.start <= at < wanted.end) == (sign.lowest <= floor.number <= sign.highest)
     })
-    and are_named(wanted.cars, sign, building)
+    and are_named(wanted.group, sign, building)
 }
 
-spec fn are_named(cars: Group?, sign: Sign, building: Building) -> Bool {
-  group = cars else return sign.car_numbers.is_empty()
+spec fn are_named(named: Group?, sign: Sign, building: Building) -> Bool {
+  group = named else return sign.car_numbers.is_empty()
   not sign.car_numbers.is_empty()
     and names_real_cars(sign, building.installed_count)
-    and every at in 0..max_cars {
-      has_car(group, at)
-        == (at < building.running.size and sign.car_numbers.has(building.running[at].number))
+    and every position in 0..max_cars {
+      has_position(group, position)
+        == (position < building.running.size
+          and sign.car_numbers.has(building.running[position].number))
     }
 }
 
@@ -202,13 +216,13 @@ proof fn sign_has_a_run(floors: [Floor], sign: Sign, start: Int, end: Int) {
 
 proof fn same_cars_same_group(
   building: Building,
-  cars: [Size],
+  positions: [CarPosition],
   group: Group,
   named: Group,
   sign: Sign,
 ) {
-  require cars == cars_in(group), are_named(named, sign, building)
-  claim has_named_cars(building, sign, cars) == (group == named)
+  require positions == positions_in(group), are_named(named, sign, building)
+  claim has_named_cars(building, sign, positions) == (group == named)
 }
 
 proof fn same_sign_kept(building: Building, sign: Sign, wanted: FixedZone, bank: Bank, zone: Zone) {
@@ -216,8 +230,8 @@ proof fn same_sign_kept(building: Building, sign: Sign, wanted: FixedZone, bank:
   claim keeps_sign(building, sign, bank) == wanted.is_kept_by(zone)
 
   sign_has_a_run(building.floors, sign, wanted.start, wanted.end)
-  if wanted.cars is some(named) {
-    same_cars_same_group(building, bank.cars, zone.cars, named, sign)
+  if wanted.group is some(named) {
+    same_cars_same_group(building, bank.car_positions, zone.group, named, sign)
   }
 }
 

@@ -4,11 +4,11 @@ part of zone_times
 spec fn is_clearing_for(
   building: Building,
   floors: [Floor],
-  cars: [Size],
+  positions: [CarPosition],
   clearing: Clearing,
 ) -> Bool {
-  clears(building, floors, cars, clearing)
-    and takes_at_least(building, floors, cars, clearing.seconds)
+  clears(building, floors, positions, clearing)
+    and takes_at_least(building, floors, positions, clearing.seconds)
 }
 
 spec fn is_round_trip(seconds: Fraction, building: Building, floors: [Floor], riders: Int) -> Bool {
@@ -16,13 +16,18 @@ spec fn is_round_trip(seconds: Fraction, building: Building, floors: [Floor], ri
     and seconds.denominator.value() == load_count(floors, riders)
 }
 
-spec fn stands_for(car: Car, building: Building, floors: [Floor], index: Int) -> Bool {
-  car.capacity == capacity_of(building, index)
+spec fn stands_for(car: Car, building: Building, floors: [Floor], position: Int) -> Bool {
+  car.capacity == capacity_of(building, position)
     and is_round_trip(car.round_trip, building, floors, car.capacity)
 }
 
 // The cars are the building's at these positions, and in the same order.
-spec fn stand_for(cars: [Car], building: Building, floors: [Floor], positions: [Size]) -> Bool {
+spec fn stand_for(
+  cars: [Car],
+  building: Building,
+  floors: [Floor],
+  positions: [CarPosition],
+) -> Bool {
   positions.size == cars.size
     and (every at, car in cars { stands_for(car, building, floors, positions[at]) })
     and every high in 0..positions.size {
@@ -30,19 +35,25 @@ spec fn stand_for(cars: [Car], building: Building, floors: [Floor], positions: [
     }
 }
 
-proof fn same_seats(building: Building, numbers: [Size], cars: [Car], trips: [Size], count: Int) {
-  require numbers.size == cars.size, trips.size == cars.size, 0 <= count <= cars.size
-  require every at, car in cars { car.capacity == capacity_of(building, numbers[at]) }
+proof fn same_seats(
+  building: Building,
+  positions: [CarPosition],
+  cars: [Car],
+  trips: [Size],
+  count: Int,
+) {
+  require positions.size == cars.size, trips.size == cars.size, 0 <= count <= cars.size
+  require every at, car in cars { car.capacity == capacity_of(building, positions[at]) }
   claim seats(cars[..count], trips[..count])
-    == range_list(0, count).sum(at => capacity_of(building, numbers[at]) * trips[at])
+    == range_list(0, count).sum(at => capacity_of(building, positions[at]) * trips[at])
 
-  if count > 0 { same_seats(building, numbers, cars, trips, count - 1) }
+  if count > 0 { same_seats(building, positions, cars, trips, count - 1) }
 }
 
 proof fn same_loading(
   building: Building,
   floors: [Floor],
-  positions: [Size],
+  positions: [CarPosition],
   cars: [Car],
   loading: Loading,
 ) {
@@ -67,7 +78,7 @@ proof fn same_loading(
 proof fn same_finish(
   building: Building,
   floors: [Floor],
-  positions: [Size],
+  positions: [CarPosition],
   cars: [Car],
   loading: Loading,
   last_trip: Fraction,
@@ -83,7 +94,7 @@ proof fn same_finish(
 proof fn clearing_for_the_building(
   building: Building,
   floors: [Floor],
-  positions: [Size],
+  positions: [CarPosition],
   cars: [Car],
   last_trip: Fraction,
   clearing: Clearing,
