@@ -1,4 +1,11 @@
 // What the manager knows about the building.
+//
+// The program refers to a car in four ways, and its names say which. With four cars, of which car 2
+// is out, and cars 3 and 4 under one sign, car 4 has:
+// - the *number* 4, which is all that the manager types or sees
+// - the *position* 2 among the running cars, which a plan uses
+// - the bit `1 << 2` in a *group*, which the search uses (group.stet)
+// - the *index* 1 among its zone's cars, which the loading of that zone uses (clearing.stet)
 
 pub const max_cars = 4
 

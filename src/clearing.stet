@@ -1,4 +1,5 @@
-// How the cars that share a zone carry everyone up, and how long that takes.
+// How the cars that share a zone carry everyone up, and how long that takes. It only knows a car
+// by its index in the zone's own list of cars, from 0.
 part proofs/clearing
 
 import ./building { Capacity }
@@ -7,8 +8,9 @@ import ./fraction { Fraction, at_most, is_ratio, whole }
 // A car that's working one zone, and its round trip when it's full.
 pub data Car { capacity: Capacity, round_trip: Fraction } where not round_trip.numerator.is_zero()
 
-// How many loads each car takes. They're all full, except perhaps the last one to leave the lobby.
-pub data Loading { trips: List<Size>, last_car: Size, last_riders: Capacity }
+// How many loads each car takes. They're all full, except perhaps the last one to leave the lobby,
+// which the car at `last_index` takes.
+pub data Loading { trips: List<Size>, last_index: Size, last_riders: Capacity }
 
 // The loads that a zone's cars take, and when the last car is back in the lobby.
 pub data Clearing { loading: Loading, seconds: Fraction }
@@ -33,7 +35,7 @@ pub fn load_cars(people: Size, cars: [Car]) -> Loading {
     trips[next] += 1
     proof one_more_trip(cars, before, next, trips)
     if waiting <= cars[next].capacity {
-      return Loading { trips, last_car: next, last_riders: waiting }
+      return Loading { trips, last_index: next, last_riders: waiting }
     }
 
     waiting -= cars[next].capacity
@@ -43,23 +45,23 @@ pub fn load_cars(people: Size, cars: [Car]) -> Loading {
 // Returns when every car is back, if the last load's round trip takes `last_trip`. A car that left
 // before that load may well be back after it.
 pub fn all_back(cars: [Car], loading: Loading, last_trip: Fraction) -> Fraction {
-  require loading.trips.size == cars.size, loading.last_car < cars.size
+  require loading.trips.size == cars.size, loading.last_index < cars.size
   claim every seconds: Fraction {
     are_back_by(cars, loading, last_trip, seconds) == at_most(result, seconds)
   }
 
-  Loading { trips, last_car, .. } = loading
-  var latest = back_after(cars[last_car], trips[last_car] - 1, last_trip)
+  Loading { trips, last_index, .. } = loading
+  var latest = back_after(cars[last_index], trips[last_index] - 1, last_trip)
   for index, car in cars {
     invariant every seconds: Fraction {
       at_most(latest, seconds)
-        == (is_back_after(cars[last_car], trips[last_car] - 1, last_trip, seconds)
+        == (is_back_after(cars[last_index], trips[last_index] - 1, last_trip, seconds)
           and every done in 0..index {
-            done == last_car or is_back_by(cars[done], trips[done], seconds)
+            done == last_index or is_back_by(cars[done], trips[done], seconds)
           })
     }
 
-    if index != last_car { latest = later(latest, car.round_trip.times(trips[index])) }
+    if index != last_index { latest = later(latest, car.round_trip.times(trips[index])) }
   }
 
   latest
@@ -118,8 +120,8 @@ fn trips_within(seconds: Fraction, car: Car) -> Size {
   Size(count else panic("a head start has fewer trips than people"))
 }
 
-// Returns the car that's back first from these full trips. Of those that tie, it's the largest, and
-// then the first that's listed.
+// Returns the index of the car that's back first from these full trips. Of those that tie, it's the
+// largest, and then the first that's listed.
 fn next_to_load(cars: [Car], trips: [Size]) -> Size {
   require cars.size > 0, trips.size == cars.size
   claim is_next(cars, trips, result, cars.size)
@@ -152,7 +154,7 @@ pub spec fn seats(cars: [Car], trips: [Size]) -> Int {
 // trip, and before any other car could have left again.
 pub spec fn is_loading(people: Int, cars: [Car], loading: Loading) -> Bool {
   trips = loading.trips
-  last = loading.last_car
+  last = loading.last_index
   trips.size == cars.size
     and last < cars.size
     and trips[last] > 0
@@ -167,7 +169,8 @@ pub spec fn is_loading(people: Int, cars: [Car], loading: Loading) -> Bool {
     }
 }
 
-// Car `one`, after `done` full trips, loads before car `other` does after `other_done`.
+// The car at index `one`, after `done` full trips, loads before that at `other` does after
+// `other_done`.
 pub spec fn loads_before(cars: [Car], one: Int, done: Int, other: Int, other_done: Int) -> Bool {
   ours = cars.get(one) else return false
   theirs = cars.get(other) else return false
@@ -185,7 +188,7 @@ pub spec fn are_back_by(
   seconds: Fraction,
 ) -> Bool {
   loading.trips.size == cars.size and every index, car in cars {
-    if index == loading.last_car {
+    if index == loading.last_index {
       is_back_after(car, loading.trips[index] - 1, last_trip, seconds)
     } else {
       is_back_by(car, loading.trips[index], seconds)

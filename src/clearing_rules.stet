@@ -1,5 +1,7 @@
 // What it means for some cars to clear a zone, for claims to use. None of this runs, and it calls
 // none of the code that it judges, so keep it apart from that code even where the two look alike.
+//
+// `positions` are those of the zone's cars, and `at` is an index into them and their trips.
 import ./building { Building, CarPosition, Floor }
 import ./clearing { Clearing, Loading }
 import ./fraction { Fraction, at_most }
@@ -41,7 +43,7 @@ pub spec fn carries_exactly(
   loading: Loading,
 ) -> Bool {
   trips = loading.trips
-  last = loading.last_car
+  last = loading.last_index
   if trips.size != positions.size or last >= positions.size or trips[last] == 0 { return false }
 
   all_seats =
@@ -60,9 +62,9 @@ pub spec fn keeps_its_turn(
   loading: Loading,
   at: Int,
 ) -> Bool {
-  if at == loading.last_car { return true }
+  if at == loading.last_index { return true }
 
-  after_last = unused_turn(positions, loading, loading.last_car) else return false
+  after_last = unused_turn(positions, loading, loading.last_index) else return false
   last = after_last.previous()
   unused = unused_turn(positions, loading, at) else return false
   (unused.trips_done == 0 or comes_before(building, floors, unused.previous(), last))
@@ -104,7 +106,7 @@ pub spec fn finishes_by(
   position = positions.get(at) else return false
   full = capacity_of(building, position)
   trips = loading.trips.get(at) else return false
-  if at != loading.last_car {
+  if at != loading.last_index {
     return trips * all_trips(building, floors, full) * seconds.denominator.value()
       <= seconds.numerator.value() * load_count(floors, full)
   }

@@ -16,18 +16,18 @@ spec fn is_next(cars: [Car], trips: [Size], next: Int, count: Int) -> Bool {
   }
 }
 
-proof fn seats_of_one_trip(cars: [Car], before: [Size], after: [Size], car: Int) {
-  require before.size == cars.size, after.size == cars.size, car >= 0
+proof fn seats_of_one_trip(cars: [Car], before: [Size], after: [Size], at: Int) {
+  require before.size == cars.size, after.size == cars.size, at >= 0
   require every index in 0..cars.size {
-    after[index] == before[index] + if index == car { 1 } else { 0 }
+    after[index] == before[index] + if index == at { 1 } else { 0 }
   }
 
   claim seats(cars, after)
-    == seats(cars, before) + if car < cars.size { cars[car].capacity } else { 0 }
+    == seats(cars, before) + if at < cars.size { cars[at].capacity } else { 0 }
 
   if cars.size > 0 {
     last = cars.size - 1
-    seats_of_one_trip(cars[..last], before[..last], after[..last], car)
+    seats_of_one_trip(cars[..last], before[..last], after[..last], at)
   }
 }
 
@@ -141,54 +141,54 @@ proof fn one_moment_is_in_turn(cars: [Car], trips: [Size], moment: Fraction) {
   }
 }
 
-proof fn more_trips_have_more_seats(cars: [Car], fewer: [Size], more: [Size], car: Int) {
-  require fewer.size == cars.size, more.size == cars.size, car >= 0
+proof fn more_trips_have_more_seats(cars: [Car], fewer: [Size], more: [Size], at: Int) {
+  require fewer.size == cars.size, more.size == cars.size, at >= 0
   require every index in 0..cars.size {
-    fewer[index] + (if index == car { 1 } else { 0 }) <= more[index]
+    fewer[index] + (if index == at { 1 } else { 0 }) <= more[index]
   }
 
-  claim seats(cars, fewer) + (if car < cars.size { cars[car].capacity } else { 0 })
+  claim seats(cars, fewer) + (if at < cars.size { cars[at].capacity } else { 0 })
     <= seats(cars, more)
 
   if cars.size > 0 {
     last = cars.size - 1
-    more_trips_have_more_seats(cars[..last], fewer[..last], more[..last], car)
+    more_trips_have_more_seats(cars[..last], fewer[..last], more[..last], at)
   }
 }
 
 // A loading counts just the turns up to that of its last load.
-proof fn trips_end_at_last_load(people: Int, cars: [Car], loading: Loading, car: Int, done: Int) {
-  require is_loading(people, cars, loading), 0 <= car < cars.size, done >= 0
-  claim (done >= loading.trips[car])
-    == loads_before(cars, loading.last_car, loading.trips[loading.last_car] - 1, car, done)
+proof fn trips_end_at_last_load(people: Int, cars: [Car], loading: Loading, at: Int, done: Int) {
+  require is_loading(people, cars, loading), 0 <= at < cars.size, done >= 0
+  claim (done >= loading.trips[at])
+    == loads_before(cars, loading.last_index, loading.trips[loading.last_index] - 1, at, done)
 
-  last = loading.last_car
-  turns_are_ordered(cars, last, loading.trips[last] - 1, car, loading.trips[car], car, done)
+  last = loading.last_index
+  turns_are_ordered(cars, last, loading.trips[last] - 1, at, loading.trips[at], at, done)
 }
 
 // If one loading ended before another, the other's full loads would already have taken everyone.
 proof fn neither_ends_first(people: Int, cars: [Car], one: Loading, other: Loading) {
   require is_loading(people, cars, one), is_loading(people, cars, other)
-  claim one.trips[other.last_car] >= other.trips[other.last_car]
+  claim one.trips[other.last_index] >= other.trips[other.last_index]
 
-  our_turn = one.trips[one.last_car] - 1
-  their_turn = other.trips[other.last_car] - 1
-  if one.trips[other.last_car] <= their_turn {
-    trips_end_at_last_load(people, cars, one, other.last_car, their_turn)
-    prove every car in 0..cars.size { one.trips[car] <= other.trips[car] } by {
-      trips_end_at_last_load(people, cars, one, car, other.trips[car])
+  our_turn = one.trips[one.last_index] - 1
+  their_turn = other.trips[other.last_index] - 1
+  if one.trips[other.last_index] <= their_turn {
+    trips_end_at_last_load(people, cars, one, other.last_index, their_turn)
+    prove every at in 0..cars.size { one.trips[at] <= other.trips[at] } by {
+      trips_end_at_last_load(people, cars, one, at, other.trips[at])
       turns_are_ordered(
         cars,
-        one.last_car,
+        one.last_index,
         our_turn,
-        other.last_car,
+        other.last_index,
         their_turn,
-        car,
-        other.trips[car],
+        at,
+        other.trips[at],
       )
     }
 
-    more_trips_have_more_seats(cars, one.trips, other.trips, other.last_car)
+    more_trips_have_more_seats(cars, one.trips, other.trips, other.last_index)
   }
 }
 
@@ -199,8 +199,8 @@ pub proof fn loading_is_unique(people: Int, cars: [Car], one: Loading, other: Lo
 
   neither_ends_first(people, cars, one, other)
   neither_ends_first(people, cars, other, one)
-  prove every car in 0..cars.size { one.trips[car] == other.trips[car] } by {
-    trips_end_at_last_load(people, cars, one, car, other.trips[car])
-    trips_end_at_last_load(people, cars, other, car, one.trips[car])
+  prove every at in 0..cars.size { one.trips[at] == other.trips[at] } by {
+    trips_end_at_last_load(people, cars, one, at, other.trips[at])
+    trips_end_at_last_load(people, cars, other, at, one.trips[at])
   }
 }

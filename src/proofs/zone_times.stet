@@ -63,7 +63,7 @@ proof fn same_loading(
       and every at in 0..cars.size { keeps_its_turn(building, floors, positions, loading, at) })
 
   trips = loading.trips
-  last = loading.last_car
+  last = loading.last_index
   if trips.size == cars.size and last < cars.size {
     same_seats(building, positions, cars, trips, cars.size)
     prove every at in 0..cars.size {
