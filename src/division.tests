@@ -4,14 +4,13 @@ import ./model { Bank, every_division }
 type FloorCount = Int where 1 <= it <= 6
 type Spread = Int where 1 <= it <= 40
 
+// No car is out here, so each one's number is one more than its position.
 fn bank_of(zone: Zone) -> Bank {
-  var cars = List<Int>()
-  for car in 0..max_cars {
-    if has_position(zone.group, car) { cars.push(car) }
-  }
-
-  Bank { start: zone.start, end: zone.end, cars }
+  car_numbers = [1, 2, 3, 4].filter(number => has_position(zone.group, number - 1))
+  Bank { start: zone.start, end: zone.end, car_numbers }
 }
+
+fn group_of(bank: Bank) -> Group { bank.car_numbers.sum(number => 1 << (number - 1)) }
 
 // The times follow no pattern, so a search that took a shortcut would miss the best. A small spread
 // makes many ties.
@@ -68,7 +67,7 @@ test "the search matches a list of every division that keeps some fixed zones" (
   for bank in chosen {
     if rng.below(2) == 0 { continue }
     has_cars = rng.below(2) == 0
-    group: Group? = if has_cars { Group(bank.cars.sum(car => 1 << car)) } else { none }
+    group: Group? = if has_cars { group_of(bank) } else { none }
     fixed.push(FixedZone { start: bank.start, end: bank.end, group })
     divisions.retain(division => division.any(other => {
       if has_cars { other == bank } else { (other.start, other.end) == (bank.start, bank.end) }
@@ -85,10 +84,7 @@ test "the search matches a list of every division that keeps some fixed zones" (
 }
 
 fn ranking(banks: [Bank], seconds: Map<(Int, Int, Int), Size>) -> List<Size> {
-  banks
-    .map(bank => seconds[(bank.start, bank.end, bank.cars.sum(car => 1 << car))])
-    .sorted()
-    .reversed()
+  banks.map(bank => seconds[(bank.start, bank.end, group_of(bank))]).sorted().reversed()
 }
 
 test "when all else is equal, the first cars get the lowest floors" {

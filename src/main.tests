@@ -26,5 +26,5 @@ pub fn missed_comma(list: Str, number: Int) -> CommandResult {
 
 pub fn sign_option(sign: FixedSign) -> Text {
   floors = "--sign {sign.lowest}-{sign.highest}"
-  if sign.cars.is_empty() { floors } else { "{floors}:{listed(sign.cars, ",")}" }
+  if sign.car_numbers.is_empty() { floors } else { "{floors}:{listed(sign.car_numbers, ",")}" }
 }

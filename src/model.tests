@@ -1,4 +1,5 @@
 // A slow and obvious version of SPEC.md, for tests to compare with. It calls none of the program.
+// Apart from `rush`, it knows each car by its number, from 1, whether or not any are out.
 import random
 
 pub type SmallPopulation = Int where 0 <= it <= 5
@@ -79,35 +80,35 @@ pub fn rush(people: Int, shuttles: [Shuttle]) -> Rush {
   var trips = List.filled(shuttles.size, 0), waiting = people
   while waiting > 0 {
     there = List
-      .filled_by(shuttles.size, car => Int(car))
-      .filter(car => in_lobby_at.all(other => not other.is_below(in_lobby_at[car])))
-    car = there.sorted_by(each => (-shuttles[each].round_trips.size, each))[0]
-    riders = min(waiting, shuttles[car].round_trips.size)
+      .filled_by(shuttles.size, index => Int(index))
+      .filter(index => in_lobby_at.all(other => not other.is_below(in_lobby_at[index])))
+    next = there.sorted_by(each => (-shuttles[each].round_trips.size, each))[0]
+    riders = min(waiting, shuttles[next].round_trips.size)
     waiting -= riders
-    trips[car] += 1
-    in_lobby_at[car] = in_lobby_at[car].plus(shuttles[car].round_trips[riders - 1])
+    trips[next] += 1
+    in_lobby_at[next] = in_lobby_at[next].plus(shuttles[next].round_trips[riders - 1])
   }
 
   Rush { trips, all_back: latest(in_lobby_at) }
 }
 
-// The floors at positions `start..end`, and the positions of the cars that go there.
-pub data Bank { start: Int, end: Int, cars: List<Int> }
+// The floors at positions `start..end`, and the cars that go there.
+pub data Bank { start: Int, end: Int, car_numbers: List<Int> }
 
-// Returns the positions of the cars that run. Those that are out are numbered from 1.
-pub fn in_service(car_count: Int, out: [Int]) -> List<Int> {
-  List.filled_by(car_count, car => Int(car)).filter(car => not out.has(car + 1))
+// Returns the numbers of the cars that run.
+pub fn in_service(installed_count: Int, out: [Int]) -> List<Int> {
+  List.filled_by(installed_count, index => Int(index + 1)).filter(number => not out.has(number))
 }
 
 // Cuts the floors in every way, and sends each running car to each part.
-pub fn every_division(floor_count: Int, car_count: Int, out: [Int] = []) -> List<List<Bank>> {
-  running = in_service(car_count, out)
+pub fn every_division(floor_count: Int, installed_count: Int, out: [Int] = []) -> List<List<Bank>> {
+  running = in_service(installed_count, out)
   var divisions = List<List<Bank>>()
   for cuts in 0..1 << (floor_count - 1) {
     var parts = List<Bank>(), start = 0
     for end in 1..=floor_count {
       if end == floor_count or (cuts >> (end - 1)) % 2 == 1 {
-        parts.push(Bank { start, end, cars: [] })
+        parts.push(Bank { start, end, car_numbers: [] })
         start = end
       }
     }
@@ -115,11 +116,11 @@ pub fn every_division(floor_count: Int, car_count: Int, out: [Int] = []) -> List
     if parts.size > running.size { continue }
     for code in 0..parts.size.pow(running.size) {
       var banks = copy parts
-      for digit, car in running {
-        banks[code / parts.size.pow(digit) % parts.size].cars.push(car)
+      for digit, number in running {
+        banks[code / parts.size.pow(digit) % parts.size].car_numbers.push(number)
       }
 
-      if banks.all(bank => bank.cars.size > 0) { divisions.push(banks) }
+      if banks.all(bank => bank.car_numbers.size > 0) { divisions.push(banks) }
     }
   }
 
@@ -135,12 +136,13 @@ pub fn Bank.loads(self, populations: [Int], capacity: Int) -> List<Load> {
 pub fn Bank.people(self, populations: [Int]) -> Int { populations[@start..@end].sum() }
 
 pub fn Bank.rush(self, populations: [Int], capacities: [Int], timing: Timing) -> Rush {
-  largest = @cars.map(car => capacities[car]).max() else panic("a bank has a car")
+  largest = @car_numbers.map(number => capacities[number - 1]).max() else panic("a bank has a car")
   round_trips = List.filled_by(largest, others => {
     average(@loads(populations, others + 1), load => trip_seconds(load, others + 1, timing))
   })
 
-  shuttles = @cars.map(car => Shuttle { round_trips: round_trips[..capacities[car]] })
+  shuttles =
+    @car_numbers.map(number => Shuttle { round_trips: round_trips[..capacities[number - 1]] })
   rush(@people(populations), shuttles)
 }
 
@@ -171,7 +173,7 @@ fn ranks_before(ours: [Ratio], theirs: [Ratio]) -> Bool {
 }
 
 // A sign that the manager fixes, with floors and cars numbered from 1. It may leave the cars open.
-pub data FixedSign { lowest: Int, highest: Int, cars: List<Int> }
+pub data FixedSign { lowest: Int, highest: Int, car_numbers: List<Int> }
 
 // The bank has exactly the sign's occupied floors, and exactly its running cars if it names any.
 pub fn Bank.keeps(self, sign: FixedSign, populations: [Int], out: [Int] = []) -> Bool {
@@ -180,28 +182,28 @@ pub fn Bank.keeps(self, sign: FixedSign, populations: [Int], out: [Int] = []) ->
     if people > 0 and is_on_sign != (@start <= index < @end) { return false }
   }
 
-  running = sign.cars.filter(car => not out.has(car))
-  sign.cars.is_empty() or running.sorted() == @cars.map(car => car + 1)
+  running = sign.car_numbers.filter(number => not out.has(number))
+  sign.car_numbers.is_empty() or running.sorted() == @car_numbers
 }
 
 // Lists the divisions that keep every fixed sign, and send no car to an empty zone.
 pub fn divisions_keeping(
   fixed_signs: [FixedSign],
   populations: [Int],
-  car_count: Int,
+  installed_count: Int,
   out: [Int] = [],
 ) -> List<List<Bank>> {
-  every_division(populations.size, car_count, out)
+  every_division(populations.size, installed_count, out)
     .filter(banks => banks.all(bank => bank.people(populations) > 0))
     .filter(banks => fixed_signs.all(sign => banks.any(bank => bank.keeps(sign, populations, out))))
 }
 
 // Picks some of two or more cars, but not all, and returns their numbers in any order.
-pub fn random_outage(seed: u64, car_count: Int) -> List<Int> {
-  var rng = random.new(seed), cars = List.filled_by(car_count, car => Int(car + 1))
-  rng.shuffle(edit cars)
-  cars.truncate(1 + rng.below(car_count - 1))
-  cars
+pub fn random_outage(seed: u64, installed_count: Int) -> List<Int> {
+  var rng = random.new(seed), numbers = in_service(installed_count, [])
+  rng.shuffle(edit numbers)
+  numbers.truncate(1 + rng.below(installed_count - 1))
+  numbers
 }
 
 // Picks a division, and fixes one or more of its zones, with or without their cars. A car that's
@@ -209,20 +211,22 @@ pub fn random_outage(seed: u64, car_count: Int) -> List<Int> {
 pub fn random_signs(
   seed: u64,
   populations: [Int],
-  car_count: Int,
+  installed_count: Int,
   out: [Int] = [],
 ) -> List<FixedSign> {
   var rng = random.new(seed), fixed_signs = List<FixedSign>()
-  divisions = divisions_keeping([], populations, car_count, out)
+  divisions = divisions_keeping([], populations, installed_count, out)
   for bank in divisions[rng.below(divisions.size)] {
-    var cars: List<Int> = if rng.below(2) == 0 { [] } else { bank.cars.map(car => car + 1) }
-    rng.shuffle(edit cars)
-    fixed_signs.push(FixedSign { lowest: bank.start + 1, highest: bank.end, cars })
+    var numbers: List<Int> = if rng.below(2) == 0 { [] } else { bank.car_numbers }
+    rng.shuffle(edit numbers)
+    fixed_signs.push(FixedSign { lowest: bank.start + 1, highest: bank.end, car_numbers: numbers })
   }
 
-  for car in out {
+  for number in out {
     edit sign = fixed_signs[rng.below(fixed_signs.size)]
-    if sign.cars.size > 0 { sign.cars.insert(rng.below(sign.cars.size + 1), car) }
+    if sign.car_numbers.size > 0 {
+      sign.car_numbers.insert(rng.below(sign.car_numbers.size + 1), number)
+    }
   }
 
   rng.shuffle(edit fixed_signs)

@@ -6,16 +6,9 @@ fn building_of(populations: [Int], capacities: [Int]) -> Building {
   Morning { populations, capacities }.building()
 }
 
+// Gives each bank as the positions of its cars, and the numbers of its floors.
 fn signs(plan: Plan) -> List<Text> {
   plan.banks.map(bank => "{bank.car_positions} to {bank.floors.map(floor => floor.number)}")
-}
-
-fn model_banks(plan: Plan) -> List<model.Bank> {
-  plan.banks.map(bank => model.Bank {
-    start: bank.floors[0].number - 1,
-    end: bank.floors[bank.floors.size - 1].number,
-    cars: bank.car_positions.map(car => Int(car)),
-  })
 }
 
 // Cars that a sign names are left out.
@@ -23,15 +16,15 @@ fn equal_cars_go_in_order(plan: Plan, morning: Morning) -> Bool {
   Morning { capacities, fixed_signs, .. } = morning
   capacities.all(capacity => {
     from_the_lowest_zone = plan.banks
-      .flat_map(bank => bank.car_positions.sorted())
-      .filter(car => not fixed_signs.any(sign => sign.cars.has(car + 1)))
-    from_the_lowest_zone.filter(car => capacities[car] == capacity).is_sorted()
+      .flat_map(bank => morning.model_bank(bank).car_numbers.sorted())
+      .filter(number => not fixed_signs.any(sign => sign.car_numbers.has(number)))
+    from_the_lowest_zone.filter(number => capacities[number - 1] == capacity).is_sorted()
   })
 }
 
 fn expect_the_models_best(plan: Plan, morning: Morning) {
   Morning { populations, capacities, timing, fixed_signs, .. } = morning
-  banks = model_banks(plan)
+  banks = plan.banks.map(bank => morning.model_bank(bank))
   for sign in fixed_signs { expect banks.any(bank => bank.keeps(sign, populations)) }
 
   expected =
@@ -87,17 +80,17 @@ test "a lone person in a larger zone is only a chance of going that high" {
   expect plan.seconds.exact_text() == "3651234618596/25937424601"  // about 141 seconds
 }
 
-test "the plan is as quick as the model's best" (sample: Sample, car_count: CarCount) {
-  morning = sample.morning(car_count) else return
+test "the plan is as quick as the model's best" (sample: Sample, installed_count: CarCount) {
+  morning = sample.morning(installed_count) else return
   expect_the_models_best(best_plan(morning.building()), morning)
 }
 
 test "a plan around some signs keeps them, and is as quick as the model's best that does" (
   sample: Sample,
-  car_count: CarCount,
+  installed_count: CarCount,
   seed: u64,
 ) {
-  morning = sample.morning(car_count)?.with_random_signs(seed) else return
+  morning = sample.morning(installed_count)?.with_random_signs(seed) else return
   Comparison { kept, free } = plan_around(morning.building(), morning.signs())
   expect_the_models_best(kept, morning)
   expect free == best_plan(morning.building())
@@ -110,7 +103,7 @@ test "of two equal cars, the first gets the lower zone" {
 
   // Each of four cars takes each of three sizes.
   for code in 0..3.pow(4) {
-    capacities = List.filled_by(4, car => 1 + code / 3.pow(car) % 3)
+    capacities = List.filled_by(4, position => 1 + code / 3.pow(position) % 3)
     morning = Morning { populations, capacities, timing }
     expect equal_cars_go_in_order(best_plan(morning.building()), morning)
   }
@@ -119,11 +112,11 @@ test "of two equal cars, the first gets the lower zone" {
 test "of two equal cars that no sign names, the first gets the lower zone" {
   timing = model.Timing { travel: each(0, 2), doors: 8, boarding: 1 }
   floor = each(1..=4)
-  sign = FixedSign { lowest: floor, highest: floor, cars: each([], [1], [3], [4, 2]) }
+  sign = FixedSign { lowest: floor, highest: floor, car_numbers: each([], [1], [3], [4, 2]) }
 
   // Each of four cars takes each of two sizes.
   for code in 0..16 {
-    capacities = List.filled_by(4, car => 1 + (code >> car) % 2)
+    capacities = List.filled_by(4, position => 1 + (code >> position) % 2)
     morning = Morning { populations: [6, 6, 6, 6], capacities, timing, fixed_signs: [sign] }
     expect equal_cars_go_in_order(plan_around(morning.building(), morning.signs()).kept, morning)
   }
@@ -137,8 +130,8 @@ test "cars that are out change a plan just as leaving them out does, ties includ
 
   // Any set of the cars is out, apart from all four.
   for code in 0..15 {
-    out = [1, 2, 3, 4].filter(car => (code >> (car - 1)) % 2 == 1)
-    others = model.in_service(4, out).map(car => capacities[car])
+    out = [1, 2, 3, 4].filter(number => (code >> (number - 1)) % 2 == 1)
+    others = model.in_service(4, out).map(number => capacities[number - 1])
     with_out = Morning { populations, capacities, timing, out }.building()
     left_out = Morning { populations, capacities: others, timing }.building()
     expect best_plan(with_out) == best_plan(left_out)

@@ -4,12 +4,6 @@ import ./plan { Plan, best_plan, plan_around }
 import ./report { OddsStyle }
 import ./samples { Morning }
 
-// A plan's positions only count running cars, and the model's count them all.
-fn Morning.cars_of(self, planned: plan.Bank) -> List<Int> {
-  running = in_service(@capacities.size, @out)
-  planned.car_positions.map(at => running[at])
-}
-
 fn plan_for(morning: Morning) -> Plan {
   if morning.fixed_signs.is_empty() { return best_plan(morning.building()) }
   plan_around(morning.building(), morning.signs()).kept
@@ -23,26 +17,26 @@ pub fn expected_lines(morning: Morning, style: OddsStyle) -> List<Text> {
   var cars: List<Text> = ["Car Sign Capacity Trips Avg stops Avg highest Avg round trip"]
   var odds = List<Text>()
   for planned in plan_for(morning).banks {
-    numbers = planned.floors.map(floor => Int(floor.number))
-    (low, high) = (numbers.sorted()[0], numbers.sorted()[numbers.size - 1])
-    bank = model.Bank { start: low - 1, end: high, cars: morning.cars_of(planned) }
+    bank = morning.model_bank(planned)
+    (low, high) = (bank.start + 1, bank.end)
     name = if low == high { "Floor {low}" } else { "Floors {low}-{high}" }
     rush = bank.rush(populations, capacities, timing)
     time = minutes(rush.all_back)
-    signs.push("{name} {from_one(bank.cars)} {bank.people(populations).with_commas()} {time}")
+    numbers = listed(bank.car_numbers, ", ")
+    signs.push("{name} {numbers} {bank.people(populations).with_commas()} {time}")
 
-    for index, car in bank.cars {
-      capacity = capacities[car]
+    for index, number in bank.car_numbers {
+      capacity = capacities[number - 1]
       loads = bank.loads(populations, capacity)
       trips = rush.trips[index].with_commas()
       stops = tenths(average(loads, load => load.stops))
       highest = tenths(average(loads, load => load.highest_floor))
       round_trip = tenths(average(loads, load => trip_seconds(load, capacity, timing)))
-      cars.push("{car + 1} {name} {capacity} {trips} {stops} {highest} {round_trip}s")
+      cars.push("{number} {name} {capacity} {trips} {stops} {highest} {round_trip}s")
 
-      alike = bank.cars.filter(other => capacities[other] == capacity)
-      if car != alike[0] { continue }
-      title = "{name}, car{plural(alike.size)} {from_one(alike)}: "
+      alike = bank.car_numbers.filter(other => capacities[other - 1] == capacity)
+      if number != alike[0] { continue }
+      title = "{name}, car{plural(alike.size)} {listed(alike, ", ")}: "
         + "odds for {capacity} rider{plural(capacity)}"
       odds.append(match style {
         :percent => ["", "{title}, in percent"] + grid_lines(loads)
@@ -61,7 +55,7 @@ pub fn last_return(morning: Morning) -> Text {
     var served = List.filled(populations.size, 0)
     for floor in planned.floors { served[floor.number - 1] = populations[floor.number - 1] }
 
-    bank = model.Bank { start: 0, end: served.size, cars: morning.cars_of(planned) }
+    bank = model.Bank { ..morning.model_bank(planned), start: 0, end: served.size }
     bank.time(served, capacities, timing)
   })
 
@@ -72,7 +66,7 @@ fn verdict_lines(morning: Morning) -> List<Text> {
   Morning { populations, capacities, timing, fixed_signs, out } = morning
   best = best_times(populations, capacities, timing, out: out)[0]
   running = in_service(capacities.size, out)
-  undivided = model.Bank { start: 0, end: populations.size, cars: running }.time(
+  undivided = model.Bank { start: 0, end: populations.size, car_numbers: running }.time(
     populations, capacities, timing,
   )
   no_signs = "With no signs it would take {minutes(undivided)}."
@@ -157,8 +151,6 @@ fn minutes(time: Ratio) -> Text {
 fn distinct(numbers: [Int]) -> List<Int> { Set.of(numbers).keys().sorted() }
 
 pub fn listed(numbers: [Int], separator: Str) -> Text { numbers.map(n => "{n}").join(separator) }
-
-fn from_one(cars: [Int]) -> Text { listed(cars.map(car => car + 1), ", ") }
 
 fn plural(count: Int) -> Str {
   if count == 1 { "" } else { "s" }

@@ -95,7 +95,7 @@ fn expect_refused_unless_keepable(
   fixed_signs = signs.map(sign => FixedSign {
     lowest: sign.lowest,
     highest: sign.highest,
-    cars: plain(sign.car_numbers),
+    car_numbers: plain(sign.car_numbers),
   })
 
   is_out_car_repeated = out.any(number => signs.count(sign => sign.car_numbers.has(number)) > 1)

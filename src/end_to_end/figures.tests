@@ -55,9 +55,12 @@ fn expect_same_tables_from_printed_signs(morning: Morning, style: OddsStyle) {
   })
 }
 
-test "every printed figure is the model's" (sample: Sample, car_count: CarCount, style: OddsStyle)
-    with scenarios {
-  morning = sample.morning(car_count) else return
+test "every printed figure is the model's" (
+  sample: Sample,
+  installed_count: CarCount,
+  style: OddsStyle,
+) with scenarios {
+  morning = sample.morning(installed_count) else return
   with_tool(() => expect_true_report(morning, style))
 }
 
@@ -75,32 +78,32 @@ test "every printed figure is the model's for lopsided buildings" with scenarios
 
 test "every printed figure is the model's when signs are fixed" (
   sample: Sample,
-  car_count: CarCount,
+  installed_count: CarCount,
   seed: u64,
   style: OddsStyle,
 ) with scenarios {
-  morning = sample.morning(car_count)?.with_random_signs(seed) else return
+  morning = sample.morning(installed_count)?.with_random_signs(seed) else return
   with_tool(() => expect_true_report(morning, style))
 }
 
 test "the printed signs, given back, get the same tables" (
   sample: Sample,
-  car_count: CarCount,
+  installed_count: CarCount,
   seed: u64,
   style: OddsStyle,
 ) with scenarios {
-  morning = sample.morning(car_count)?.with_random_signs(seed) else return
+  morning = sample.morning(installed_count)?.with_random_signs(seed) else return
   expect_same_tables_from_printed_signs(morning, style)
 }
 
 test "with cars out, every printed figure is the model's, and the signs can be given back" (
   sample: Sample,
-  car_count: SeveralCars,
+  installed_count: SeveralCars,
   seeds: [u64; 2],
   style: OddsStyle,
 ) with scenarios {
-  out = random_outage(seeds[0], car_count)
-  morning = sample.morning(car_count, out)?.with_random_signs(seeds[1]) else return
+  out = random_outage(seeds[0], installed_count)
+  morning = sample.morning(installed_count, out)?.with_random_signs(seeds[1]) else return
   with_tool(() => {
     expect_true_report(morning, style)
     expect_true_report(Morning { ..morning, fixed_signs: [] }, style)

@@ -249,18 +249,18 @@ test "a population is refused just when it could be one more of the list before 
 test "a command that loses any one of its commas never gets a plan" (
   sample: [People; 5],
   capacities: [Capacity; 4],
-  car_count: SeveralCars,
+  installed_count: SeveralCars,
   seeds: [u64; 3],
 ) with scenarios {
   populations = sample.map(people => Int(people))
   if populations.sum() == 0 { return }
 
-  out = random_outage(seeds[0], car_count)
+  out = random_outage(seeds[0], installed_count)
   var lists: List<Text> = [
-    "--cars {listed(capacities[..car_count].map(capacity => Int(capacity)), ",")}",
+    "--cars {listed(capacities[..installed_count].map(capacity => Int(capacity)), ",")}",
     "--out {listed(out, ",")}",
   ]
-  lists.append(random_signs(seeds[1], populations, car_count, out).map(sign_option))
+  lists.append(random_signs(seeds[1], populations, installed_count, out).map(sign_option))
   var rng = random.new(seeds[2])
   rng.shuffle(edit lists)
   options = lists.map(list => list.replace(" ", if rng.below(2) == 0 { " " } else { "=" }))
