@@ -201,6 +201,5 @@ pub proof fn loading_is_unique(people: Int, cars: [Car], one: Loading, other: Lo
   neither_ends_first(people, cars, other, one)
   prove every at in 0..cars.size { one.trips[at] == other.trips[at] } by {
     trips_end_at_last_load(people, cars, one, at, other.trips[at])
-    trips_end_at_last_load(people, cars, other, at, one.trips[at])
   }
 }

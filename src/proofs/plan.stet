@@ -7,8 +7,6 @@ proof fn divisions_stay_inside(floor_count: Int, group: Group) {
     if divides(zones, floor_count, group) {
       every zone in zones { zone.end <= floor_count and zone.group <= group }
     }
-  } by {
-    division_covers_all(zones, floor_count, group)
   }
 }
 
