@@ -131,16 +131,11 @@ pub fn best_division(times: Times, running_count: CarCount, fixed: [FixedZone]) 
     allowed_zones_keep_the_fixed(zones, times.floor_count, everyone, fixed)
   }
 
-  nothing_to_divide = Division { zones: [], slowest: whole(0) }
+  no_zones = Division { zones: [], slowest: whole(0) }
 
   // best[end][group] divides the floors below `end` among exactly those cars, if that can be done.
   var best = List<List<Division?>>()
-  best.push(List.filled_by(everyone + 1, group => if group == 0 {
-    nothing_to_divide
-  } else {
-    none
-  }))
-
+  best.push(List.filled_by(everyone + 1, group => if group == 0 { no_zones } else { none }))
   for done in 0..times.floor_count {
     invariant best.size == done + 1 and all_best(best, everyone, times, fixed)
 
