@@ -1,13 +1,20 @@
 # Morning Elevator Stops
 
-Divides a building's floors among its four elevators so that the morning crowd clears soonest, and
-prints the signs. For each car it also gives the exact joint odds of how many stops a full load
+This command is for the manager of an office building whose elevators have movable signs. Every
+morning a crowd waits in the lobby, and it clears sooner if each car only serves some of the floors.
+You give the command your floors and up to four cars, and it prints the signs that are expected to
+clear the crowd soonest. For each car it also gives the exact odds of how many stops a full load
 makes and how high it goes.
 
-## Running it
-Build it with `stet build`, which writes tmp/main. Give it the cars' capacities, three times in
-whole seconds, and the population of floors 1, 2, 3 and so on. The lobby is floor 0. Put commas
-between the capacities.
+## Getting the best signs
+Run `stet build` once, which writes the program to tmp/main. Then give it:
+- the capacity of each car, from 1 to 500, with commas between them (`--cars`)
+- the whole seconds that it takes to travel one floor (`--travel`), to open and close the doors
+  (`--doors`), and for one rider to get in or out (`--boarding`)
+- how many people work on floors 1, 2, 3 and so on, which are called the populations
+
+The lobby is floor 0, and cars are numbered from 1 in the order of `--cars`. This building has four
+cars and twelve floors. Here and below, `...` stands for output that's left out.
 
     $ tmp/main --cars 12,12,16,16 --travel 2 --doors 8 --boarding 1  0 40 55 60 80 80 45 0 70 65 30 25
     Sign          Cars  People  Clear in
@@ -30,13 +37,17 @@ between the capacities.
                 Any  <0.1  3.6  96.4   100
     ...
 
-"Clear in" is when a zone's last car is back in the lobby, and the sentence below it gives the
-latest of those. The last riders have left the lobby up to a round trip earlier. "Trips" counts the
-loads that a car takes, and is 0 if nobody is left for it. The averages and odds are those of a full
-car, even if its last load is lighter.
+The first table has the signs to put up. The floors on one sign are called a zone. "Clear in" is
+when a zone's last car is back in the lobby, and the sentence below the table gives the latest of
+those times. The last riders have left the lobby up to a round trip earlier.
 
-A `-` can't happen. `--exact` prints the odds as fractions, and a single car gives the odds for the
-whole building:
+The second table has a row for each car. "Trips" counts the loads that it takes, and is 0 if nobody
+is left for it. The averages and odds are always those of a full car, even if its last load is
+lighter.
+
+The other tables give the chance of each highest floor and number of stops, where a `-` marks one
+that can't happen. Add `--exact` to get them as fractions. With a single car, they're the odds for
+the whole building:
 
     $ tmp/main --exact --cars 2 --travel 2 --doors 8 --boarding 1  1 0 3
     ...
@@ -45,35 +56,15 @@ whole building:
           3      1  9/16
           3      2  3/8
 
-The populations must stand together in one unbroken run, before, after or between the options. If
-anything comes between two of them, even `--exact` or `--`, they're refused.
+If there's a mistake in the command, the program says what it is and exits with 2.
 
-They may stand anywhere, with one exception. If they come straight after a list of cars, and the
-first could be one more of that list, you're asked whether a comma is missing:
-
-| Straight after | A first population is refused if it's | As in |
-|-|-|-|
-| `--out`, or a `--sign` that names cars | from 1 to the number of cars in `--cars` | `--out 3 1 40 55` |
-| a `--cars` of fewer than four | from 1 to 500 | `--cars 12 16 40 55` |
-
-If it really is floor 1's population, put the populations last with `--` before them, as in
-`--out 3 -- 1 40 55`.
-
-Any other stray number that's right next to the populations can't be told from a floor, and is read
-as one with no warning:
-- one after a time, as in `--travel 2 8 40 55`, or after `--exact` or `--`
-- one after a `--sign` with no cars, as when the `-` or `:` is missed in `--sign 2 6 40 55`
-- a fifth capacity, a capacity above 500, or the number of a car that doesn't exist
-- one that starts the command, or is among the populations or just after them, as in
-  `40 55 12 --cars 12,16`
-
-It exits with 2 for a mistake in the arguments. With cars of about 25, 163 floors take one to three
-seconds, and 600 take about two minutes and 500 MB. A car may hold up to 500, but the time grows
-steeply with capacity: cars of 500 take a few seconds for 20 floors, and minutes for 163.
+With cars of about 25, expect to wait a few seconds for 163 floors. For 600 it takes a few minutes
+and about 500 MB. The time also grows steeply with capacity, so cars of 500 take seconds for 20
+floors, and minutes for 163.
 
 ## Fixing some signs
 `--sign` fixes one zone, and the other floors and cars are planned around it. Give it once for each
-sign, in any order. Cars are numbered from 1, in the order of `--cars`.
+sign, in any order.
 
 | Option | What it fixes |
 |-|-|
@@ -139,12 +130,41 @@ names one twice, or names them all.
   of the running cars. Of those that keep your fixed signs, the one whose slowest zone clears
   soonest wins.
 
-## What's proved and what's tested
-"Clear" and "sooner" mean the clearing time above, with every trip of the average length for its
-riders. Luck isn't counted. A real morning can be longer or shorter than the printed time, and other
-signs can be quicker on it. Nothing is proved or promised about how much.
+Luck isn't counted. Every trip is given its average length, so a zone's time is the latest of its
+cars' expected finishes, and not the average of whichever is latest. A real morning can be longer or
+shorter than the printed time, and other signs can be quicker on it. Nothing is proved or promised
+about how much.
 
-Proved, for every plan:
+## Where the populations go
+A stray number that was read as a floor would move every floor above it. So the populations must
+stand together in one unbroken run, before, after or between the options. If anything comes between
+two of them, even `--exact` or `--`, they're refused.
+
+They're also refused if they come straight after a list of cars, and the first could be one more of
+that list. You're then asked whether a comma is missing:
+
+| Straight after | A first population is refused if it's | As in |
+|-|-|-|
+| `--out`, or a `--sign` that names cars | from 1 to the number of cars in `--cars` | `--out 3 1 40 55` |
+| a `--cars` of fewer than four | from 1 to 500 | `--cars 12 16 40 55` |
+
+If it really is floor 1's population, put the populations last with `--` before them, as in
+`--out 3 -- 1 40 55`.
+
+Any other stray number that's right next to the populations can't be told from a floor, and is read
+as one with no warning:
+- one after a time, as in `--travel 2 8 40 55`, or after `--exact` or `--`
+- one after a `--sign` with no cars, as when the `-` or `:` is missed in `--sign 2 6 40 55`
+- a fifth capacity, a capacity above 500, or the number of a car that doesn't exist
+- one that starts the command, or is among the populations or just after them, as in
+  `40 55 12 --cars 12,16`
+
+## What's proved and what's tested
+Stet's compiler proves some things about this program for every input, and the rest is tested on
+many inputs. "Clear" and "sooner" refer to the times under "How it decides", without luck.
+
+### What's proved
+These hold for every plan:
 - Every occupied floor is in a zone with at least one car. Zones are runs of neighboring floors and
   don't overlap, and each running car is in exactly one.
 - A car that's out is in no zone, and makes no trips. Every other car is planned with its own number
@@ -160,46 +180,53 @@ Proved, for every plan:
 - The time for the best signs is the least of any plan, whether it keeps your signs or not. The time
   with no signs is exactly the clearing time when the running cars all serve every floor.
 
-Proved, for any floors and any capacity that's accepted:
+These hold for any floors, and any capacity that's accepted:
 - The chance of each highest floor and number of stops is exact, with one stop for a floor however
   many riders pick it. Every outcome that can happen is listed once, no other is listed, and the
   chances add up to exactly 1.
 - The average stops, highest floor and round trip are exact.
 - Rounding to a whole number goes to the nearest, and a half goes up.
 
-"Exact" means what you'd get by going through every load that a car could have, and timing each one
-as above. src/loads.stet spells that out, and calls none of the code that it judges.
+"Exact" means what you'd get by going through every load that a car could have, and timing each one.
 
 It's also proved that a `--sign` which names a car that doesn't exist never reaches the calculation.
-Otherwise the proofs cover the calculation alone. Reading your command, refusing a bad one, passing
-its cars, times, `--sign` and `--out` on to the calculation, and printing the answer with the right
-car numbers are only tested. The proofs also suppose that the calculation finishes, and doesn't run
-out of memory or stop at one of the checks below.
+Otherwise the proofs cover the calculation alone. They suppose that it finishes, and doesn't run out
+of memory or stop at one of the checks below.
 
-Checked on every call, so that a slip would stop the program and not give a wrong answer: that
-nothing overflows, that floors come from the lowest up, that a shortcut in counting trips doesn't
-count too many, that some car is running, and that some plan keeps the signs that were accepted.
+### What's checked as it runs
+A slip in any of these would stop the program, and not give a wrong answer. It checks that nothing
+overflows, that floors come from the lowest up, that a shortcut in counting trips doesn't count too
+many, that some car is running, and that some plan keeps the signs that were accepted. It also
+checks that it found every population when it looked at where they stand.
 
-Only tested:
-- How ties between divisions are broken, against a model that lists every load and every division of
-  small buildings. That the first of two equal cars gets the lower zone is tested on those buildings
-  too, and on every mix of four cars in three sizes. Both are tested around fixed signs as well.
-- That signs are refused just when they share a floor or can't be kept, against that model, for
-  every one or two signs on some buildings of three floors, with and without cars out. So is when
-  their refusal names `--out`. The other refusals, and the other reasons, are tested by examples.
-- That `--out` gives the same plan as leaving those cars out of `--cars`, ties included, for every
-  choice of cars on some small buildings, and the same printed tables on one of 163 floors.
-- That the printed signs and their cars, given back, get the same tables, on generated small
-  buildings and one of 163 floors.
-- That the printed tables say what the plan holds. The real command's whole output is compared with
-  a model's, on generated small buildings and some lopsided ones. That covers which floors and car
-  each table is for, each car's trips, the grid's totals, lowest terms, tenths and minutes. With
-  fixed signs, it covers both lines of the verdict too, and with cars out, the numbers of the
-  others.
-- That populations with anything among them are refused, and that an unbroken run gives the same
-  output wherever it stands, on generated orders and spellings of the options. That a command which
-  loses any one comma gets no plan is tested on generated commands, and just which first populations
-  are refused by examples.
-- By examples: the rest of reading the arguments, lining up the columns, and that the largest
-  populations and times don't overflow. A script runs the built program on 163 floors, and checks
-  that it fails if its output is lost.
+### What's only tested
+Several tests use a slow model, which lists every load and every division of a small building.
+- **Reading the command is only tested,** and so is passing its cars, times, `--sign` and `--out` on
+  to the calculation. Where the populations may stand is tried on generated commands, with the
+  options shuffled or a comma missed. The rest is tried by examples, including the largest numbers.
+- **Refusing a command is only tested.** Which signs are refused, and when `--out` is named as a
+  cause, is tried for every one or two signs on some buildings of three floors. The other refusals,
+  their words and their order are tried by examples.
+- **Breaking ties is only tested.** The choice among equally quick divisions is compared with the
+  model's. Tests also check that the first of two equal cars gets the lower zone, and that `--out`
+  gives the same plan as leaving those cars out of `--cars`.
+- **Printing the answer is only tested.** Every word and figure, including the cars' numbers, is
+  compared with the model's on generated buildings, and the layout is tried by examples. Tests also
+  check that the printed signs, given back with `--sign`, get the same tables.
+
+A script also runs the built program on 163 floors, and checks that it fails if its output is lost.
+
+## Working on it
+Run `stet prove --thorough` and `stet test --thorough --scripts` to check a change. NOTES.md has the
+rules that must always hold, and the finer ones that this page leaves out. The top of
+src/building.stet explains the ways that the code refers to a car.
+
+| To find | Look in src/ at |
+|-|-|
+| How a command is read or refused | command_line.stet, and the modules that it imports |
+| How a plan is chosen | plan.stet, and the search in division.stet |
+| How a zone is timed | zone_times.stet, which uses trip.stet and clearing.stet |
+| The odds, and what's printed | odds.stet, report.stet and odds_report.stet |
+| What the proved claims mean | plan_rules.stet, clearing_rules.stet and loads.stet |
+| The tests of whole commands | end_to_end/, which has a file for each subject |
+| The slow models, and the tests' buildings | model.tests, report_model.tests and samples.tests |
