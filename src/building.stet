@@ -41,8 +41,8 @@ pub data Building {
   timing: Timing,
 } where floors.size > 0, 1 <= running.size <= installed_count
 
-// Takes the populations of floors 1, 2, 3 and so on. Nobody rides to an empty floor, so the rest of
-// the program only sees the others.
+// Takes the populations of floors 1, 2, 3 and so on. Nobody rides to an empty floor, so only the
+// others are planned for.
 pub fn occupied_floors(populations: [Size]) -> List<Floor> {
   claim every index, people in populations {
     if people > 0 {
