@@ -196,8 +196,7 @@ of memory or stop at one of the checks below.
 ### What's checked as it runs
 A slip in any of these would stop the program, and not give a wrong answer. It checks that nothing
 overflows, that floors come from the lowest up, that a shortcut in counting trips doesn't count too
-many, that some car is running, and that some plan keeps the signs that were accepted. It also
-checks that it found every population when it looked at where they stand.
+many, that some car is running, and that some plan keeps the signs that were accepted.
 
 ### What's only tested
 Several tests use a slow model, which lists every load and every division of a small building.

@@ -28,11 +28,12 @@ fn refusal(words: [Str], options: Options) -> Text? {
     every sign in options.signs { names_real_cars(sign, options.cars.capacities.size) }
   }
 
-  // This is first, since a missed comma would mislead the other checks.
-  if placement.refusal(words, options) is some(reason) { return reason.message() }
-
   installed_count = options.cars.capacities.size
+  first = options.populations[0]
   out = options.cars_out()
+
+  // A missed comma would mislead the checks of --out and --sign, so it comes before them.
+  if placement.refusal(words, first, installed_count) is some(reason) { return reason.message() }
   if outage.refusal(out, installed_count) is some(reason) { return reason.message() }
   signs.refusal(options.signs, options.populations, installed_count, out)?.message()
 }

@@ -1,7 +1,9 @@
 // The two rules on where the populations may stand. Without them, a stray number would be read as a
 // floor, and move all those above it.
 import ./building { Capacity, max_cars }
-import ./options { Options, flags }
+import ./options { Cars, flags }
+import ./outage { Outage }
+import ./signs { Sign }
 
 pub type Refusal = apart | missed_comma(list: Text, first: Size)
 
@@ -15,56 +17,52 @@ pub fn Refusal.message(self) -> Text {
   }
 }
 
-// Returns a reason why the populations can't stand where they do, or none if they can. `words` are
-// those that `options` was read from, since it doesn't keep their order.
-pub fn refusal(words: [Str], options: Options) -> Refusal? {
+// Returns a reason why the populations can't stand where they do, or none if they can. This looks
+// at the command's words, since Options doesn't keep their order. `first` is floor 1's population.
+pub fn refusal(words: [Str], first: Size, installed_count: Size) -> Refusal? {
   arguments = arguments_in(words)
-  count = options.populations.size
-  if arguments.count(argument => argument is :population) != count {
-    panic("`flags` has just the options that take no value")
-  }
+  runs = arguments.split_where(argument => argument is not :population)
+  if runs.count(run => not run.is_empty()) > 1 { return :apart }
 
-  start = arguments.find(:population) else panic("a building has a floor")
-  if arguments[start + count..].has(:population) { return :apart }
-
-  first = options.populations[0]
-  :missed_comma(try list_that_could_take(first, arguments[..start], options), first)
+  start = try arguments.find(:population)
+  previous = try arguments.get(start - 1)
+  :missed_comma(try list_that_could_take(previous, first, installed_count), first)
 }
 
-// An option stands for its value too, and `--` counts as an option.
-type Argument = population | option(name: Text)
+// `--` counts as a flag.
+type Argument = population | flag | option(name: Text, value: Text)
 
-// The words have been accepted already, so each one that starts with `--` is an option.
+// The words have been accepted as Options, so only a flag or an option starts with `--`.
 fn arguments_in(words: [Str]) -> List<Argument> {
-  var arguments = List<Argument>(), is_value_next = false
+  var arguments = List<Argument>(), needs_value: Str? = none
   for word in words {
-    if word.starts_with("--") {
-      (name, joined_value) = word.cut('=')
-      arguments.push(:option(name))
-      is_value_next = joined_value is none and name != "--" and not flags.has(name)
-    } else if is_value_next {
-      is_value_next = false
-    } else {
+    if needs_value.take() is some(name) {
+      arguments.push(:option(name, word))
+    } else if not word.starts_with("--") {
       arguments.push(:population)
+    } else if word == "--" or flags.has(word) {
+      arguments.push(:flag)
+    } else if word.cut('=') is (name, some(value)) {
+      arguments.push(:option(name, value))
+    } else {
+      needs_value = word
     }
   }
 
   arguments
 }
 
-// Quotes the last option before the populations, if it lists cars and the first population could be
-// one more of them.
-fn list_that_could_take(first: Size, before: [Argument], options: Options) -> Text? {
-  some(:option(name)) = before.last() else return none
-  installed_count = options.cars.capacities.size
+// Quotes the argument if it lists cars, and the first population could be one more of them.
+fn list_that_could_take(argument: Argument, first: Size, installed_count: Size) -> Text? {
+  :option(name, value) = argument else return none
   could_be_capacity = installed_count < max_cars and Capacity.of(first) is not none
   could_be_number = 1 <= first <= installed_count
 
   match name {
-    "--cars" if could_be_capacity => "--cars {options.cars}"
-    "--out" if could_be_number => "--out {options.out else panic("--out was given")}"
+    "--cars" if could_be_capacity => "--cars {try Cars.read(value)}"
+    "--out" if could_be_number => "--out {try Outage.read(value)}"
     "--sign" if could_be_number => {
-      sign = options.signs[before.count(argument => argument == :option("--sign")) - 1]
+      sign = try Sign.read(value)
       if sign.car_numbers.is_empty() { none } else { "--sign {sign}" }
     }
     else => none
